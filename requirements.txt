@@ -1,0 +1,1 @@
+# files: src/shapes.py src/calls.py

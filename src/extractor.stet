@@ -1,0 +1,21 @@
+// Finds the logging statements in Python source. extractor.py answers the port with Python's ast
+// module, which parses the source and runs none of it.
+import ./level { Level }
+import ./template { Template }
+
+// One form of one line that a logging call can write. A call whose message has several forms, or
+// several lines, has a Statement for each.
+pub data Statement {
+  line: Int,
+  function: Text,  // Such as Ledger.post, or <module>.
+  level: Level?,   // None if the call doesn't say, or works it out as it runs.
+  template: Template,
+}
+
+pub data Module { statements: List<Statement> }
+pub data Unparsable { reason: Text }
+
+pub port Extractor {
+  // The source is bytes, since a Python file may declare its own encoding.
+  extract(source: [u8]) readonly -> Module fails Unparsable
+}

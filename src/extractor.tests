@@ -1,0 +1,79 @@
+// These tests call the real Python.
+
+fn statements(source: Str) -> List<Statement> { Extractor.extract(source).statements }
+
+fn templates(source: Str) -> List<Text> {
+  statements(source).map(statement => statement.template.display())
+}
+
+test "a logger's arguments fill its % conversions" {
+  expect templates(`log.info("Paid %s to %r", sum, a.b)`) == [`Paid {sum} to {a.b}`]
+  expect templates(`log.info("%*d%% of %-5s", w, n, x)`) == [`{n}% of {x}`]
+  expect templates(`log.info("%(a)s, %(b)d", {"a": x.y})`) == [`{x.y}, {b}`]
+  expect templates(`log.info("%s, %s, %s", a, *rest)`) == [`{a}, {rest[0]}, {rest[1]}`]
+  expect templates(`log.info("Paid {} to {}", a, b)`) == [`Paid {a} to {b}`]
+}
+
+test "with no arguments, a % is fixed text" {
+  expect templates(`log.info("100%% of %s {}")`) == [`100%% of %s {{}}`]
+}
+
+test "only % conversions promise a number" {
+  [statement] = statements(`log.info(f"{a:.2f} %d %5d %.2f %x %s", b, c, d, e, f)`)
+    else panic("there's one statement")
+  expect statement.template.blanks.map(blank => blank.kind)
+    == [:anything, :integer, :number, :number, :anything, :anything]
+}
+
+test "a message can be formatted before the call" {
+  expect templates(`log.info(f"Paid {a!r:>{w}} {{ok}}")`) == [`Paid {a} {{ok}}`]
+  expect templates(`log.info("Paid %s to %s" % (a, b))`) == [`Paid {a} to {b}`]
+  expect templates(`log.info("Paid %s to %s" % pair)`) == [`Paid {pair[0]} to {pair[1]}`]
+  expect templates(`log.info("Paid %s" % a)`) == [`Paid {a}`]
+  expect templates(`log.info("{1} {0.id} {k}".format(a, b, k=c))`) == [`{b} {a.id} {c}`]
+  expect templates(`log.info("{:{}} to {}".format(a, w, b))`) == [`{a} to {b}`]
+  expect templates(`log.info("Paid " "in " + str(a + 1) + "!")`) == [`Paid in {str(a + 1)}!`]
+  expect templates(`log.info(_("Paid %s"), a)`) == [`Paid {a}`]
+  expect templates(`log.info(describe(a))`) == [`{describe(a)}`]
+}
+
+test "each line of a message is a template" {
+  expect templates(`log.info("Sent %s\r\n  to %s", a, b)`) == [`Sent {a}`, `  to {b}`]
+}
+
+test "print and the other ways to log are found, with their levels" {
+  source = """
+    self.logger.exception("a")
+    logging.log(logging.WARNING, "b %s", x)
+    log.log(level, "c")
+    log("d %s", x)
+    debug(msg="e")
+    print("f", x, sep=": ")
+    send("g")
+    """
+  expect templates(source) == ["a", `b {x}`, "c", `d {x}`, "e", `f: {x}`]
+  expect statements(source).map(statement => statement.level?.name else "")
+    == ["error", "warning", "", "", "debug", ""]
+}
+
+test "a statement has its line and its function" {
+  source = """
+    log.info("a")
+    class Ledger:
+        async def post(self):
+            log.info(
+                "b")
+    """
+  expect statements(source).map(statement => "{statement.line} {statement.function}")
+    == ["1 <module>", "4 Ledger.post"]
+}
+
+test "a file is read in the encoding that it declares" {
+  source = concat(["# coding: latin-1\nlog.info('", [0xa3], "5 \\udc80')"])
+  expect Extractor.extract(source).statements[0].template.lead == `£5 \udc80`
+}
+
+test "source that isn't Python is refused" {
+  expect Extractor.extract("x = 1\nprint 'a'") fails Unparsable { .. }
+  expect Extractor.extract([0xff, 0]) fails Unparsable { .. }
+}

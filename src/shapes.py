@@ -1,0 +1,167 @@
+"""Works out the shapes of the strings that an expression can make.
+
+A shape is a tuple of pieces. Each piece is fixed text, as a str, or a Hole.
+"""
+
+import ast
+import itertools
+import re
+import string
+from typing import NamedTuple
+
+from stet import Blank, Kind, Template
+
+PERCENT = re.compile(
+    r"%(?:\((?P<key>[^)]*)\))?(?P<layout>[-+ #0]*(?:\*|\d+)?(?:\.(?:\*|\d*))?)[hlL]?(?P<type>[diuoxXeEfFgGcrsa%])"
+)
+
+
+class Hole(NamedTuple):
+    name: str
+    kind: Kind = Kind.anything
+
+
+def unknown(expression):
+    return (Hole(ast.unparse(expression)),)
+
+
+def has_text(shapes):
+    return any(isinstance(piece, str) for shape in shapes for piece in shape)
+
+
+def shapes_of(expression):
+    """Returns every shape that the expression can have. What can't be worked out is a hole."""
+    match expression:
+        case ast.Constant(value=str(text)):
+            return [(text,)]
+        case ast.JoinedStr(values=parts):
+            return [tuple(part.value if isinstance(part, ast.Constant) else unknown(part.value)[0] for part in parts)]
+        case ast.BinOp(op=ast.Add()):
+            shapes = joined([shapes_of(expression.left), shapes_of(expression.right)])
+        case ast.BinOp(op=ast.Mod(), right=ast.Tuple(elts=arguments)):
+            shapes = [with_percents(shape, arguments) for shape in shapes_of(expression.left)]
+        case ast.BinOp(op=ast.Mod(), right=operand):
+            shapes = [with_percent_operand(shape, operand) for shape in shapes_of(expression.left)]
+        case ast.Call(func=ast.Attribute(attr="format", value=text)):
+            shapes = [with_braces(shape, expression.args, expression.keywords) for shape in shapes_of(text)]
+        case ast.Call(func=ast.Name(id="_" | "gettext"), args=[text]):
+            shapes = shapes_of(text)
+        case _:
+            shapes = []
+    return shapes if has_text(shapes) else [unknown(expression)]
+
+
+def joined(parts):
+    """Returns the shapes of several strings end to end, given the shapes of each."""
+    return [tuple(itertools.chain(*choice)) for choice in itertools.product(*parts)]
+
+
+def merged(shape):
+    """Joins each run of fixed text into one piece."""
+    pieces = []
+    for is_text, run in itertools.groupby(shape, lambda piece: isinstance(piece, str)):
+        pieces.extend(["".join(run)] if is_text else run)
+    return tuple(pieces)
+
+
+def argument_name(arguments, position):
+    for index, argument in enumerate(arguments):
+        if isinstance(argument, ast.Starred) and index == len(arguments) - 1:
+            return f"{ast.unparse(argument.value)}[{position - index}]"
+        if isinstance(argument, ast.Starred):
+            break
+        if index == position:
+            return ast.unparse(argument)
+    return f"argument {position + 1}"
+
+
+def entry_name(arguments, key):
+    if arguments and isinstance(arguments[0], ast.Dict):
+        for entry, value in zip(arguments[0].keys, arguments[0].values):
+            if isinstance(entry, ast.Constant) and entry.value == key:
+                return ast.unparse(value)
+    return key
+
+
+def percent_kind(conversion):
+    if conversion["type"] in "diu" and not conversion["layout"]:
+        return Kind.integer
+    return Kind.number if conversion["type"] in "diueEfFgG" else Kind.anything
+
+
+def with_percents(shape, arguments):
+    """Returns the shape of `shape % arguments`."""
+    pieces, position = [], 0
+    for piece in merged(shape):
+        if isinstance(piece, Hole):
+            pieces.append(piece)
+            continue
+        done = 0
+        for conversion in PERCENT.finditer(piece):
+            pieces.append(piece[done : conversion.start()])
+            done = conversion.end()
+            if conversion["type"] == "%":
+                pieces.append("%")
+            elif conversion["key"] is not None:
+                pieces.append(Hole(entry_name(arguments, conversion["key"]), percent_kind(conversion)))
+            else:
+                position += conversion["layout"].count("*")  # A width or a precision of * takes an argument.
+                pieces.append(Hole(argument_name(arguments, position), percent_kind(conversion)))
+                position += 1
+        pieces.append(piece[done:])
+    return tuple(pieces)
+
+
+def with_percent_operand(shape, operand):
+    """Returns the shape of `shape % operand`. If that fills several positions, the operand is a tuple."""
+    conversions = [found for piece in merged(shape) if isinstance(piece, str) for found in PERCENT.finditer(piece)]
+    positions = sum(found["type"] != "%" and found["key"] is None for found in conversions)
+    return with_percents(shape, [ast.Starred(operand) if positions > 1 else operand])
+
+
+def with_braces(shape, arguments, keywords):
+    """Returns the shape of `shape.format(*arguments, **keywords)`."""
+    named = {keyword.arg: keyword.value for keyword in keywords}
+    pieces, positions = [], itertools.count()
+
+    def field_name(field):
+        first = re.match(r"[^.\[]*", field)[0]
+        if first == "" or first.isdecimal():
+            name = argument_name(arguments, int(first) if first else next(positions))
+        else:
+            name = ast.unparse(named[first]) if first in named else first
+        return name + field[len(first) :]
+
+    for piece in merged(shape):
+        if isinstance(piece, Hole):
+            pieces.append(piece)
+            continue
+        try:
+            fields = list(string.Formatter().parse(piece))
+        except ValueError:  # A brace has no partner in this piece, so nothing is known of what it makes.
+            pieces.append(Hole(repr(piece)))
+            continue
+        for text, field, spec, _ in fields:
+            pieces.append(text)
+            if field is not None:
+                pieces.append(Hole(field_name(field)))
+                for _ in range(spec.count("{}")):  # A field inside the spec takes an argument too.
+                    next(positions)
+    return tuple(pieces)
+
+
+def line_templates(shape):
+    """Returns a Template for each line of a shape."""
+    lines = [Template("", [])]
+    for piece in merged(shape):
+        if isinstance(piece, Hole):
+            lines[-1].blanks.append(Blank(piece.name, piece.kind, ""))
+            continue
+        # A lone surrogate has no UTF-8, and standard error writes it with a backslash.
+        first, *later = re.split(r"\r?\n", piece.encode(errors="backslashreplace").decode())
+        if blanks := lines[-1].blanks:
+            blanks[-1] = blanks[-1]._replace(after=first)
+        else:
+            lines[-1] = Template(first, [])
+        lines.extend(Template(text, []) for text in later)
+    return lines
