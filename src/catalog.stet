@@ -1,0 +1,37 @@
+// All of an application's logging statements, and the search for those that fit a message.
+import ./extractor { Module, Statement }
+import ./index { Index }
+import ./template { Recovered, reproduces }
+
+pub data SourceFile { name: Text, module: Module }
+
+// A statement, and where it is.
+pub data Site { file: Text, statement: Statement }
+
+pub type Catalog { sites: List<Site>, index: Index }
+
+// A statement whose template fits a message.
+pub type Match {
+  pub readonly site: read Site,
+  pub readonly message: [u8],
+  pub readonly recovered: Recovered,
+}
+  // Putting the recovered values into the template reproduces the message exactly.
+  claim reproduces(@site.statement.template, @recovered.values, @message)
+
+fn Match.of(site: Site, message: [u8]) -> Match? {
+  Match { site, message, recovered: try site.statement.template.recover(message) }
+}
+
+pub fn Catalog.new(files: [SourceFile]) -> Catalog {
+  sites = files.flat_map(file => {
+    file.module.statements.map(statement => Site { file: file.name, statement })
+  })
+
+  Catalog { index: Index(sites.map(site => site.statement.template)), sites }
+}
+
+// Returns every statement that could have written the line.
+pub fn Catalog.matches(self, line: [u8]) -> List<Match> {
+  @index.lookup(line).filter_map(position => Match.of(@sites[position], line))
+}
