@@ -1,0 +1,78 @@
+// Words what was found for the operator. Each line of the log starts at the margin, and all that's
+// said about it is indented.
+import ./catalog { Site }
+import ./ranking { Candidate, Finding }
+
+// Anyone may have chosen what's in a log, so nothing in it gets to control the terminal. Each byte
+// of a control character or of broken UTF-8 is written as \xNN.
+fn escaped(bytes: [u8], is_quoted: Bool = false) -> Text {
+  var text = "", at = 0
+  while at < bytes.size {
+    match bytes.decode_char(at) {
+      some((char, size)) if char == '\t' or not char.is_unsafe_to_print() => {
+        if is_quoted and char is '"' | '\\' { text.push('\\') }
+        text.push_char(char)
+        at += size
+      }
+      else => {
+        text.add("\\x{bytes[at].hex(2)}")
+        at += 1
+      }
+    }
+  }
+
+  text
+}
+
+fn quoted(bytes: [u8]) -> Text { "\"{escaped(bytes, is_quoted: true)}\"" }
+
+fn location(site: Site) -> Text {
+  escaped("{site.file}:{site.statement.line} in {site.statement.function}")
+}
+
+fn candidate_text(candidate: Candidate) -> Text {
+  found = candidate.found
+  template = found.site.statement.template
+  var text = "    {location(found.site)}\n      template  {quoted(template.display())}\n"
+  for at, blank in template.blanks {
+    text.add("      value     {escaped(blank.name)} = {quoted(found.recovered.values[at])}\n")
+  }
+
+  if found.recovered.is_ambiguous {
+    text.add("      caution   the message can be split into values in more than one way\n")
+  }
+
+  text
+}
+
+const max_others_shown = 3
+
+// Names the best few of the statements that lost, since the ranking is only evidence.
+fn others_text(finding: Finding) -> Text {
+  var seen = Set.of(finding.best.map(candidate => location(candidate.found.site)))
+  var others = copy finding.others, places = List<Text>(), text = ""
+  others.sort_with((a, b) => a.rank > b.rank)
+  for other in others {
+    place = location(other.found.site)
+    if not seen.has(place) { places.push(place) }
+    seen.add(place)
+  }
+
+  for place in places.first_items(max_others_shown) { text.add("    less likely: {place}\n") }
+  if places.size > max_others_shown {
+    text.add("    less likely: {places.size - max_others_shown} more\n")
+  }
+
+  text
+}
+
+pub fn finding_text(line_number: Int, finding: Finding) -> Text {
+  var text = "{line_number} | {escaped(finding.line)}\n"
+  if finding.best.is_empty() { text.add("    no match\n") }
+  if finding.best.size > 1 {
+    text.add("    {finding.best.size} equally good candidates:\n")
+  }
+
+  for candidate in finding.best { text.add(candidate_text(candidate)) }
+  text + others_text(finding)
+}
