@@ -1,1 +1,1 @@
-# files: src/shapes.py src/calls.py
+# files: src/calls.py src/scopes.py src/shapes.py

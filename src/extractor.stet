@@ -10,6 +10,7 @@ pub data Statement {
   function: Text,  // Such as Ledger.post, or <module>.
   level: Level?,   // None if the call doesn't say, or works it out as it runs.
   template: Template,
+  conditions: List<Text>,  // Those around the call in its function, from the outermost.
 }
 
 pub data Module { statements: List<Statement> }

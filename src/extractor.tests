@@ -77,3 +77,68 @@ test "source that isn't Python is refused" {
   expect Extractor.extract("x = 1\nprint 'a'") fails Unparsable { .. }
   expect Extractor.extract([0xff, 0]) fails Unparsable { .. }
 }
+
+test "a long chain is read, and one too deep for Python is refused" {
+  expect templates("x = 1" + " + 1".repeat(2_000) + "\nlog.info('a')") == ["a"]
+  expect templates("if a: pass\n" + "elif a: pass\n".repeat(900) + "else: log.info('a')") == ["a"]
+  expect Extractor.extract("x = 1" + " + 1".repeat(100_000)) fails Unparsable { .. }
+  expect Extractor.extract("x = " + "-".repeat(100_000) + "1") fails Unparsable { .. }
+}
+
+fn conditions(source: Str) -> List<Text> {
+  statements(source).map(statement => statement.conditions.join("; "))
+}
+
+test "a branch has its own test, and the opposite of those before it" {
+  source = `
+    if a > 1:
+        log.info("m")
+    elif not b:
+        log.info("m")
+    elif c or d:
+        pass
+    else:
+        log.info("m")
+    log.info("m")
+    `
+  expect conditions(source)
+    == ["if a > 1", "if not (a > 1); if not b", "if not (a > 1); if b; if not (c or d)", ""]
+}
+
+test "loops, handlers and cases are conditions" {
+  source = `
+    while busy:
+        try:
+            log.info("m")
+        except (A, B) as error:
+            log.info("m")
+        else:
+            log.info("m")
+        finally:
+            log.info("m")
+    for x in xs:
+        match x:
+            case [y] if y:
+                log.info("m")
+    else:
+        log.info("m")
+    `
+  expect conditions(source) == [
+    "while busy",
+    "while busy; except (A, B) as error",
+    "while busy; if the `try` at line 2 raised nothing",
+    "while busy; finally, whether or not the `try` at line 2 raised",
+    "for x in xs; match x: case [y] if y",
+    "if `for x in xs` ended without a break",
+  ]
+}
+
+test "an expression can be a condition" {
+  expect conditions(`a and (b or log.info("m")); log.info("m")`) == ["if a; if not b", ""]
+  expect conditions(`x if a else log.info("m")`) == ["if not a"]
+  expect conditions(`[log.info("m") for x in xs if x]`) == ["for x in xs; if x"]
+}
+
+test "the conditions around a function's definition aren't those of its calls" {
+  expect conditions("if a:\n  def f(): log.info('m')\n  g = lambda: log.info('m')") == ["", ""]
+}

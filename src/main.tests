@@ -5,6 +5,9 @@ const wires = `
   def send(ref, amount):
       log.info("Wire %s for %d", ref, amount)
       log.error("Failed: %s", reason)
+      for check in checks:
+          if not check.passes():
+              log.warning("Held")
   `
 
 const cards = `
@@ -40,6 +43,18 @@ test "a line is shown with its statement and its values" with scenarios {
           less likely: cards/charge.py:3 in charge
       2 | Something else
           no match
+      `)
+  })
+}
+
+test "the conditions around a statement are shown" with scenarios {
+  with_tool(() => {
+    expect run_command("app", input: "Held\n") == printed(`
+      1 | Held
+          wires.py:6 in send
+            template  "Held"
+            when      for check in checks
+            when      if not check.passes()
       `)
   })
 }

@@ -42,6 +42,10 @@ fn candidate_text(candidate: Candidate) -> Text {
     text.add("      caution   the message can be split into values in more than one way\n")
   }
 
+  for condition in found.site.statement.conditions {
+    text.add("      when      {escaped(condition)}\n")
+  }
+
   text
 }
 
