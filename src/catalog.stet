@@ -1,5 +1,6 @@
 // All of an application's logging statements, and the search for those that fit a message.
 import ./extractor { Module, Statement }
+import ./header { Reading }
 import ./index { Index }
 import ./template { Recovered, reproduces }
 
@@ -31,7 +32,27 @@ pub fn Catalog.new(files: [SourceFile]) -> Catalog {
   Catalog { index: Index(sites.map(site => site.statement.template)), sites }
 }
 
+fn is_plausible(statement: Statement, reading: Reading) -> Bool {
+  if reading.overlaps_header and not statement.template.lead.bytes.any(index.is_word_byte) {
+    return false
+  }
+
+  statement.level is none or reading.level is none or statement.level == reading.level
+}
+
+fn first_match(site: Site, line: [u8], readings: [Reading]) -> Match? {
+  from site, line
+
+  for reading in readings {
+    if not is_plausible(site.statement, reading) { continue }
+    if Match.of(site, line[reading.start..]) is some(found) { return found }
+  }
+
+  none
+}
+
 // Returns every statement that could have written the line.
 pub fn Catalog.matches(self, line: [u8]) -> List<Match> {
-  @index.lookup(line).filter_map(position => Match.of(@sites[position], line))
+  readings = header.readings(line)
+  @index.lookup(line).filter_map(position => first_match(@sites[position], line, readings))
 }

@@ -1,3 +1,13 @@
 // The levels of Python's logging module, from the quietest.
 
 pub type Level = debug | info | warning | error | critical
+
+// Reads a level as a log spells it.
+pub table from_word(word: Str) -> Level? {
+  "DEBUG"               => :debug
+  "INFO"                => :info
+  "WARNING" or "WARN"   => :warning
+  "ERROR"               => :error
+  "CRITICAL" or "FATAL" => :critical
+  else                  => none
+}

@@ -1,0 +1,149 @@
+// Works out where a line's message may begin, after its time, level and so on. The log's format
+// isn't known, and a message can begin with what looks like one more field. So this offers several
+// starts, and each template takes the first that it fits.
+import ./index { words }
+import ./level { Level }
+
+// One way to read a line.
+pub data Reading {
+  start: Int,            // Where the message begins.
+  level: Level? = none,  // The level that's named outside the message.
+
+  // The message begins in what's almost surely the header. A template that begins with a word
+  // may spell that out, but any other would only swallow it in a blank.
+  overlaps_header: Bool = false,
+}
+
+// Fields aren't looked for past this, so that a long line doesn't have thousands of readings.
+const max_header_bytes = 300
+
+// As many plain words as a host and a program's name.
+const max_plain_words = 2
+
+const calendar_words: List<Text> = [
+  "Jan", "Feb", "Mar", "Apr", "May", "Jun", "Jul", "Aug", "Sep", "Oct", "Nov", "Dec",
+  "Mon", "Tue", "Wed", "Thu", "Fri", "Sat", "Sun", "AM", "PM", "UTC", "GMT",
+]
+
+const numeric_bytes = ascii_set("0123456789-+:.,/TZ")
+
+// How sure it is that a field is part of the header. A plain word only is if a later field says so.
+type Certainty = certain | likely | possible | plain_word
+
+// What has been learned from the fields so far.
+type Header {
+  starts: List<Int> = [0],
+  certain_end: Int = 0,
+  likely_end: Int = 0,
+  has_time: Bool = false,
+  level: (Level, Int)? = none,  // With where its field ends.
+}
+
+// Returns the ways to read a line, from the likeliest.
+pub fn readings(line: [u8]) -> List<Reading> {
+  header = Header.scan(line)
+  later = header.starts.filter(start => start >= header.likely_end)
+  earlier = header.starts.filter(start => start < header.likely_end).reversed()
+  (later + earlier).map(start => Reading {
+    start,
+    level: if header.level is some((named, end)) and end <= start { named } else { none },
+    overlaps_header: start < header.certain_end,
+  })
+}
+
+fn Header.scan(line: [u8]) -> Header {
+  var header = Header {}, at = 0, plain_words = 0
+  while at < min(line.size, max_header_bytes) {
+    end = field_end(line, at)
+    if end == at { break }
+
+    field = line[at..end]
+    next = separators_end(line, end)
+    has_mark = not line[end..next].trim().is_empty()
+    certainty = header.take_field(field, end, has_mark)
+    at = next
+
+    if certainty == :plain_word or (plain_words > 0 and certainty == :possible) {
+      plain_words += 1
+      if not header.has_time or header.level is not none or plain_words > max_plain_words { break }
+      continue
+    }
+
+    // The message may itself begin with spaces or marks, so it can start anywhere among them.
+    for start in min(end + 1, next)..=next { header.starts.push(start) }
+    plain_words = 0
+    if certainty == :certain { header.certain_end = next }
+    if certainty != :possible { header.likely_end = next }
+  }
+
+  header
+}
+
+// Notes the first time and the first level. `has_mark` says that a `:`, `|` or `-` follows.
+fn Header.take_field(edit self, field: [u8], end: Int, has_mark: Bool) -> Certainty {
+  is_bracketed = field.starts_with("[") or field.starts_with("(")
+  is_numeric = field.all(byte => numeric_bytes.has(byte)) and field.any(byte => byte.is_digit())
+  is_first_time = not @has_time and (is_numeric or is_bracketed) and has_clock_time(field)
+  if is_first_time { @has_time = true }
+  if @level is none and level_in(field, is_bracketed) is some(named) {
+    @level = (named, end)
+    return :certain
+  }
+
+  if is_first_time { return :certain }
+  if field.ends_with("]") or (has_mark and field.has('.') and not is_numeric) { return :likely }
+
+  is_calendar = @level is none and calendar_words.any(word => word.bytes == field)
+  is_marked = has_mark or is_bracketed or field.has('.') or field.has('=')
+  if is_numeric or is_calendar or is_marked { :possible } else { :plain_word }
+}
+
+fn level_in(field: [u8], is_bracketed: Bool) -> Level? {
+  if not is_bracketed { return level.from_word(try field.utf8()) }
+
+  inside = words(field)
+  if inside is [only] { return level.from_word(try only.upper_ascii().utf8()) }
+  inside.filter_map(word => level.from_word(try word.utf8())).first()
+}
+
+fn has_clock_time(field: [u8]) -> Bool {
+  for at in 0..field.size {
+    if is_colon_in_time(field, at) { return true }
+  }
+
+  false
+}
+
+fn is_colon_in_time(text: [u8], at: Int) -> Bool {
+  1 <= at < text.size - 1
+    and text[at] == ':'
+    and text[at - 1].is_digit()
+    and text[at + 1].is_digit()
+}
+
+// A field is what's in a pair of brackets, or else runs up to a separator.
+fn field_end(line: [u8], start: Int) -> Int {
+  if line[start] is '[' | '(' {
+    closer: u8 = if line[start] == '[' { ']' } else { ')' }
+    return start + (line[start..].find(closer) else return start) + 1
+  }
+
+  var end = start
+  while end < line.size and not is_separator(line, end) { end += 1 }
+  end
+}
+
+fn is_separator(line: [u8], at: Int) -> Bool {
+  match line[at] {
+    ' ' | '\t' | '|' => true
+    ':' => not is_colon_in_time(line, at)
+    '-' => line.get(at - 1) == ' ' and line.get(at + 1) == ' '
+    else => false
+  }
+}
+
+fn separators_end(line: [u8], start: Int) -> Int {
+  var end = start
+  while end < min(line.size, max_header_bytes) and is_separator(line, end) { end += 1 }
+  end
+}

@@ -1,0 +1,75 @@
+import ./helpers { catalog_of }
+
+const source = `
+  log.info("Wire %s sent", ref)
+  log.info("%s logged in", user)
+  log.info("[%s] done", job)
+  log.info("%s: balance low", account)
+  log.info("  retrying")
+  print("ERROR: disk", disk, "full")
+  `
+
+// Each statement that fits the line, as its line in the source and its values.
+fn fits(line: Str) -> List<Text> {
+  catalog = catalog_of(source)
+  catalog.matches(line).map(found => {
+    values = found.recovered.values.map(value => value.utf8_lossy()).join(",")
+    "{found.site.statement.line}:{values}"
+  })
+}
+
+const headers: List<Text> = [
+  "",
+  "INFO ",
+  "INFO:bank.wires:",
+  "2027-01-08 03:00:01,123 ",
+  "2027-01-08 03:00:01,123 INFO     ",
+  "2027-01-08 03:00:01,123 - wires - INFO - ",
+  "2027-01-08 03:00:01,123 wires INFO ",
+  "2027-01-08T03:00:01Z INFO bank.wires: ",
+  "2027-01-08 03:00:01 UTC | INFO     | [MainThread] ",
+  "[2027-01-08 03:00:01 +0000] [812] [info] ",
+  "[2027-01-08 03:00:01,123: INFO/MainProcess] ",
+  "Jan  8 03:00:01 pay-3 bank[812]: ",
+  "web_1  | INFO 2027-01-08 03:00:01,123 ",
+]
+
+test "the message is found after any usual header" {
+  for header in headers {
+    expect (header, fits(header + "Wire W1 sent")) == (header, ["1:W1"])
+    expect (header, fits(header + "Ann Lee logged in")) == (header, ["2:Ann Lee"])
+  }
+}
+
+test "a message may begin with what looks like a field" {
+  expect fits("[03:00:01] [INFO] [sweep] done") == ["3:sweep"]
+  expect fits("03:00:01 INFO 10.0.0.1 (ann) logged in") == ["2:10.0.0.1 (ann)"]
+  expect fits("03:00:01 INFO acct.7: balance low") == ["4:acct.7"]
+  expect fits("03:00:01 INFO   retrying") == ["5:"]
+  expect fits("ERROR: disk sda full") == ["6:sda"]
+}
+
+test "a blank doesn't swallow the time or the level" {
+  expect fits("03:00:01 INFO logged in").is_empty()
+  expect fits("[03:00:01] [INFO] done").is_empty()
+  expect fits("03:00:01 INFO: balance low").is_empty()
+}
+
+test "a statement doesn't match just the end of another message" {
+  expect fits("03:00:01 INFO No Wire W1 sent").is_empty()
+  expect fits("03:00:01 Could not confirm: Wire W1 sent").is_empty()
+}
+
+test "a statement can't have written a line of another level" {
+  expect fits("03:00:01 ERROR Wire W1 sent").is_empty()
+}
+
+test "no reading cuts a word, which would hide it from the index" (line: List<u8>) {
+  for reading in readings(line) {
+    start = reading.start
+    expect start == 0
+      or start == line.size
+      or not index.is_word_byte(line[start - 1])
+      or not index.is_word_byte(line[start])
+  }
+}
