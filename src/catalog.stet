@@ -25,9 +25,12 @@ fn Match.of(site: Site, message: [u8]) -> Match? {
 }
 
 pub fn Catalog.new(files: [SourceFile]) -> Catalog {
-  sites = files.flat_map(file => {
-    file.module.statements.map(statement => Site { file: file.name, statement })
-  })
+  var sites = List<Site>()
+  for file in files {
+    for function in file.module.functions {
+      for statement in function.statements { sites.push(Site { file: file.name, statement }) }
+    }
+  }
 
   Catalog { index: Index(sites.map(site => site.statement.template)), sites }
 }

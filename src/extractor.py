@@ -7,7 +7,7 @@ import warnings
 import calls
 from scopes import scopes_of
 from shapes import line_templates
-from stet import Module, Statement, Unparsable
+from stet import Function, Module, Statement, Step, Unparsable
 
 warnings.simplefilter("ignore")  # The parser would warn about the application's style.
 sys.setrecursionlimit(10_000)  # A long chain of `elif` or `+` is a deep tree.
@@ -15,7 +15,7 @@ sys.setrecursionlimit(10_000)  # A long chain of `elif` or `+` is a deep tree.
 
 def extract(source):
     try:
-        return Module([statement for scope in scopes_of(ast.parse(source)) for statement in statements_in(scope)])
+        return Module([function_of(scope) for scope in scopes_of(ast.parse(source)) if scope.calls])
     except SyntaxError as error:
         raise Unparsable(f"line {error.lineno}: {error.msg}" if error.lineno else error.msg) from None
     except ValueError as error:
@@ -24,8 +24,16 @@ def extract(source):
         raise Unparsable("it's nested too deeply") from None
 
 
-def statements_in(scope):
-    for call, conditions in scope.calls:
-        for shape in calls.message_shapes(call):
-            for template in line_templates(shape):
-                yield Statement(call.lineno, scope.name, calls.level_of(call), template, conditions)
+def function_of(scope):
+    statements, steps = [], [Step(list(following), None) for following in scope.graph]
+    for call, conditions, before, after in scope.calls:
+        # Each form of the message is a path through the call, with a step for each of its lines.
+        for lines in [line_templates(shape) for shape in calls.message_shapes(call)] or [[]]:
+            previous = before
+            for template in lines:
+                steps[previous].next.append(len(steps))
+                previous = len(steps)
+                steps.append(Step([], len(statements)))
+                statements.append(Statement(call.lineno, scope.name, calls.level_of(call), template, conditions))
+            steps[previous].next.append(after)
+    return Function(statements, steps)

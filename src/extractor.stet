@@ -1,5 +1,6 @@
 // Finds the logging statements in Python source. extractor.py answers the port with Python's ast
 // module, which parses the source and runs none of it.
+import ./flow { Step }
 import ./level { Level }
 import ./template { Template }
 
@@ -13,7 +14,10 @@ pub data Statement {
   conditions: List<Text>,  // Those around the call in its function, from the outermost.
 }
 
-pub data Module { statements: List<Statement> }
+// The body of a function, or of a class or a module.
+pub data Function { statements: List<Statement>, steps: List<Step> }
+
+pub data Module { functions: List<Function> }
 pub data Unparsable { reason: Text }
 
 pub port Extractor {

@@ -1,6 +1,8 @@
 // These tests call the real Python.
 
-fn statements(source: Str) -> List<Statement> { Extractor.extract(source).statements }
+fn statements(source: [u8]) -> List<Statement> {
+  Extractor.extract(source).functions.flat_map(function => function.statements)
+}
 
 fn templates(source: Str) -> List<Text> {
   statements(source).map(statement => statement.template.display())
@@ -70,7 +72,7 @@ test "a statement has its line and its function" {
 
 test "a file is read in the encoding that it declares" {
   source = concat(["# coding: latin-1\nlog.info('", [0xa3], "5 \\udc80')"])
-  expect Extractor.extract(source).statements[0].template.lead == `£5 \udc80`
+  expect statements(source)[0].template.lead == `£5 \udc80`
 }
 
 test "source that isn't Python is refused" {

@@ -1,4 +1,4 @@
-"""Walks each function of a module, and finds its logging calls and the conditions around them."""
+"""Walks each function of a module, and finds its logging calls, the conditions around them and their order."""
 
 import ast
 from contextlib import contextmanager
@@ -8,8 +8,17 @@ import calls
 
 
 class LoggingCall(NamedTuple):
+    """A call's messages go between two points of the flow graph, which nothing else joins."""
+
     call: ast.Call
     conditions: list[str]
+    before: int
+    after: int
+
+
+class Loop(NamedTuple):
+    top: int
+    breaks: list[int]
 
 
 def holds(test):
@@ -49,10 +58,23 @@ class Scope(ast.NodeVisitor):
         self.children = []
         self.calls = []
         self.conditions = []  # Those around the code that's being visited, from the outermost.
+        self.graph = [[]]  # For each point in the code, the points that can come next.
+        self.here = 0
+        self.loops = []
 
     @property
     def name(self):
         return ".".join(self.names) or "<module>"
+
+    def point_after(self, points):
+        """Adds a point to the graph. With no points before it, it's one that's never reached."""
+        self.graph.append([])
+        self.link(points, len(self.graph) - 1)
+        return len(self.graph) - 1
+
+    def link(self, points, target):
+        for point in points:
+            self.graph[point].append(target)
 
     def block(self, nodes):
         for node in nodes:
@@ -65,14 +87,34 @@ class Scope(ast.NodeVisitor):
         yield
         self.conditions = outer
 
-    def branch(self, conditions, nodes):
+    def branch(self, starts, conditions, nodes):
+        """Visits code that follows any of the starts, and returns the point where it ends."""
+        self.here = self.point_after(starts)
         with self.under(*conditions):
             self.block(nodes)
+        return self.here
 
     def visit_Call(self, node):
         self.generic_visit(node)
         if calls.is_logging(node):
-            self.calls.append(LoggingCall(node, self.conditions))
+            before, self.here = self.here, self.point_after([])
+            self.calls.append(LoggingCall(node, self.conditions, before, self.here))
+
+    def visit_Return(self, node):
+        self.generic_visit(node)
+        self.here = self.point_after([])
+
+    visit_Raise = visit_Return
+
+    def visit_Break(self, node):
+        if self.loops:  # The parser accepts one that's outside a loop.
+            self.loops[-1].breaks.append(self.here)
+        self.here = self.point_after([])
+
+    def visit_Continue(self, node):
+        if self.loops:
+            self.link([self.here], self.loops[-1].top)
+        self.here = self.point_after([])
 
     def visit_FunctionDef(self, node):
         self.block([*node.decorator_list, node.args])
@@ -90,8 +132,9 @@ class Scope(ast.NodeVisitor):
 
     def choice(self, test, if_true, if_false):
         self.visit(test)
-        self.branch([holds(test)], if_true)
-        self.branch([fails(test)], if_false)
+        tested = [self.here]
+        ends = [self.branch(tested, [holds(test)], if_true), self.branch(tested, [fails(test)], if_false)]
+        self.here = self.point_after(ends)
 
     def visit_If(self, node):
         self.choice(node.test, node.body, node.orelse)
@@ -100,26 +143,40 @@ class Scope(ast.NodeVisitor):
         self.choice(node.test, [node.body], [node.orelse])
 
     def visit_Assert(self, node):
-        self.choice(node.test, [], [node.msg])
+        self.choice(node.test, [], [ast.Raise(node.msg, None)])
 
     def visit_BoolOp(self, node):
         goes_on = holds if isinstance(node.op, ast.And) else fails
+        ends = []
         with self.under():
             for value in node.values:
                 self.visit(value)
+                ends.append(self.here)
                 self.conditions = [*self.conditions, goes_on(value)]
+        self.here = self.point_after(ends)
 
     def visit_Match(self, node):
         self.visit(node.subject)
+        ends = []
         for case in node.cases:
             guard = f" {holds(case.guard)}" if case.guard else ""
+            condition = f"match {ast.unparse(node.subject)}: case {ast.unparse(case.pattern)}{guard}"
             self.block([case.pattern, case.guard])
-            self.branch([f"match {ast.unparse(node.subject)}: case {ast.unparse(case.pattern)}{guard}"], case.body)
+            tested = [self.here]
+            ends.append(self.branch(tested, [condition], case.body))
+            takes_all = isinstance(case.pattern, ast.MatchAs) and not case.pattern.pattern and not case.guard
+            self.here = self.point_after([] if takes_all else tested)
+        self.here = self.point_after([*ends, self.here])
 
     def loop(self, header, test, body, otherwise):
-        self.block([test])
-        self.branch([header], body)
-        self.branch([f"if `{header}` ended without a break"], otherwise)
+        top = self.point_after([self.here])
+        tested = [self.branch([top], [], [test])]
+        self.loops.append(Loop(top, []))
+        self.link([self.branch(tested, [header], body)], top)
+        breaks = self.loops.pop().breaks
+        is_endless = isinstance(test, ast.Constant) and test.value
+        end = self.branch([] if is_endless else tested, [f"if `{header}` ended without a break"], otherwise)
+        self.here = self.point_after([end, *breaks])
 
     def visit_While(self, node):
         self.loop(f"while {ast.unparse(node.test)}", node.test, node.body, node.orelse)
@@ -142,10 +199,21 @@ class Scope(ast.NodeVisitor):
     visit_SetComp = visit_DictComp = visit_GeneratorExp = visit_ListComp
 
     def visit_Try(self, node):
-        self.block(node.body)
-        for handler in node.handlers:
-            self.branch([catches(handler)], handler.body)
-        self.branch([f"if the `try` at line {node.lineno} raised nothing"], node.orelse)
-        self.branch([f"finally, whether or not the `try` at line {node.lineno} raised"], node.finalbody)
+        # Anything may raise, so every point that's added for the body leads to each handler.
+        first = len(self.graph)
+        body_end = self.branch([self.here], [], node.body)
+        raised = self.point_after(range(first, len(self.graph)))
+        ends = [self.branch([raised], [catches(handler)], handler.body) for handler in node.handlers]
+        ends.append(self.branch([body_end], [f"if the `try` at line {node.lineno} raised nothing"], node.orelse))
+        if not node.finalbody:
+            self.here = self.point_after(ends)
+            return
+
+        # The graph has one copy of a `finally`. So if that logs, the ways into it and out of it get mixed.
+        leaving, call_count = range(first, len(self.graph)), len(self.calls)
+        finally_start = len(self.graph)
+        self.branch(ends, [f"finally, whether or not the `try` at line {node.lineno} raised"], node.finalbody)
+        if len(self.calls) > call_count:
+            self.link(leaving, finally_start)
 
     visit_TryStar = visit_Try

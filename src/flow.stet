@@ -1,0 +1,37 @@
+// The order in which a function can write its messages.
+
+// A point in a function. It writes the statement at that position in the function's list, if any,
+// and then control goes on to one of the `next` steps.
+pub data Step { next: List<Size>, statement: Size? }
+
+// `next` can come with no other message between, and `later` only after some.
+pub type Order = never_after | later | next
+
+// Says how each of a function's statements can follow one of them in the same call. A silent
+// statement is one that wouldn't be seen in the log, so it doesn't come between any others.
+pub fn orders_after(steps: [Step], first: Size, is_silent: [Bool]) -> List<Order> {
+  start = steps.first_where(step => step.statement == first) else panic("a statement has a step")
+  var orders = List.filled(is_silent.size, Order.never_after)
+  visit(steps, start, statement => {
+    orders[statement] = :later
+    true
+  })
+
+  visit(steps, start, statement => {
+    orders[statement] = :next
+    is_silent[statement]
+  })
+
+  orders
+}
+
+// Calls `goes_past` once with each statement that can be reached after `start`.
+fn visit(steps: [Step], start: Step, goes_past: fn(Size) -> Bool) {
+  var pending = copy start.next, is_seen = List.filled(steps.size, false)
+  while pending.pop() is some(at) {
+    if is_seen[at] { continue }
+    is_seen[at] = true
+    if steps[at].statement is some(statement) and not goes_past(statement) { continue }
+    pending.extend(steps[at].next)
+  }
+}

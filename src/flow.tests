@@ -1,0 +1,69 @@
+import ./extractor { Extractor }
+
+// For each statement, its message and then those that can follow it. Those that can come next are
+// in capitals. Debug messages are silent.
+fn orders(body: Str) -> Text {
+  source = "def f():\n " + body.replace("\n", "\n ")
+  function = Extractor.extract(source).functions[0]
+  is_silent = function.statements.map(statement => statement.level == :debug)
+  var rows = List<Text>()
+  for first, statement in function.statements {
+    var row = "{statement.template.lead}:"
+    for at, order in orders_after(function.steps, first, is_silent) {
+      name = function.statements[at].template.lead
+      match order {
+        :next => row.add(name.upper_ascii())
+        :later => row.add(name)
+        :never_after => {}
+      }
+    }
+
+    rows.push(row)
+  }
+
+  rows.join(" ")
+}
+
+test "statements follow one another, and a silent one doesn't come between" {
+  expect orders("info('a'); info('b'); info('c')") == "a:Bc b:C c:"
+  expect orders("info('a'); debug('b'); info('c')") == "a:BC b:C c:"
+  expect orders(`info('a\nb'); info('c')`) == "a:Bc b:C c:"
+}
+
+test "the branches of a choice exclude each other" {
+  expect orders("info('a')\nif x: info('b')\nelse: info('c')\ninfo('d')") == "a:BCd b:D c:D d:"
+  expect orders("info('a')\nx and info('b')\ninfo('c')") == "a:BC b:C c:"
+  expect orders("info('a')\nmatch x:\n case 1: info('b')\n case _: info('c')\ninfo('d')")
+    == "a:BCd b:D c:D d:"
+}
+
+test "nothing follows a return or a raise" {
+  expect orders("if x: info('a'); return\nif y: info('b'); raise E\ninfo('c')") == "a: b: c:"
+}
+
+test "a loop repeats, until a break" {
+  source = `
+    for x in xs:
+        info('a')
+        if p: info('b'); continue
+        if q: info('c'); break
+        info('d')
+    info('e')
+    `
+  expect orders(source) == "a:aBCDe b:AbcdE c:E d:AbcdE e:"
+  expect orders("while True:\n info('a')\n if x: info('b'); break\ninfo('c')") == "a:ABc b:C c:"
+}
+
+test "a handler can follow any part of its try, and a finally anything" {
+  source = `
+    try: info('a'); info('b')
+    except E: info('c'); raise
+    else: info('d')
+    finally: info('e')
+    `
+  expect orders(source) == "a:BCdE b:CDE c:E d:E e:"
+}
+
+test "a handler that raises doesn't reach what's after the finally" {
+  expect orders("try: f()\nexcept E: info('a'); raise\nfinally: g()\ninfo('b')") == "a: b:"
+}
