@@ -1,15 +1,20 @@
 // All of an application's logging statements, and the search for those that fit a message.
-import ./extractor { Module, Statement }
+import ./extractor { Function, Module, Statement }
+import ./flow { Order }
 import ./header { Reading }
 import ./index { Index }
+import ./level { Level }
 import ./template { Recovered, reproduces }
 
 pub data SourceFile { name: Text, module: Module }
 
-// A statement, and where it is.
-pub data Site { file: Text, statement: Statement }
+// A function's position in the catalog, and a statement's in that function.
+pub data Place { function: Size, statement: Size }
 
-pub type Catalog { sites: List<Site>, index: Index }
+// A statement, and where it is.
+pub data Site { file: Text, place: Place, statement: Statement }
+
+pub type Catalog { functions: List<Function>, sites: List<Site>, index: Index }
 
 // A statement whose template fits a message.
 pub type Match {
@@ -25,14 +30,19 @@ fn Match.of(site: Site, message: [u8]) -> Match? {
 }
 
 pub fn Catalog.new(files: [SourceFile]) -> Catalog {
-  var sites = List<Site>()
+  var functions = List<Function>(), sites = List<Site>()
   for file in files {
     for function in file.module.functions {
-      for statement in function.statements { sites.push(Site { file: file.name, statement }) }
+      for position, statement in function.statements {
+        place = Place { function: functions.size, statement: position }
+        sites.push(Site { file: file.name, place, statement })
+      }
+
+      functions.push(function)
     }
   }
 
-  Catalog { index: Index(sites.map(site => site.statement.template)), sites }
+  Catalog { index: Index(sites.map(site => site.statement.template)), functions, sites }
 }
 
 fn is_plausible(statement: Statement, reading: Reading) -> Bool {
@@ -54,8 +64,20 @@ fn first_match(site: Site, line: [u8], readings: [Reading]) -> Match? {
   none
 }
 
-// Returns every statement that could have written the line.
+// Returns every statement that could have written the line, in the order of their places.
 pub fn Catalog.matches(self, line: [u8]) -> List<Match> {
   readings = header.readings(line)
   @index.lookup(line).filter_map(position => first_match(@sites[position], line, readings))
+}
+
+// Says how each statement of the same function can follow the one at this place, in a log that
+// shows nothing below the `quietest` level.
+pub fn Catalog.orders_after(self, place: Place, quietest: Level) -> List<Order> {
+  function = @functions[place.function]
+  is_silent = function.statements.map(statement => {
+    is_off = statement.level is some(level) and Int(level) < Int(quietest)
+    is_off or not index.is_searchable(statement.template)
+  })
+
+  flow.orders_after(function.steps, place.statement, is_silent)
 }

@@ -74,6 +74,24 @@ test "equally good candidates are all shown" with scenarios {
   })
 }
 
+test "a neighboring line chooses, and is named" with scenarios {
+  with_tool(() => {
+    expect run_command("app", input: "Failed: late\nHeld\n") == printed(`
+      1 | Failed: late
+          wires.py:3 in send
+            template  "Failed: {reason}"
+            value     reason = "late"
+            order     fits with line 2 of the log
+          less likely: cards/charge.py:2 in charge
+      2 | Held
+          wires.py:6 in send
+            template  "Held"
+            when      for check in checks
+            when      if not check.passes()
+      `)
+  })
+}
+
 test "a log's bytes can't control the terminal or end a value's quotes" with scenarios {
   with_tool(() => {
     input = concat([`Failed: "é\`, [0x1b, 0xff, 0x0d], "."])

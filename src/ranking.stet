@@ -1,13 +1,16 @@
 // Decides, for each line of a log, which of the statements that fit it are the best candidates.
 import ./catalog { Catalog, Match }
 import ./index
+import ./level { Level }
+import ./neighbors { Neighbor, Neighborhood, Support }
 
 // How good a candidate is. Greater is better, and an earlier field outweighs the later ones.
-pub data Rank { wording: Int }
+pub data Rank { is_close: Bool, unbroken: Int, in_order: Int, wording: Int }
 
 pub Rank is Ordered
 
-pub data Candidate { found: Match, rank: Rank }
+// `neighbors` has the numbers of the nearest lines that support it, if there was a choice to make.
+pub data Candidate { found: Match, rank: Rank, neighbors: List<Int> }
 
 // What's known about one line of the log.
 pub type Finding {
@@ -42,13 +45,74 @@ fn Finding.new(line: [u8], take candidates: List<Candidate>) -> Finding {
   }
 }
 
+fn wording(found: Match) -> Int { index.wording(found.site.statement.template) }
+
+// The least wording that's close to the best. Neighbors only choose among close candidates, so that
+// they can't make "Failed {reason}" win over a template that spells out the whole line.
+fn close_wording(matches: [Match]) -> Int {
+  best = matches.map(wording).max() else return 0
+  (best * 3).ceil_div(4)
+}
+
+// The quietest level that the log surely shows. A quieter statement's absence means nothing.
+fn quietest_level(matches: [List<Match>]) -> Level {
+  var quietest = Level.critical
+  for fitting in matches {
+    levels = fitting.map(found => found.site.statement.level else Level.critical)
+    if levels.max_by(level => Int(level)) is some(loudest) and Int(loudest) < Int(quietest) {
+      quietest = loudest
+    }
+  }
+
+  quietest
+}
+
+fn neighbors_of(matches: [List<Match>]) -> List<Neighbor> {
+  var found = List<Neighbor>()
+  for at, fitting in matches {
+    least = close_wording(fitting)
+    places = fitting.filter_map(each => if wording(each) >= least { each.site.place } else { none })
+    if not places.is_empty() { found.push(Neighbor { line_number: at + 1, places }) }
+  }
+
+  found
+}
+
+fn ranked(
+  take fitting: List<Match>,
+  line_number: Int,
+  edit around: Neighborhood,
+) -> List<Candidate> {
+  from fitting
+
+  least = close_wording(fitting)
+  has_choice = fitting.count(found => wording(found) >= least) > 1
+  var candidates = List<Candidate>()
+  for found in take fitting {
+    is_close = wording(found) >= least
+    Support { unbroken, in_order, lines } = if has_choice and is_close {
+      around.support(line_number, found.site.place)
+    } else {
+      Support {}
+    }
+
+    rank = Rank { is_close, unbroken, in_order, wording: wording(found) }
+    candidates.push(Candidate { found, rank, neighbors: lines })
+  }
+
+  candidates
+}
+
 pub fn explain(catalog: Catalog, lines: [List<u8>]) -> List<Finding> {
   // Every line appears once, in its original order.
   claim result.size == lines.size and every at in 0..lines.size { result[at].line == lines[at] }
 
-  lines.map(line => {
-    Finding(line, catalog.matches(line).map(found => {
-      Candidate { rank: Rank { wording: index.wording(found.site.statement.template) }, found }
-    }))
-  })
+  matches = lines.map(line => catalog.matches(line))
+  var around = Neighborhood(catalog, neighbors_of(matches), quietest_level(matches))
+  var findings = List<Finding>()
+  for at, fitting in take matches {
+    findings.push(Finding(lines[at], ranked(fitting, at + 1, edit around)))
+  }
+
+  findings
 }

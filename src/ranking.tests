@@ -23,3 +23,93 @@ test "equally good candidates are all chosen" {
     """
   expect chosen(source, ["Sent 7"]) == [[1, 3]]
 }
+
+const twins = `
+  def wire():
+      log.info("Wire begins")
+      log.error("Timed out")
+      log.info("Wire ends")
+  def card():
+      log.info("Card begins")
+      log.error("Timed out")
+      log.info("Card ends")
+  def other(): log.info("Tick")
+  `
+
+test "a line before or after chooses between functions" {
+  expect chosen(twins, ["Card begins", "Timed out"]) == [[6], [7]]
+  expect chosen(twins, ["Timed out", "Wire ends"]) == [[3], [4]]
+  expect chosen(twins, ["Wire begins", "Timed out", "Card begins", "Timed out"])
+    == [[2], [3], [6], [7]]
+}
+
+test "a neighbor on the wrong side chooses nothing" {
+  expect chosen(twins, ["Wire ends", "Timed out", "Card begins"]) == [[4], [3, 7], [6]]
+}
+
+test "neighbors that disagree leave a tie" {
+  expect chosen(twins, ["Wire begins", "Timed out", "Card ends"]) == [[2], [3, 7], [8]]
+}
+
+test "a neighbor that has been answered doesn't count again" {
+  expect chosen(twins, ["Wire begins", "Timed out", "Timed out"]) == [[2], [3], [3, 7]]
+}
+
+test "a neighbor counts from twenty lines away, not counting those that match nothing" {
+  var log: List<Str> = ["Wire begins"]
+  log.grow_by(100, "  a line of a traceback")
+  log.grow_by(19, "Tick")
+  expect chosen(twins, log + ["Timed out"]).last() == [3]
+  expect chosen(twins, log + ["Tick", "Timed out"]).last() == [3, 7]
+}
+
+test "order chooses between statements of one function" {
+  source = `
+    for batch in batches:
+        log.info("Debit")
+        log.info("Posted")
+        log.info("Credit")
+        log.info("Posted")
+    `
+  expect chosen(source, ["Posted", "Debit", "Posted", "Credit", "Posted"])
+    == [[5], [2], [3], [4], [5]]
+}
+
+test "a statement that's switched off isn't missed" {
+  source = `
+    def a(): log.info("Begin"); log.debug("Detail"); log.info("End")
+    def b(): log.info("Begin"); log.info("End")
+    def c(): log.debug("Tick")
+    `
+  expect chosen(source, ["Begin", "End"]) == [[1, 2], [1, 2]]
+  expect chosen(source, ["Tick", "Begin", "End"]) == [[3], [2], [2]]
+}
+
+test "neighbors outweigh slightly better wording, but not much better" {
+  source = `
+    def a(): log.info("Begin"); log.info("Transfer failed: %s", why)
+    def b(): log.info("Transfer failed: no %s", what)
+    def c(): log.info("Transfer failed: the account is frozen")
+    `
+  expect chosen(source, ["Transfer failed: no funds"]) == [[2]]
+  expect chosen(source, ["Begin", "Transfer failed: no funds"]) == [[1], [1]]
+  expect chosen(source, ["Begin", "Transfer failed: the account is frozen"]) == [[1], [3]]
+}
+
+table Message | text: Str {
+  begin       | "Begin"
+  step        | "Step"
+  end         | "End"
+}
+
+test "nothing can choose between two copies of a function" (
+  body: List<Message>,
+  log: List<Message>,
+) {
+  calls = body.map(message => "log.info('{message.text}'); ").join("")
+  source = "def a(): {calls}pass\ndef b(): {calls}pass"
+  for at, best in chosen(source, log.map(message => message.text)) {
+    expect best.count(line => line == 1) == best.count(line => line == 2)
+    expect best.is_empty() == not body.has(log[at])
+  }
+}

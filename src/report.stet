@@ -46,6 +46,11 @@ fn candidate_text(candidate: Candidate) -> Text {
     text.add("      when      {escaped(condition)}\n")
   }
 
+  if not candidate.neighbors.is_empty() {
+    numbers = candidate.neighbors.map(number => "line {number}").join(" and ")
+    text.add("      order     fits with {numbers} of the log\n")
+  }
+
   text
 }
 
