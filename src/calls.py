@@ -2,7 +2,7 @@
 
 import ast
 
-from shapes import Hole, joined, shapes_of, with_braces, with_percents
+from shapes import has_text, joined, with_braces, with_percents
 from stet import Level
 
 LEVELS = {
@@ -38,14 +38,15 @@ def level_of(call):
     return LEVELS.get(name)
 
 
-def message_shapes(call):
+def message_shapes(call, shapes_of):
+    """`shapes_of` gives the shapes of an expression where the call is."""
     name, arguments = last_name(call.func), call.args
     keywords = {keyword.arg: keyword.value for keyword in call.keywords}
     if name == "print":
-        return printed_shapes(arguments, keywords.get("sep"))
+        return printed_shapes(arguments, keywords.get("sep"), shapes_of)
 
     # Logger.log takes a level first, and an application's own `log` often doesn't.
-    if name == "log" and len(arguments) > 1 and is_all_holes(shapes_of(arguments[0])):
+    if name == "log" and len(arguments) > 1 and may_be_level(shapes_of(arguments[0])):
         arguments = arguments[1:]
     if "msg" in keywords:
         arguments = [keywords["msg"]]
@@ -54,8 +55,8 @@ def message_shapes(call):
     return [formatted(shape, arguments[1:], call.keywords) for shape in shapes_of(arguments[0])]
 
 
-def is_all_holes(shapes):
-    return all(isinstance(piece, Hole) for shape in shapes for piece in shape)
+def may_be_level(shapes):
+    return not has_text(shapes) or any(shape in ((name,), (name.upper(),)) for shape in shapes for name in LEVELS)
 
 
 def formatted(shape, arguments, keywords):
@@ -67,7 +68,7 @@ def formatted(shape, arguments, keywords):
     return with_braces(shape, arguments, keywords)  # As loguru does.
 
 
-def printed_shapes(arguments, separator):
+def printed_shapes(arguments, separator, shapes_of):
     is_default = separator is None or isinstance(separator, ast.Constant) and separator.value is None
     between = [(" ",)] if is_default else shapes_of(separator)
     return joined([shapes for argument in arguments for shapes in (between, shapes_of(argument))][1:])

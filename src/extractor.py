@@ -28,7 +28,8 @@ def function_of(scope):
     statements, steps = [], [Step(list(following), None) for following in scope.graph]
     for call, conditions, before, after in scope.calls:
         # Each form of the message is a path through the call, with a step for each of its lines.
-        for lines in [line_templates(shape) for shape in calls.message_shapes(call)] or [[]]:
+        shapes = calls.message_shapes(call, scope.variables.at(before))
+        for lines in [line_templates(shape) for shape in shapes] or [[]]:
             previous = before
             for template in lines:
                 steps[previous].next.append(len(steps))

@@ -144,3 +144,47 @@ test "an expression can be a condition" {
 test "the conditions around a function's definition aren't those of its calls" {
   expect conditions("if a:\n  def f(): log.info('m')\n  g = lambda: log.info('m')") == ["", ""]
 }
+
+test "a message in a variable has the forms that can reach the call" {
+  source = `
+    def f(x):
+        message = f"Paid {x}"
+        log.info(message)
+        message: str = "Held"
+        if x:
+            message += " for %s"
+        log.info(message, x)
+    `
+  expect templates(source).sorted() == ["Held", `Held for {x}`, `Paid {x}`]
+  expect templates(`log.info("On" if x else "Off")`) == ["On", "Off"]
+  expect templates(`level = "INFO"; log.log(level, "On")`) == ["On"]
+}
+
+test "a module's constant is used unless something hides it" {
+  source = `
+    TEXT = "Paid %s"
+    class C:
+        TEXT = "Unseen"
+        def used(self): log.info(TEXT, x)
+    def parameter(TEXT): log.info(TEXT)
+    def looped():
+        for TEXT in texts: log.info(TEXT)
+    def caught():
+        try: f()
+        except E as TEXT: log.info(TEXT)
+    `
+  expect templates(source) == [`{TEXT}`, `{TEXT}`, `{TEXT}`, `Paid {x}`]
+}
+
+test "a value that may come from elsewhere is a blank" {
+  expect templates("S = 'a'\ndef f(): log.info('In ' + S)\ndef g(): global S; S = h()")
+    == ["In a", `In {S}`]
+  expect templates("s = 'a'\nfor x in xs: s += 'b'\nlog.info('In ' + s)").sorted()
+    == ["In a", "In ab", `In {s}b`]
+}
+
+test "a message with too many forms keeps their common start" {
+  options = List.filled_by(60, n => "if x: s += ' {n}'\n").join("")
+  found = templates("s = f'Paid \{a} by'\n{options}log.info(s)")
+  expect 1 <= found.size <= 32 and found.all(each => each.starts_with(`Paid {a} by`))
+}

@@ -5,6 +5,7 @@ from contextlib import contextmanager
 from typing import NamedTuple
 
 import calls
+from variables import Variables
 
 
 class LoggingCall(NamedTuple):
@@ -14,6 +15,14 @@ class LoggingCall(NamedTuple):
     conditions: list[str]
     before: int
     after: int
+
+
+class Binding(NamedTuple):
+    """A name is given a value, which is worked out at the point `before`. It's None if it isn't known."""
+
+    name: str
+    value: ast.expr | None
+    before: int
 
 
 class Loop(NamedTuple):
@@ -42,9 +51,10 @@ def catches(handler):
 
 def scopes_of(tree):
     """Returns the module's scope, and then those of its classes and functions."""
-    scopes = [Scope(tree.body, [])]
+    scopes = [Scope(tree.body, [], None)]
     for scope in scopes:  # The list grows as they're found.
         scope.block(scope.body)
+        scope.variables = Variables(scope, scope.parent and scope.parent.variables)
         scopes.extend(scope.children)
     return scopes
 
@@ -52,9 +62,13 @@ def scopes_of(tree):
 class Scope(ast.NodeVisitor):
     """The body of a module, a class, a function or a lambda, without the bodies that are inside it."""
 
-    def __init__(self, body, names):
+    def __init__(self, body, names, parent, is_class=False):
         self.body = body
         self.names = names
+        self.parent = parent
+        self.is_class = is_class
+        self.bindings = {}  # By their points.
+        self.shared_names = set()  # Those that an inner scope declares global or nonlocal.
         self.children = []
         self.calls = []
         self.conditions = []  # Those around the code that's being visited, from the outermost.
@@ -116,19 +130,71 @@ class Scope(ast.NodeVisitor):
             self.link([self.here], self.loops[-1].top)
         self.here = self.point_after([])
 
+    def bind(self, name, value=None):
+        before, self.here = self.here, self.point_after([self.here])
+        self.bindings[self.here] = Binding(name, value, before)
+
+    def visit_Name(self, node):
+        if not isinstance(node.ctx, ast.Load):
+            self.bind(node.id)
+
+    def visit_Assign(self, node):
+        self.visit(node.value)
+        match node.targets:
+            case [ast.Name(id=name)]:
+                self.bind(name, node.value)
+            case targets:
+                self.block(targets)
+
+    def visit_AnnAssign(self, node):
+        if node.value:
+            self.visit(ast.Assign([node.target], node.value))
+
+    def visit_AugAssign(self, node):
+        match node.target:
+            case ast.Name(id=name):
+                self.visit(ast.Assign([node.target], ast.BinOp(ast.Name(name, ast.Load()), node.op, node.value)))
+            case _:
+                self.generic_visit(node)
+
+    def visit_alias(self, node):
+        self.bind(node.asname or node.name)
+
+    def visit_MatchAs(self, node):
+        if node.name:
+            self.bind(node.name)
+        self.generic_visit(node)
+
+    visit_MatchStar = visit_ExceptHandler = visit_MatchAs
+
+    def visit_Global(self, node):
+        outer = self.parent
+        while outer:
+            outer.shared_names.update(node.names)
+            outer = outer.parent
+
+    visit_Nonlocal = visit_Global
+
+    def add_function(self, name, parameters, body):
+        self.visit(parameters)
+        function = Scope(body, [*self.names, name], self)
+        for node in ast.walk(parameters):
+            if isinstance(node, ast.arg):
+                function.bind(node.arg)
+        self.children.append(function)
+
     def visit_FunctionDef(self, node):
-        self.block([*node.decorator_list, node.args])
-        self.children.append(Scope(node.body, [*self.names, node.name]))
+        self.block(node.decorator_list)
+        self.add_function(node.name, node.args, node.body)
 
     visit_AsyncFunctionDef = visit_FunctionDef
 
     def visit_ClassDef(self, node):
         self.block(node.decorator_list)
-        self.children.append(Scope(node.body, [*self.names, node.name]))
+        self.children.append(Scope(node.body, [*self.names, node.name], self, is_class=True))
 
     def visit_Lambda(self, node):
-        self.visit(node.args)
-        self.children.append(Scope([node.body], [*self.names, "<lambda>"]))
+        self.add_function("<lambda>", node.args, [node.body])
 
     def choice(self, test, if_true, if_false):
         self.visit(test)
@@ -203,7 +269,7 @@ class Scope(ast.NodeVisitor):
         first = len(self.graph)
         body_end = self.branch([self.here], [], node.body)
         raised = self.point_after(range(first, len(self.graph)))
-        ends = [self.branch([raised], [catches(handler)], handler.body) for handler in node.handlers]
+        ends = [self.branch([raised], [catches(handler)], [handler]) for handler in node.handlers]
         ends.append(self.branch([body_end], [f"if the `try` at line {node.lineno} raised nothing"], node.orelse))
         if not node.finalbody:
             self.here = self.point_after(ends)

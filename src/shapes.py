@@ -5,6 +5,7 @@ A shape is a tuple of pieces. Each piece is fixed text, as a str, or a Hole.
 
 import ast
 import itertools
+import os.path
 import re
 import string
 from typing import NamedTuple
@@ -14,6 +15,8 @@ from stet import Blank, Kind, Template
 PERCENT = re.compile(
     r"%(?:\((?P<key>[^)]*)\))?(?P<layout>[-+ #0]*(?:\*|\d+)?(?:\.(?:\*|\d*))?)[hlL]?(?P<type>[diuoxXeEfFgGcrsa%])"
 )
+
+MAX_SHAPES = 32  # Each optional part of a message doubles its shapes.
 
 
 class Hole(NamedTuple):
@@ -29,31 +32,59 @@ def has_text(shapes):
     return any(isinstance(piece, str) for shape in shapes for piece in shape)
 
 
-def shapes_of(expression):
-    """Returns every shape that the expression can have. What can't be worked out is a hole."""
+def shapes_of(expression, variable):
+    """Returns every shape that the expression can have. What can't be worked out is a hole.
+
+    `variable` gives the shapes of a name.
+    """
+
+    def inner(part):
+        return shapes_of(part, variable)
+
     match expression:
         case ast.Constant(value=str(text)):
             return [(text,)]
         case ast.JoinedStr(values=parts):
             return [tuple(part.value if isinstance(part, ast.Constant) else unknown(part.value)[0] for part in parts)]
+        case ast.Name(id=name):
+            shapes = variable(name)
+        case ast.IfExp():
+            shapes = few(inner(expression.body) + inner(expression.orelse), "the rest")
         case ast.BinOp(op=ast.Add()):
-            shapes = joined([shapes_of(expression.left), shapes_of(expression.right)])
+            shapes = joined([inner(expression.left), inner(expression.right)])
         case ast.BinOp(op=ast.Mod(), right=ast.Tuple(elts=arguments)):
-            shapes = [with_percents(shape, arguments) for shape in shapes_of(expression.left)]
+            shapes = [with_percents(shape, arguments) for shape in inner(expression.left)]
         case ast.BinOp(op=ast.Mod(), right=operand):
-            shapes = [with_percent_operand(shape, operand) for shape in shapes_of(expression.left)]
+            shapes = [with_percent_operand(shape, operand) for shape in inner(expression.left)]
         case ast.Call(func=ast.Attribute(attr="format", value=text)):
-            shapes = [with_braces(shape, expression.args, expression.keywords) for shape in shapes_of(text)]
+            shapes = [with_braces(shape, expression.args, expression.keywords) for shape in inner(text)]
         case ast.Call(func=ast.Name(id="_" | "gettext"), args=[text]):
-            shapes = shapes_of(text)
+            shapes = inner(text)
         case _:
             shapes = []
     return shapes if has_text(shapes) else [unknown(expression)]
 
 
+def few(shapes, name):
+    """Drops repeats. If there are still too many, one stands for them all: their common start, and a hole."""
+    shapes = list(dict.fromkeys(map(merged, shapes)))
+    if len(shapes) <= MAX_SHAPES:
+        return shapes
+    start = []
+    for pieces in zip(*shapes):
+        if len(set(pieces)) > 1:
+            start.append(os.path.commonprefix([piece if isinstance(piece, str) else "" for piece in pieces]))
+            break
+        start.append(pieces[0])
+    return [(*start, Hole(name))]
+
+
 def joined(parts):
     """Returns the shapes of several strings end to end, given the shapes of each."""
-    return [tuple(itertools.chain(*choice)) for choice in itertools.product(*parts)]
+    shapes = [()]
+    for part in parts:
+        shapes = few([left + right for left in shapes for right in part], "the rest")
+    return shapes
 
 
 def merged(shape):
