@@ -3,7 +3,7 @@
 import ast
 
 from shapes import has_text, joined, with_braces, with_percents
-from stet import Level
+from stet import Level, Logger
 
 LEVELS = {
     "debug": Level.debug,
@@ -36,6 +36,24 @@ def level_of(call):
     if name == "log" and len(call.args) > 1 and last_name(call.args[0]).isupper():
         name = last_name(call.args[0]).lower()
     return LEVELS.get(name)
+
+
+def logger_of(call, value_of):
+    """`value_of` gives the expression that a name holds where the call is, or None."""
+    receiver = call.func.value if isinstance(call.func, ast.Attribute) else None
+    if isinstance(receiver, ast.Name):
+        if receiver.id == "logging":
+            return Logger.named("root")
+        receiver = value_of(receiver.id)
+    if isinstance(receiver, ast.Call) and last_name(receiver.func) == "getLogger" and not receiver.keywords:
+        match receiver.args:
+            case []:
+                return Logger.named("root")
+            case [ast.Name(id="__name__")]:
+                return Logger.of_module
+            case [ast.Constant(value=str(name))] if name.isprintable():
+                return Logger.named(name or "root")
+    return Logger.unknown
 
 
 def message_shapes(call, shapes_of):

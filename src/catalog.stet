@@ -1,5 +1,5 @@
 // All of an application's logging statements, and the search for those that fit a message.
-import ./extractor { Function, Module, Statement }
+import ./extractor { Function, Logger, Module, Statement }
 import ./flow { Order }
 import ./header { Reading }
 import ./index { Index }
@@ -12,21 +12,49 @@ pub data SourceFile { name: Text, module: Module }
 pub data Place { function: Size, statement: Size }
 
 // A statement, and where it is.
-pub data Site { file: Text, place: Place, statement: Statement }
+pub data Site { file: Text, place: Place, logger: Text?, statement: Statement }
 
-pub type Catalog { functions: List<Function>, sites: List<Site>, index: Index }
+pub type Catalog {
+  functions: List<Function>,
+  sites: List<Site>,
+  index: Index,
+  loggers: Set<List<u8>>,
+}
 
 // A statement whose template fits a message.
 pub type Match {
   pub readonly site: read Site,
   pub readonly message: [u8],
   pub readonly recovered: Recovered,
+  pub readonly is_logger_named: Bool,  // The line's header names the statement's logger.
 }
   // Putting the recovered values into the template reproduces the message exactly.
   claim reproduces(@site.statement.template, @recovered.values, @message)
 
-fn Match.of(site: Site, message: [u8]) -> Match? {
-  Match { site, message, recovered: try site.statement.template.recover(message) }
+fn Match.of(site: Site, line: [u8], reading: Reading) -> Match? {
+  from site, line
+
+  message = line[reading.start..]
+  recovered = try site.statement.template.recover(message)
+  is_logger_named = site.logger is some(own)
+    and reading.logger is some(named)
+    and (is_tail(own, named) or is_tail(named, own))
+  Match { site, message, recovered, is_logger_named }
+}
+
+// The folder that was given may be above or below the one that Python imports from, so a module's
+// name may have more leading parts than the log shows, or fewer.
+fn is_tail(part: [u8], name: [u8]) -> Bool {
+  name.strip_suffix(part) is some(head) and (head.is_empty() or head.ends_with("."))
+}
+
+fn logger_name(file: Str, logger: Logger) -> Text? {
+  match logger {
+    :unknown => none
+    :named(name) => name
+    :of_module if file == "__init__.py" => none
+    :of_module => file.trim_suffix(".py").trim_suffix("/__init__").replace("/", ".")
+  }
 }
 
 pub fn Catalog.new(files: [SourceFile]) -> Catalog {
@@ -35,14 +63,22 @@ pub fn Catalog.new(files: [SourceFile]) -> Catalog {
     for function in file.module.functions {
       for position, statement in function.statements {
         place = Place { function: functions.size, statement: position }
-        sites.push(Site { file: file.name, place, statement })
+        logger = logger_name(file.name, statement.logger)
+        sites.push(Site { file: file.name, place, logger, statement })
       }
 
       functions.push(function)
     }
   }
 
-  Catalog { index: Index(sites.map(site => site.statement.template)), functions, sites }
+  var loggers = Set<List<u8>>()
+  loggers.add("root".bytes)
+  loggers.add("__main__".bytes)
+  for site in sites {
+    if site.logger is some(name) { loggers.add(header.last_part(name)) }
+  }
+
+  Catalog { index: Index(sites.map(site => site.statement.template)), functions, sites, loggers }
 }
 
 fn is_plausible(statement: Statement, reading: Reading) -> Bool {
@@ -58,7 +94,7 @@ fn first_match(site: Site, line: [u8], readings: [Reading]) -> Match? {
 
   for reading in readings {
     if not is_plausible(site.statement, reading) { continue }
-    if Match.of(site, line[reading.start..]) is some(found) { return found }
+    if Match.of(site, line, reading) is some(found) { return found }
   }
 
   none
@@ -66,7 +102,7 @@ fn first_match(site: Site, line: [u8], readings: [Reading]) -> Match? {
 
 // Returns every statement that could have written the line, in the order of their places.
 pub fn Catalog.matches(self, line: [u8]) -> List<Match> {
-  readings = header.readings(line)
+  readings = header.readings(line, @loggers)
   @index.lookup(line).filter_map(position => first_match(@sites[position], line, readings))
 }
 

@@ -3,6 +3,7 @@
 import ast
 import sys
 import warnings
+from functools import partial
 
 import calls
 from scopes import scopes_of
@@ -28,6 +29,7 @@ def function_of(scope):
     statements, steps = [], [Step(list(following), None) for following in scope.graph]
     for call, conditions, before, after in scope.calls:
         # Each form of the message is a path through the call, with a step for each of its lines.
+        level, logger = calls.level_of(call), calls.logger_of(call, partial(scope.variables.only_value, point=before))
         shapes = calls.message_shapes(call, scope.variables.at(before))
         for lines in [line_templates(shape) for shape in shapes] or [[]]:
             previous = before
@@ -35,6 +37,6 @@ def function_of(scope):
                 steps[previous].next.append(len(steps))
                 previous = len(steps)
                 steps.append(Step([], len(statements)))
-                statements.append(Statement(call.lineno, scope.name, calls.level_of(call), template, conditions))
+                statements.append(Statement(call.lineno, scope.name, level, logger, template, conditions))
             steps[previous].next.append(after)
     return Function(statements, steps)

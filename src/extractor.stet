@@ -4,12 +4,16 @@ import ./flow { Step }
 import ./level { Level }
 import ./template { Template }
 
+// The name of the logger that a call uses. `of_module` is `getLogger(__name__)`.
+pub type Logger = unknown | of_module | named(Text)
+
 // One form of one line that a logging call can write. A call whose message has several forms, or
 // several lines, has a Statement for each.
 pub data Statement {
   line: Int,
   function: Text,  // Such as Ledger.post, or <module>.
   level: Level?,   // None if the call doesn't say, or works it out as it runs.
+  logger: Logger,
   template: Template,
   conditions: List<Text>,  // Those around the call in its function, from the outermost.
 }

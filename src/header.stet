@@ -7,6 +7,7 @@ import ./level { Level }
 // One way to read a line.
 pub data Reading {
   start: Int,            // Where the message begins.
+  logger: [u8]? = none,  // The application's logger that's named outside the message.
   level: Level? = none,  // The level that's named outside the message.
 
   // The message begins in what's almost surely the header. A template that begins with a word
@@ -25,6 +26,8 @@ const calendar_words: List<Text> = [
   "Mon", "Tue", "Wed", "Thu", "Fri", "Sat", "Sun", "AM", "PM", "UTC", "GMT",
 ]
 
+const worker_names: List<Text> = ["MainThread", "MainProcess", "Thread-", "ThreadPoolExecutor-"]
+
 const numeric_bytes = ascii_set("0123456789-+:.,/TZ")
 
 // How sure it is that a field is part of the header. A plain word only is if a later field says so.
@@ -36,22 +39,31 @@ type Header {
   certain_end: Int = 0,
   likely_end: Int = 0,
   has_time: Bool = false,
+  logger: (Int, Int)? = none,   // Where its name starts and ends.
   level: (Level, Int)? = none,  // With where its field ends.
 }
 
-// Returns the ways to read a line, from the likeliest.
-pub fn readings(line: [u8]) -> List<Reading> {
-  header = Header.scan(line)
+// Returns the ways to read a line, from the likeliest. `loggers` has the last part of the name of
+// each of the application's loggers.
+pub fn readings(line: [u8], loggers: Set<List<u8>>) -> List<Reading> {
+  from line
+
+  header = Header.scan(line, loggers)
   later = header.starts.filter(start => start >= header.likely_end)
   earlier = header.starts.filter(start => start < header.likely_end).reversed()
   (later + earlier).map(start => Reading {
     start,
+    logger: if header.logger is some((first, end)) and end <= start {
+      line[first..end]
+    } else {
+      none
+    },
     level: if header.level is some((named, end)) and end <= start { named } else { none },
     overlaps_header: start < header.certain_end,
   })
 }
 
-fn Header.scan(line: [u8]) -> Header {
+fn Header.scan(line: [u8], loggers: Set<List<u8>>) -> Header {
   var header = Header {}, at = 0, plain_words = 0
   while at < min(line.size, max_header_bytes) {
     end = field_end(line, at)
@@ -60,7 +72,8 @@ fn Header.scan(line: [u8]) -> Header {
     field = line[at..end]
     next = separators_end(line, end)
     has_mark = not line[end..next].trim().is_empty()
-    certainty = header.take_field(field, end, has_mark)
+    certainty =
+      header.take_logger(field, at, has_mark, loggers) else header.take_field(field, end, has_mark)
     at = next
 
     if certainty == :plain_word or (plain_words > 0 and certainty == :possible) {
@@ -79,6 +92,31 @@ fn Header.scan(line: [u8]) -> Header {
   header
 }
 
+pub fn last_part(name: [u8]) -> [u8] {
+  (first, last) = name.cut_last('.')
+  last else first
+}
+
+// Notes the first logger's name. One such as "payments" could as well be the message's first word.
+fn Header.take_logger(
+  edit self,
+  field: [u8],
+  start: Int,
+  has_mark: Bool,
+  loggers: Set<List<u8>>,
+) -> Certainty? {
+  margin = if field.starts_with("[") and field.ends_with("]") { 1 } else { 0 }
+  name = field[margin..field.size - margin]
+  if @logger is not none or not loggers.has(last_part(name)) { return none }
+
+  has_begun = @has_time or @level is not none
+  if not has_begun and not has_mark { return none }
+
+  @logger = (start + margin, start + margin + name.size)
+  is_unmistakable = name.has('.') or name == "root" or name == "__main__"
+  if has_begun and is_unmistakable { :certain } else { :likely }
+}
+
 // Notes the first time and the first level. `has_mark` says that a `:`, `|` or `-` follows.
 fn Header.take_field(edit self, field: [u8], end: Int, has_mark: Bool) -> Certainty {
   is_bracketed = field.starts_with("[") or field.starts_with("(")
@@ -92,6 +130,7 @@ fn Header.take_field(edit self, field: [u8], end: Int, has_mark: Bool) -> Certai
 
   if is_first_time { return :certain }
   if field.ends_with("]") or (has_mark and field.has('.') and not is_numeric) { return :likely }
+  if @has_time and worker_names.any(name => field.starts_with(name)) { return :likely }
 
   is_calendar = @level is none and calendar_words.any(word => word.bytes == field)
   is_marked = has_mark or is_bracketed or field.has('.') or field.has('=')

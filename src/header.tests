@@ -7,6 +7,7 @@ const source = `
   log.info("%s: balance low", account)
   log.info("  retrying")
   print("ERROR: disk", disk, "full")
+  logging.getLogger("bank.wires").info("Ready")
   `
 
 // Each statement that fits the line, as its line in the source and its values.
@@ -22,6 +23,10 @@ const headers: List<Text> = [
   "",
   "INFO ",
   "INFO:bank.wires:",
+  "INFO:root:",
+  "2027-01-08 03:00:01,123 INFO bank.wires ",
+  "2027-01-08 03:00:01,123 INFO MainThread wires ",
+  "2027-01-08 03:00:01,123 - INFO - [bank.wires] - ",
   "2027-01-08 03:00:01,123 ",
   "2027-01-08 03:00:01,123 INFO     ",
   "2027-01-08 03:00:01,123 - wires - INFO - ",
@@ -49,7 +54,8 @@ test "a message may begin with what looks like a field" {
   expect fits("ERROR: disk sda full") == ["6:sda"]
 }
 
-test "a blank doesn't swallow the time or the level" {
+test "a blank doesn't swallow the time, the level or the logger" {
+  expect fits("INFO bank.wires: balance low").is_empty()
   expect fits("03:00:01 INFO logged in").is_empty()
   expect fits("[03:00:01] [INFO] done").is_empty()
   expect fits("03:00:01 INFO: balance low").is_empty()
@@ -65,7 +71,7 @@ test "a statement can't have written a line of another level" {
 }
 
 test "no reading cuts a word, which would hide it from the index" (line: List<u8>) {
-  for reading in readings(line) {
+  for reading in readings(line, Set()) {
     start = reading.start
     expect start == 0
       or start == line.size

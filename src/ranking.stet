@@ -1,5 +1,5 @@
 // Decides, for each line of a log, which of the statements that fit it are the best candidates.
-import ./catalog { Catalog, Match }
+import ./catalog { Catalog, Match, Place }
 import ./index
 import ./level { Level }
 import ./neighbors { Neighbor, Neighborhood, Support }
@@ -47,11 +47,17 @@ fn Finding.new(line: [u8], take candidates: List<Candidate>) -> Finding {
 
 fn wording(found: Match) -> Int { index.wording(found.site.statement.template) }
 
-// The least wording that's close to the best. Neighbors only choose among close candidates, so that
-// they can't make "Failed {reason}" win over a template that spells out the whole line.
-fn close_wording(matches: [Match]) -> Int {
-  best = matches.map(wording).max() else return 0
-  (best * 3).ceil_div(4)
+// Says which matches are close to the best. Neighbors only choose among those, so that they can't
+// make "Failed {reason}" win over a template that spells out the whole line, or overrule a header
+// that names the logger.
+fn closeness(matches: [Match]) -> List<Bool> {
+  best = matches.map(wording).max() else return []
+  least = (best * 3).ceil_div(4)
+  has_named = matches.any(found => found.is_logger_named and wording(found) >= least)
+  matches.map(found => {
+    is_other_logger = has_named and found.site.logger is not none and not found.is_logger_named
+    wording(found) >= least and not is_other_logger
+  })
 }
 
 // The quietest level that the log surely shows. A quieter statement's absence means nothing.
@@ -70,8 +76,11 @@ fn quietest_level(matches: [List<Match>]) -> Level {
 fn neighbors_of(matches: [List<Match>]) -> List<Neighbor> {
   var found = List<Neighbor>()
   for at, fitting in matches {
-    least = close_wording(fitting)
-    places = fitting.filter_map(each => if wording(each) >= least { each.site.place } else { none })
+    var places = List<Place>()
+    for position, is_close in closeness(fitting) {
+      if is_close { places.push(fitting[position].site.place) }
+    }
+
     if not places.is_empty() { found.push(Neighbor { line_number: at + 1, places }) }
   }
 
@@ -85,11 +94,11 @@ fn ranked(
 ) -> List<Candidate> {
   from fitting
 
-  least = close_wording(fitting)
-  has_choice = fitting.count(found => wording(found) >= least) > 1
+  close = closeness(fitting)
+  has_choice = close.count(is_close => is_close) > 1
   var candidates = List<Candidate>()
-  for found in take fitting {
-    is_close = wording(found) >= least
+  for at, found in take fitting {
+    is_close = close[at]
     Support { unbroken, in_order, lines } = if has_choice and is_close {
       around.support(line_number, found.site.place)
     } else {

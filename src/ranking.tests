@@ -113,3 +113,23 @@ test "nothing can choose between two copies of a function" (
     expect best.is_empty() == not body.has(log[at])
   }
 }
+
+test "a logger that the header names outweighs neighbors" {
+  source = `
+    log = logging.getLogger(__name__)
+    def a(): log.info("Begin"); log.info("End")
+    def b(): logging.getLogger("audit").info("End")
+    def c(): logging.info("End")
+    `
+  expect chosen(source, ["INFO:bank.app:Begin", "INFO:audit:End"]) == [[2], [3]]
+  expect chosen(source, ["INFO:bank.app:End", "INFO:root:End", "INFO:other:End"])
+    == [[2], [4], [2, 3, 4]]
+}
+
+test "a logger that isn't known may be the one that's named" {
+  source = `
+    def a(): logging.getLogger("audit").info("End")
+    def b(log): log.info("End")
+    `
+  expect chosen(source, ["INFO:audit:End"]) == [[1, 2]]
+}

@@ -33,6 +33,13 @@ class Variables:
             shapes.extend([(Hole(name),)] if assignment is None else owner.assigned_shapes(assignment))
         return few([shape if has_text([shape]) else (Hole(name),) for shape in shapes], name)
 
+    def only_value(self, name, point):
+        """Returns the expression that the name holds at this point, or None if that isn't certain."""
+        match self.assignments(name, point):
+            case [(owner, int(assignment))]:
+                return owner.scope.bindings[assignment].value
+        return None
+
     def assigned_shapes(self, point):
         if point not in self.known:
             name, value, before = self.scope.bindings[point]
