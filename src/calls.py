@@ -45,8 +45,12 @@ def logger_of(call, value_of):
         if receiver.id == "logging":
             return Logger.named("root")
         receiver = value_of(receiver.id)
-    if isinstance(receiver, ast.Call) and last_name(receiver.func) == "getLogger" and not receiver.keywords:
-        match receiver.args:
+    return logger_made_by(receiver)
+
+
+def logger_made_by(expression):
+    if isinstance(expression, ast.Call) and last_name(expression.func) == "getLogger" and not expression.keywords:
+        match expression.args:
             case []:
                 return Logger.named("root")
             case [ast.Name(id="__name__")]:

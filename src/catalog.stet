@@ -57,6 +57,26 @@ fn logger_name(file: Str, logger: Logger) -> Text? {
   }
 }
 
+// The words that a logger's name may end in. A package's name is one, for `getLogger(__package__)`.
+fn logger_words(files: [SourceFile]) -> Set<List<u8>> {
+  var words = Set<List<u8>>()
+  words.add("root".bytes)
+  words.add("__main__".bytes)
+  for file in files {
+    if file.name.cut_last('/') is (folders, some(_)) {
+      for folder in folders.split('/') {
+        if not folder.is_empty() { words.add(folder.bytes) }
+      }
+    }
+
+    for logger in file.module.loggers {
+      if logger_name(file.name, logger) is some(name) { words.add(header.last_part(name)) }
+    }
+  }
+
+  words
+}
+
 pub fn Catalog.new(files: [SourceFile]) -> Catalog {
   var functions = List<Function>(), sites = List<Site>()
   for file in files {
@@ -71,13 +91,7 @@ pub fn Catalog.new(files: [SourceFile]) -> Catalog {
     }
   }
 
-  var loggers = Set<List<u8>>()
-  loggers.add("root".bytes)
-  loggers.add("__main__".bytes)
-  for site in sites {
-    if site.logger is some(name) { loggers.add(header.last_part(name)) }
-  }
-
+  loggers = logger_words(files)
   Catalog { index: Index(sites.map(site => site.statement.template)), functions, sites, loggers }
 }
 

@@ -16,7 +16,9 @@ sys.setrecursionlimit(10_000)  # A long chain of `elif` or `+` is a deep tree.
 
 def extract(source):
     try:
-        return Module([function_of(scope) for scope in scopes_of(ast.parse(source)) if scope.calls])
+        scopes = scopes_of(ast.parse(source))
+        loggers = [logger for scope in scopes for logger in scope.loggers]
+        return Module([function_of(scope) for scope in scopes if scope.calls], loggers)
     except SyntaxError as error:
         raise Unparsable(f"line {error.lineno}: {error.msg}" if error.lineno else error.msg) from None
     except ValueError as error:

@@ -21,7 +21,8 @@ pub data Statement {
 // The body of a function, or of a class or a module.
 pub data Function { statements: List<Statement>, steps: List<Step> }
 
-pub data Module { functions: List<Function> }
+// `loggers` has those that the module makes, which other modules may import and use.
+pub data Module { functions: List<Function>, loggers: List<Logger> }
 pub data Unparsable { reason: Text }
 
 pub port Extractor {

@@ -23,6 +23,7 @@ fn with_tool(scene: fn()) {
     ("app/.venv/other.py", cards),
     ("app/env/site-packages/other.py", cards),
     ("app/notes.txt", cards),
+    ("app/logs.py", `log = logging.getLogger("payments")`),
     ("mixed/good.py", `log.info("Fine")`),
     ("mixed/old.py", "x = (\n"),
     ("empty/notes.txt", ""),
@@ -89,6 +90,17 @@ test "a neighboring line chooses, and is named" with scenarios {
             when      for check in checks
             when      if not check.passes()
       `)
+  })
+}
+
+test "a header can name a package, or a logger that another module made" with scenarios {
+  with_tool(() => {
+    for name in ["payments", "cards"] {
+      output = run_command("app", input: "03:00:01 WARNING {name} Held").stdout
+      expect output.contains("wires.py:6 in send")
+    }
+
+    expect run_command("app", input: "03:00:01 WARNING not Held").stdout.contains("no match")
   })
 }
 

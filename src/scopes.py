@@ -71,6 +71,7 @@ class Scope(ast.NodeVisitor):
         self.shared_names = set()  # Those that an inner scope declares global or nonlocal.
         self.children = []
         self.calls = []
+        self.loggers = []
         self.conditions = []  # Those around the code that's being visited, from the outermost.
         self.graph = [[]]  # For each point in the code, the points that can come next.
         self.here = 0
@@ -110,6 +111,8 @@ class Scope(ast.NodeVisitor):
 
     def visit_Call(self, node):
         self.generic_visit(node)
+        if calls.last_name(node.func) == "getLogger":
+            self.loggers.append(calls.logger_made_by(node))
         if calls.is_logging(node):
             before, self.here = self.here, self.point_after([])
             self.calls.append(LoggingCall(node, self.conditions, before, self.here))
