@@ -24,6 +24,7 @@ fn with_tool(scene: fn()) {
     ("app/env/site-packages/other.py", cards),
     ("app/notes.txt", cards),
     ("app/logs.py", `log = logging.getLogger("payments")`),
+    ("vague.py", `print(a, "in", b)`),
     ("mixed/good.py", `log.info("Fine")`),
     ("mixed/old.py", "x = (\n"),
     ("empty/notes.txt", ""),
@@ -101,6 +102,20 @@ test "a header can name a package, or a logger that another module made" with sc
     }
 
     expect run_command("app", input: "03:00:01 WARNING not Held").stdout.contains("no match")
+  })
+}
+
+test "a match that may mislead has a caution" with scenarios {
+  with_tool(() => {
+    expect run_command("vague.py", input: "x in y in z") == printed(`
+      1 | x in y in z
+          vague.py:1 in <module>
+            template  "{a} in {b}"
+            value     a = "x"
+            value     b = "y in z"
+            caution   the template has so few fixed words that it may fit by chance
+            caution   the message can be split into values in more than one way
+      `)
   })
 }
 

@@ -1,7 +1,9 @@
 // Words what was found for the operator. Each line of the log starts at the margin, and all that's
 // said about it is indented.
 import ./catalog { Site }
+import ./index
 import ./ranking { Candidate, Finding }
+import ./template { Template }
 
 // Anyone may have chosen what's in a log, so nothing in it gets to control the terminal. Each byte
 // of a control character or of broken UTF-8 is written as \xNN.
@@ -30,12 +32,21 @@ fn location(site: Site) -> Text {
   escaped("{site.file}:{site.statement.line} in {site.statement.function}")
 }
 
+// A template such as "{a} in {b}" fits many lines that it didn't write.
+fn is_vague(template: Template) -> Bool {
+  template.lead.is_blank() and index.wording(template) < 5 and not template.blanks.is_empty()
+}
+
 fn candidate_text(candidate: Candidate) -> Text {
   found = candidate.found
   template = found.site.statement.template
   var text = "    {location(found.site)}\n      template  {quoted(template.display())}\n"
   for at, blank in template.blanks {
     text.add("      value     {escaped(blank.name)} = {quoted(found.recovered.values[at])}\n")
+  }
+
+  if is_vague(template) {
+    text.add("      caution   the template has so few fixed words that it may fit by chance\n")
   }
 
   if found.recovered.is_ambiguous {
