@@ -1,6 +1,6 @@
 """The Python side of extractor.stet."""
 
-import ast
+import gc
 import sys
 import warnings
 from functools import partial
@@ -11,12 +11,13 @@ from shapes import line_templates
 from stet import Function, Module, Statement, Step, Unparsable
 
 warnings.simplefilter("ignore")  # The parser would warn about the application's style.
+gc.set_threshold(100_000)  # By default, a third of the parser's time goes on looking for cycles.
 sys.setrecursionlimit(10_000)  # A long chain of `elif` or `+` is a deep tree.
 
 
 def extract(source):
     try:
-        scopes = scopes_of(ast.parse(source))
+        scopes = scopes_of(source)
         loggers = [logger for scope in scopes for logger in scope.loggers]
         return Module([function_of(scope) for scope in scopes if scope.calls], loggers)
     except SyntaxError as error:

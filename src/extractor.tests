@@ -188,3 +188,8 @@ test "a message with too many forms keeps their common start" {
   found = templates("s = f'Paid \{a} by'\n{options}log.info(s)")
   expect 1 <= found.size <= 32 and found.all(each => each.starts_with(`Paid {a} by`))
 }
+
+test "a call is found wherever it is in a function, whatever ends the lines" {
+  source = "def f():\n @wrap(info('a'))\n def g(): pass\ndef h():\n x = 1\n return [\n  warn('b')]"
+  expect templates(source.replace("\n", each("\n", "\r\n", "\r"))) == ["a", "b"]
+}

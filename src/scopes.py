@@ -1,11 +1,16 @@
 """Walks each function of a module, and finds its logging calls, the conditions around them and their order."""
 
 import ast
+import bisect
+import re
 from contextlib import contextmanager
 from typing import NamedTuple
 
 import calls
 from variables import Variables
+
+# A function that has none of these words neither logs nor changes another scope's variables.
+WORDS_THAT_MATTER = re.compile("|".join([*calls.LEVELS, "log", "print", "getLogger", "global", "nonlocal"]).encode())
 
 
 class LoggingCall(NamedTuple):
@@ -49,13 +54,20 @@ def catches(handler):
     return f"except{caught}" + (f" as {handler.name}" if handler.name else "")
 
 
-def scopes_of(tree):
-    """Returns the module's scope, and then those of its classes and functions."""
-    scopes = [Scope(tree.body, [], None)]
+def scopes_of(source):
+    """Returns the module's scope, and then those of its classes and functions that may matter."""
+    lines = [number for number, line in enumerate(source.splitlines(), 1) if WORDS_THAT_MATTER.search(line)]
+
+    def may_matter(scope):
+        # A decorator is above the line that its statement has.
+        first = min(node.lineno for node in [scope.body[0], *getattr(scope.body[0], "decorator_list", [])])
+        return bisect.bisect_left(lines, first) < bisect.bisect_right(lines, scope.body[-1].end_lineno)
+
+    scopes = [Scope(ast.parse(source).body, [], None)]
     for scope in scopes:  # The list grows as they're found.
         scope.block(scope.body)
         scope.variables = Variables(scope, scope.parent and scope.parent.variables)
-        scopes.extend(scope.children)
+        scopes.extend(filter(may_matter, scope.children))
     return scopes
 
 
