@@ -23,12 +23,12 @@ table Side | step: Int {
   later    | 1
 }
 
-pub type Neighborhood {
-  catalog: read Catalog,
-  lines: List<Neighbor>,
-  quietest: Level,
-  orders: Map<Place, List<Order>>,  // Those that have been worked out so far.
-}
+// Going one way from a line, how many of the lines that its function may have written fit one
+// after another. The first that doesn't fit belongs to another call, and so may all beyond it.
+data Run { unbroken: Int = 0, in_order: Int = 0 }
+
+// `earlier` and `later` have a Run for each place of each line.
+pub type Neighborhood { lines: List<Neighbor>, earlier: List<List<Run>>, later: List<List<Run>> }
 
 // Statements below the `quietest` level are taken to be switched off.
 pub fn Neighborhood.new(
@@ -36,44 +36,75 @@ pub fn Neighborhood.new(
   take lines: List<Neighbor>,
   quietest: Level,
 ) -> Neighborhood {
-  Neighborhood { catalog, lines, quietest, orders: Map() }
-}
-
-// Returns the support for one line's having come from this place.
-pub fn Neighborhood.support(edit self, line_number: Int, place: Place) -> Support {
-  center = @lines.partition_point(line => line.line_number < line_number)
-  var support = Support {}
-  for side in Side.all { @follow(center, place, side, edit support) }
-  support
-}
-
-// Follows one call of the function away from the center, until a line of that function is out of
-// order. That line belongs to another call, and so may all that are beyond it.
-fn Neighborhood.follow(edit self, center: Int, place: Place, side: Side, edit support: Support) {
-  var reached: List<Place> = [place], unbroken: List<Place> = [place], is_nearest = true
-  for distance in 1..=reach {
-    line = @lines.get(center + side.step * distance) else return
-    line_number = line.line_number
-    places = copy in_function(line.places, place.function)
-    if places.is_empty() { continue }
-
-    reached = places.filter(far => reached.any(near => @order(near, far, side) != :never_after))
-    unbroken = places.filter(far => unbroken.any(near => @order(near, far, side) == :next))
-    if reached.is_empty() { return }
-
-    support.in_order += weight(distance)
-    if not unbroken.is_empty() { support.unbroken += weight(distance) }
-    if is_nearest { support.lines.push(line_number) }
-    is_nearest = false
+  var orders = Map<Place, List<Order>>()
+  for line in lines {
+    for place in line.places {
+      if not orders.has(place) { orders[place] = catalog.orders_after(place, quietest) }
+    }
   }
+
+  Neighborhood { earlier: runs(lines, orders, :earlier), later: runs(lines, orders, :later), lines }
 }
 
-fn in_function(places: [Place], function: Size) -> [Place] {
-  rest = places[places.partition_point(place => place.function < function)..]
-  rest[..rest.partition_point(place => place.function == function)]
+// Returns where a function's places start and end among a line's.
+fn span_of(function: Size, line: Neighbor) -> (Int, Int) {
+  start = line.places.partition_point(place => place.function < function)
+  (start, line.places.partition_point(place => place.function <= function))
 }
 
-fn Neighborhood.order(edit self, near: Place, far: Place, side: Side) -> Order {
-  (first, second) = if side == :earlier { (far, near) } else { (near, far) }
-  @orders.get_or_insert_by(first, () => @catalog.orders_after(first, @quietest))[second.statement]
+// Returns the distance of the next line beyond `passed` that the function may have written.
+fn next_distance(lines: [Neighbor], center: Int, side: Side, function: Size, passed: Int) -> Int? {
+  for distance in passed + 1..=reach {
+    (start, end) = span_of(function, try lines.get(center + side.step * distance))
+    if start < end { return distance }
+  }
+
+  none
+}
+
+// Each run is one longer than a run of the next line on that side, so this starts at that end.
+fn runs(lines: [Neighbor], orders: Map<Place, List<Order>>, side: Side) -> List<List<Run>> {
+  var found = List.filled(lines.size, List<Run>())
+  for done in 0..lines.size {
+    center = if side == :earlier { done } else { lines.size - 1 - done }
+    found[center] = lines[center].places.map(near => {
+      var run = Run {}
+      distance = next_distance(lines, center, side, near.function, 0) else return run
+      beyond = center + side.step * distance
+      (start, end) = span_of(near.function, lines[beyond])
+      for at in start..end {
+        far = lines[beyond].places[at]
+        (first, second) = if side == :earlier { (far, near) } else { (near, far) }
+        order = (orders.get(first) else panic("every place has its orders"))[second.statement]
+        rest = found[beyond][at]
+        if order != :never_after { run.in_order = max(run.in_order, rest.in_order + 1) }
+        if order == :next { run.unbroken = max(run.unbroken, rest.unbroken + 1) }
+      }
+
+      run
+    })
+  }
+
+  found
+}
+
+// Returns the support for a line's having come from one of its close candidates.
+pub fn Neighborhood.support(self, line_number: Int, place: Place) -> Support {
+  center = @lines.partition_point(line => line.line_number < line_number)
+  at = @lines[center].places.find(place) else panic("it's one of the line's places")
+  var support = Support {}
+  for side in Side.all {
+    run = if side == :earlier { @earlier[center][at] } else { @later[center][at] }
+    var distance = 0
+    for count in 0..run.in_order {
+      distance = next_distance(@lines, center, side, place.function, distance) else break
+      support.in_order += weight(distance)
+      if count < run.unbroken { support.unbroken += weight(distance) }
+      if count == 0 {
+        support.lines.push(@lines[center + side.step * distance].line_number)
+      }
+    }
+  }
+
+  support
 }

@@ -87,11 +87,7 @@ fn neighbors_of(matches: [List<Match>]) -> List<Neighbor> {
   found
 }
 
-fn ranked(
-  take fitting: List<Match>,
-  line_number: Int,
-  edit around: Neighborhood,
-) -> List<Candidate> {
+fn ranked(take fitting: List<Match>, line_number: Int, around: Neighborhood) -> List<Candidate> {
   from fitting
 
   close = closeness(fitting)
@@ -117,10 +113,10 @@ pub fn explain(catalog: Catalog, lines: [List<u8>]) -> List<Finding> {
   claim result.size == lines.size and every at in 0..lines.size { result[at].line == lines[at] }
 
   matches = lines.map(line => catalog.matches(line))
-  var around = Neighborhood(catalog, neighbors_of(matches), quietest_level(matches))
+  around = Neighborhood(catalog, neighbors_of(matches), quietest_level(matches))
   var findings = List<Finding>()
   for at, fitting in take matches {
-    findings.push(Finding(lines[at], ranked(fitting, at + 1, edit around)))
+    findings.push(Finding(lines[at], ranked(fitting, at + 1, around)))
   }
 
   findings
