@@ -10,8 +10,8 @@ pub data Neighbor { line_number: Int, places: List<Place> }
 // How many lines are looked at on each side. Other functions and threads write lines in between.
 const reach = 20
 
-// `unbroken` weighs the neighbors that fit with no message missing, and `in_order` all that fit.
-// `lines` has the number of the nearest on each side.
+// `unbroken` weighs the neighbors that fit with no message missing, and if there are none,
+// `in_order` weighs those that fit anyway. `lines` has the number of the nearest on each side.
 pub data Support { unbroken: Int = 0, in_order: Int = 0, lines: List<Int> = [] }
 
 // A line's weight is more than that of all the lines beyond it on both sides. So the nearest lines
@@ -106,5 +106,7 @@ pub fn Neighborhood.support(self, line_number: Int, place: Place) -> Support {
     }
   }
 
+  // Next to lines that fit exactly, those that need a message to be missing are too weak to count.
+  if support.unbroken > 0 { support.in_order = 0 }
   support
 }

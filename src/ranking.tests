@@ -133,3 +133,12 @@ test "a logger that isn't known may be the one that's named" {
     `
   expect chosen(source, ["INFO:audit:End"]) == [[1, 2]]
 }
+
+test "a line that needs a message to be missing counts only if no neighbor fits exactly" {
+  source = `
+    def a(): info("Begin"); info("Step"); info("Lost"); info("End")
+    def b(): info("Begin"); info("Step")
+    `
+  expect chosen(source, ["Step", "End"])[0] == [1]
+  expect chosen(source, ["Begin", "Step", "End"])[1] == [1, 2]
+}
