@@ -71,11 +71,32 @@ test "a statement can't have written a line of another level" {
 }
 
 test "no reading cuts a word, which would hide it from the index" (line: List<u8>) {
-  for reading in readings(line, Set()) {
+  check_readings(line)
+}
+
+table Piece | text: Str {
+  time      | "03:00:01"
+  level     | "INFO"
+  logger    | "root"
+  word      | "é"
+  space     | " "
+  padding   | "                                                                      "
+  colon     | ":"
+  dash      | "-"
+  open      | "["
+  close     | "]"
+}
+
+test "nor does one of a line that's made of a header's pieces" (pieces: List<Piece>) {
+  check_readings(pieces.map(piece => piece.text).join(""))
+}
+
+fn check_readings(line: [u8]) {
+  found = readings(line, Set.of([copy "root".bytes]))
+  expect found.any(reading => reading.start == 0)
+  for reading in found {
     start = reading.start
-    expect start == 0
-      or start == line.size
-      or not index.is_word_byte(line[start - 1])
-      or not index.is_word_byte(line[start])
+    is_edge = start == 0 or start == line.size
+    expect is_edge or not index.is_word_byte(line[start - 1]) or not index.is_word_byte(line[start])
   }
 }
