@@ -1,4 +1,9 @@
 # Notes
+## Open questions
+- **Which log formats must it read?** The spec names none. It guesses at the usual headers, and takes the message to run to the end of the line. JSON lines and fields after the message aren't understood.
+- **What's a logging statement?** Here it's any call named `debug`, `info`, `warn`, `warning`, `error`, `exception`, `critical`, `fatal`, `log` or `print`, on any object. A wrapper with another name, such as `audit("…")`, and the text of a raised exception aren't searched.
+- **Do earlier exits count as conditions surrounding a message?** Here they don't. Only the branches, loops and handlers that enclose the call in its own function are shown.
+
 ## Rules that must always hold
 1. If I put the values that I'm shown into the template that I'm shown, I get the message exactly.
 2. If several statements are equally good candidates, I see them all.
@@ -6,3 +11,18 @@
 4. The index never hides a statement whose template fits the message.
 5. The location and the conditions that I'm shown are those of that statement.
 6. The application is only read. None of it is run or changed, and I'm told of any file that couldn't be read.
+
+## Other rules
+- It reads each .py file below the folder, except in hidden folders, site-packages, node_modules and linked folders. It understands the syntax of the Python that it was built with.
+- A message can be built with `%`, an f-string, `.format`, `+`, `_()` or a conditional expression, in the call or in a variable or constant of the same file. Anything else, such as an imported constant, is a blank.
+- A message with more than 32 forms keeps only their common start, followed by a blank.
+- Each line of a message is matched by itself. If a value has a line break in it, the lines that it makes may match nothing.
+- A template that has blanks but no fixed letter or digit, such as `"%s: %s"`, never matches. One that begins with a blank and has fewer than five bytes of them gets a caution.
+- A blank made by `%d`, `%f` or the like holds only the characters of a number. A value includes any padding or quotes that formatting gave it.
+- If a message can be split into values in several ways, each blank from the left takes as little as it can, and there's a caution.
+- A header is looked for in a line's first 300 bytes. A statement never matches a line whose header names another level.
+- A candidate is close if its fixed letters and digits come to at least three quarters of the best one's. If the header names the logger of a close candidate, those known to use other loggers aren't close.
+- Close candidates are ranked by the 20 matched lines on each side that could come from the same call of their function, with the nearest counting most. Lines that fit with no message missing come first, and others count only if there are none. More fixed wording breaks a tie.
+- A missing message is overlooked if its level is below all that the log shows. Lines aren't grouped by thread or request.
+- The best three of the candidates that lost are named as less likely, and the rest are counted.
+- Lines end with LF or CR LF, and a byte-order mark is dropped. Control characters other than tabs, and bytes that aren't UTF-8, are printed as `\xNN`.
