@@ -18,6 +18,7 @@
 - A message with more than 32 forms keeps only their common start, followed by a blank.
 - Each line of a message is matched by itself. If a value has a line break in it, the lines that it makes may match nothing.
 - A template that has blanks but no fixed letter or digit, such as `"%s: %s"`, never matches. One that begins with a blank and has fewer than five bytes of them gets a caution.
+- A template is shown with its own braces doubled. A blank whose expression has a brace is shown by its number, as `{value 2}`, and the expression is beside the second value.
 - A blank made by `%d`, `%f` or the like holds only the characters of a number. A value includes any padding or quotes that formatting gave it.
 - If a message can be split into values in several ways, each blank from the left takes as little as it can, and there's a caution.
 - A header is looked for in a line's first 300 bytes. A statement never matches a line whose header names another level.

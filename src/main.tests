@@ -25,6 +25,7 @@ fn with_tool(scene: fn()) {
     ("app/notes.txt", cards),
     ("app/logs.py", `log = logging.getLogger("payments")`),
     ("vague.py", `print(a, "in", b)`),
+    ("braces.py", `log.info("Held %s", {acct}); log.info("Held {acct}")`),
     ("mixed/good.py", `log.info("Fine")`),
     ("mixed/old.py", "x = (\n"),
     ("empty/notes.txt", ""),
@@ -115,6 +116,20 @@ test "a match that may mislead has a caution" with scenarios {
             value     b = "y in z"
             caution   the template has so few fixed words that it may fit by chance
             caution   the message can be split into values in more than one way
+      `)
+  })
+}
+
+test "a blank whose expression has braces isn't shown as fixed text" with scenarios {
+  with_tool(() => {
+    expect run_command("braces.py", input: "Held \{7}\nHeld \{acct}") == printed(`
+      1 | Held {7}
+          braces.py:1 in <module>
+            template  "Held {value 1}"
+            value     {acct} = "{7}"
+      2 | Held {acct}
+          braces.py:1 in <module>
+            template  "Held {{acct}}"
       `)
   })
 }

@@ -113,11 +113,20 @@ fn first_end(kind: Kind, can_end: [Bool], message: [u8], start: Int, earliest: I
   none
 }
 
-// Returns the template with each blank's name in braces. Its own braces are doubled.
+// Returns the template with each blank's label in braces. Its own braces are doubled.
 pub fn Template.display(self) -> Text {
   var text = double_braces(@lead)
-  for blank in @blanks { text.add("\{{blank.name}}{double_braces(blank.after)}") }
+  for at, blank in @blanks {
+    text.add("\{{blank.label(at + 1)}}{double_braces(blank.after)}")
+  }
+
   text
+}
+
+// A brace in a blank's name would read as fixed text, or as the end of the blank. So such a blank
+// goes by its number, which no Python expression can be mistaken for.
+fn Blank.label(self, number: Int) -> Text {
+  if @name.has('{') or @name.has('}') { "value {number}" } else { @name }
 }
 
 fn double_braces(text: Str) -> Text { text.replace("\{", "\{\{").replace("}", "}}") }

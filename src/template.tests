@@ -47,6 +47,12 @@ test "a template is displayed with its names in braces" {
   expect Template { lead: `{}` }.display() == `{{}}`
 }
 
+test "a blank whose name has a brace is displayed by its number" {
+  name: Text = each(`{acct}`, `row['}']`, `row['{']`)
+  template = Template { lead: "Held ", blanks: [Blank { name: "n", after: " " }, Blank { name }] }
+  expect template.display() == `Held {n} {value 2}`
+}
+
 // Few symbols, so that values and fixed text are often confused.
 table Symbol | text: Str {
   letter     | "x"
