@@ -4,20 +4,12 @@
 Each record knows its own line, message and arguments, so nothing here shares the program's ideas.
 """
 
-import ast
 import logging
-import os
 import random
 import re
-import subprocess
 
-FORMATS = [
-    "%(message)s",
-    logging.BASIC_FORMAT,
-    "%(asctime)s %(levelname)s %(name)s %(message)s",
-    "%(asctime)s - %(name)s - %(levelname)s - %(message)s",
-    "[%(asctime)s] %(levelname)-8s [%(threadName)s] %(message)s",
-]
+from reports import FORMATS, explain
+
 CALLS = [
     'log.info("{word} for %s", value())',
     'log.info(f"{word} for {{value()}}")',
@@ -48,13 +40,11 @@ def write_block(rng, source, conditions, around):
 
 
 def run_application(rng):
-    """Writes app.py and runs it. Returns its log's records, and the conditions around each of its calls."""
+    """Makes an application and runs it. Returns its source, its log's records and the conditions around each of its calls."""
     source, conditions = ["import logging", "log = logging.getLogger(__name__)"], {}
     for number in range(8):
         source.append(f"def job{number}():")
         write_block(rng, source, conditions, [])
-    with open("app.py", "w", encoding="utf-8") as file:
-        file.write("\n".join(source))
 
     records, handler = [], logging.Handler()
     handler.emit = records.append
@@ -63,33 +53,25 @@ def run_application(rng):
     exec("\n".join(source), names)
     for _ in range(60):
         names[f"job{rng.randrange(8)}"]()
-    return records, conditions
+    return "\n".join(source), records, conditions
 
 
 def check_line(record, report, conditions):
     """Checks all that's said of one line, and returns the source lines of its best candidates."""
-    best = []
-    for line, details in re.findall(r"^    app\.py:(\d+) in \w+\n((?:      .*\n)+)", report, re.MULTILINE):
-        template = ast.literal_eval(re.search(r"template  (.*)", details)[1])
-        values = iter(map(ast.literal_eval, re.findall(r"value     .*? = (.*)", details)))
-        assert re.sub(r"\{.*?\}", lambda _: next(values), template) == record.getMessage(), report
-        assert re.findall(r"when      (.*)", details) == conditions[int(line)], report
-        best.append(int(line))
-    is_less_likely = re.search(rf"less likely: (app\.py:{record.lineno} |\d+ more)", report)
+    for candidate in report.best:
+        assert candidate.message() == record.getMessage(), report
+        assert candidate.conditions == conditions[candidate.line], report
+    best = [candidate.line for candidate in report.best]
+    is_less_likely = re.search(rf"less likely: (app\.py:{record.lineno} |\d+ more)", report.text)
     assert best and (record.lineno in best or is_less_likely), report
     return best
 
 
 total = among_best = alone = 0
 for seed in range(20):
-    records, conditions = run_application(random.Random(seed))
+    source, records, conditions = run_application(random.Random(seed))
     lines = [logging.Formatter(FORMATS[seed % len(FORMATS)]).format(record) for record in records]
-    run = subprocess.run(
-        [os.environ["PROGRAM"], "app.py"], input="\n".join(lines), stdout=subprocess.PIPE, encoding="utf-8", check=True
-    )
-    reports = re.findall(r"^(\d+) \| (.*)\n((?: .*\n)+)", run.stdout, re.MULTILINE)
-    assert [(int(number), line) for number, line, _ in reports] == list(enumerate(lines, 1))
-    for record, (_, _, report) in zip(records, reports):
+    for record, report in zip(records, explain(source, lines)):
         best = check_line(record, report, conditions)
         total += 1
         among_best += record.lineno in best
