@@ -146,7 +146,8 @@ def with_percents(shape, arguments):
 def with_percent_operand(shape, operand):
     """Returns the shape of `shape % operand`. If that fills several positions, the operand is a tuple."""
     conversions = [found for piece in merged(shape) if isinstance(piece, str) for found in PERCENT.finditer(piece)]
-    positions = sum(found["type"] != "%" and found["key"] is None for found in conversions)
+    positional = [found for found in conversions if found["type"] != "%" and found["key"] is None]
+    positions = sum(1 + found["layout"].count("*") for found in positional)
     return with_percents(shape, [ast.Starred(operand) if positions > 1 else operand])
 
 
@@ -176,7 +177,7 @@ def with_braces(shape, arguments, keywords):
             pieces.append(text)
             if field is not None:
                 pieces.append(Hole(field_name(field)))
-                for _ in range(spec.count("{}")):  # A field inside the spec takes an argument too.
+                for _ in re.findall(r"\{[}.\[:!]", spec):  # An unnamed field inside the spec takes an argument too.
                     next(positions)
     return tuple(pieces)
 

@@ -19,6 +19,7 @@ log.info("@ %f|%9.2f|%-9.2F|%e|%E|%g|%#G", cost, cost, cost, cost, cost, cost, c
 log.info("@ %*s|%-*.*f|%d", width, who, width, 2, cost, n)
 log.info("@ %*d|%s" % (width, n, who))
 log.info("@ %s|%d" % pair)
+log.info("@ %*s" % padded)
 log.info("@ %s|%s|%d", cost, *pair)
 log.info("@ %(who)s|%(n)5d|%(who)r", row)
 log.info("@ %(a)-9s|%(b).2f", {"b": cost, "a": who})
@@ -31,6 +32,7 @@ log.info("@ %s|%s|%s", {n}, {"k": who}, who + "}")
 log.info("@ {{{}}} }}{{ {{who}}".format(who))
 log.info("@ {1:>12}|{0:+.2f}|{k!r}|{2[0]}".format(cost, who, pair, k=n))
 log.info("@ {:{}.{}f}|{:^{w}}".format(cost, width, 2, who, w=width))
+log.info("@ {:{.real}}|{:{:d}}|{}".format(who, width, who, width, n))
 log.info("@ {who}|{n:5d}".format(**row))
 log.info(f"@ {{{who}}} }}{{ {{n}}")
 log.info(f"@ {who:>{width}}|{cost:9.2f}|{n=}|{who!r}|{ {n} }")
@@ -75,7 +77,8 @@ def is_spelling_of(shown, value):
 def check(values, log_format):
     source = "".join(f"def job{line}(): {call.replace('@', f'Step{line}x')}\n" for line, call in enumerate(CALLS, 1))
     source += "import logging\nlog = logging.getLogger(__name__)\n"
-    names = {"__name__": "app", "_": str, "width": 11, "row": values, "pair": (values["who"], values["n"]), **values}
+    names = {"__name__": "app", "_": str, "width": 11, "row": values, **values}
+    names |= {"pair": (values["who"], values["n"]), "padded": (11, values["who"])}
     exec(source, names)
 
     def written_by(line, with_format):
