@@ -75,6 +75,17 @@ test "a file is read in the encoding that it declares" {
   expect statements(source)[0].template.lead == `£5 \udc80`
 }
 
+test "half of a surrogate pair can be in a field's name" {
+  expect templates(`log.info("a %(\ud800)s", row)`) == [`a {\ud800}`]
+  expect templates(`log.info("a {\udc80}".format(**row))`) == [`a {\udc80}`]
+}
+
+test "a field's name can be worked out as the program runs, and its brace may have no partner" {
+  expect templates(`log.info(f"a %({key})s b {c}", row)`) == [`a {value 1} b {c}`]
+  expect templates(`log.info(f"a {{{key}}} b {c}".format(**row))`) == [`a {value 1} b {c}`]
+  expect templates(`log.info(("a {} b {" + end).format(c, d))`) == [`a {c}{the rest}`]
+}
+
 test "source that isn't Python is refused" {
   expect Extractor.extract("x = 1\nprint 'a'") fails Unparsable { .. }
   expect Extractor.extract([0xff, 0]) fails Unparsable { .. }

@@ -12,8 +12,11 @@ from typing import NamedTuple
 
 from stet import Blank, Kind, Template
 
+MARK = "\ud800"  # Stands for a hole while a shape is read as one string. No fixed text keeps a lone surrogate.
+
 PERCENT = re.compile(
-    r"%(?:\((?P<key>[^)]*)\))?(?P<layout>[-+ #0]*(?:\*|\d+)?(?:\.(?:\*|\d*))?)[hlL]?(?P<type>[diuoxXeEfFgGcrsa%])"
+    r"%(?:\((?P<key>(?:[^()]|\([^()]*\))*)\))?"
+    rf"(?P<layout>[-+ #0]*(?:\*|[\d{MARK}]+)?(?:\.(?:\*|[\d{MARK}]*))?)[hlL]?(?P<type>[diuoxXeEfFgGcrsa%])"
 )
 
 MAX_SHAPES = 32  # Each optional part of a message doubles its shapes.
@@ -120,32 +123,50 @@ def percent_kind(conversion):
     return Kind.number if conversion["type"] in "diueEfFgG" else Kind.anything
 
 
+def writable(text):
+    """A lone surrogate has no UTF-8, and standard error writes it with a backslash."""
+    return text.encode(errors="backslashreplace").decode()
+
+
+def marked(shape):
+    """Returns a shape as one string, and an iterator of its holes. A hole may be inside a field, as its width."""
+    text = "".join(MARK if isinstance(piece, Hole) else writable(piece) for piece in shape)
+    return text, (piece for piece in shape if isinstance(piece, Hole))
+
+
+def unmarked(text, holes):
+    """Returns the pieces of the next part of such a string."""
+    return [next(holes) if piece == MARK else piece for piece in re.split(f"({MARK})", text)]
+
+
+def field_text(text, holes):
+    """The same for a part that's inside a field. Each hole is spelled as an f-string would spell it."""
+    return re.sub(MARK, lambda _: f"{{{next(holes).name}}}", text)
+
+
 def with_percents(shape, arguments):
     """Returns the shape of `shape % arguments`."""
-    pieces, position = [], 0
-    for piece in merged(shape):
-        if isinstance(piece, Hole):
-            pieces.append(piece)
-            continue
-        done = 0
-        for conversion in PERCENT.finditer(piece):
-            pieces.append(piece[done : conversion.start()])
-            done = conversion.end()
-            if conversion["type"] == "%":
-                pieces.append("%")
-            elif conversion["key"] is not None:
-                pieces.append(Hole(entry_name(arguments, conversion["key"]), percent_kind(conversion)))
-            else:
-                position += conversion["layout"].count("*")  # A width or a precision of * takes an argument.
-                pieces.append(Hole(argument_name(arguments, position), percent_kind(conversion)))
-                position += 1
-        pieces.append(piece[done:])
-    return tuple(pieces)
+    text, holes = marked(shape)
+    pieces, position, done = [], 0, 0
+    for conversion in PERCENT.finditer(text):
+        pieces += unmarked(text[done : conversion.start()], holes)
+        done = conversion.end()
+        key = field_text(conversion["key"] or "", holes)
+        unmarked(conversion["layout"], holes)  # A width isn't written.
+        if conversion["type"] == "%":
+            pieces.append("%")
+        elif conversion["key"] is not None:
+            pieces.append(Hole(entry_name(arguments, key), percent_kind(conversion)))
+        else:
+            position += conversion["layout"].count("*")  # A width or a precision of * takes an argument.
+            pieces.append(Hole(argument_name(arguments, position), percent_kind(conversion)))
+            position += 1
+    return (*pieces, *unmarked(text[done:], holes))
 
 
 def with_percent_operand(shape, operand):
     """Returns the shape of `shape % operand`. If that fills several positions, the operand is a tuple."""
-    conversions = [found for piece in merged(shape) if isinstance(piece, str) for found in PERCENT.finditer(piece)]
+    conversions = PERCENT.finditer(marked(shape)[0])
     positional = [found for found in conversions if found["type"] != "%" and found["key"] is None]
     positions = sum(1 + found["layout"].count("*") for found in positional)
     return with_percents(shape, [ast.Starred(operand) if positions > 1 else operand])
@@ -164,21 +185,17 @@ def with_braces(shape, arguments, keywords):
             name = ast.unparse(named[first]) if first in named else first
         return name + field[len(first) :]
 
-    for piece in merged(shape):
-        if isinstance(piece, Hole):
-            pieces.append(piece)
-            continue
-        try:
-            fields = list(string.Formatter().parse(piece))
-        except ValueError:  # A brace has no partner in this piece, so nothing is known of what it makes.
-            pieces.append(Hole(repr(piece)))
-            continue
-        for text, field, spec, _ in fields:
-            pieces.append(text)
+    whole, holes = marked(shape)
+    try:
+        for text, field, spec, conversion in string.Formatter().parse(whole):
+            pieces += unmarked(text, holes)
             if field is not None:
-                pieces.append(Hole(field_name(field)))
+                pieces.append(Hole(field_name(field_text(field, holes))))
+                unmarked((conversion or "") + spec, holes)  # A width isn't written.
                 for _ in re.findall(r"\{[}.\[:!]", spec):  # An unnamed field inside the spec takes an argument too.
                     next(positions)
+    except ValueError:  # A brace has no partner, so nothing is known of what it makes.
+        pieces.append(Hole("the rest"))
     return tuple(pieces)
 
 
@@ -189,8 +206,7 @@ def line_templates(shape):
         if isinstance(piece, Hole):
             lines[-1].blanks.append(Blank(piece.name, piece.kind, ""))
             continue
-        # A lone surrogate has no UTF-8, and standard error writes it with a backslash.
-        first, *later = re.split(r"\r?\n", piece.encode(errors="backslashreplace").decode())
+        first, *later = re.split(r"\r?\n", writable(piece))
         if blanks := lines[-1].blanks:
             blanks[-1] = blanks[-1]._replace(after=first)
         else:

@@ -37,6 +37,10 @@ log.info("@ {who}|{n:5d}".format(**row))
 log.info(f"@ {{{who}}} }}{{ {{n}}")
 log.info(f"@ {who:>{width}}|{cost:9.2f}|{n=}|{who!r}|{ {n} }")
 log.info(f"@ {n} is 100%")
+log.info(f"@ %{width}s|{n}|%.{width}f", who, cost)
+log.info(("@ %-" + str(width) + "s|%d") % pair)
+log.info(f"@ {{:>{width}}}|{n}|{{}}".format(who, cost))
+log.info("@ %(count(*))d|%(who)s", {"count(*)": n, "who": who})
 log.info(f"@ {n}%% of %s", who)
 log.info("@ " + who + " and " + str(n))
 log.info("@ high for %s" if n > 0 else "@ low for %s", who)
