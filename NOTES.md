@@ -16,7 +16,7 @@
 - It reads each .py file below the folder, except in hidden folders, site-packages, node_modules and linked folders. It understands the syntax of the Python that it was built with.
 - A message can be built with `%`, an f-string, `.format`, `+`, `_()` or a conditional expression, in the call or in a variable or constant of the same file. Anything else, such as an imported constant, is a blank.
 - A message with more than 32 forms keeps only their common start, followed by a blank.
-- Each line of a message is matched by itself. If a value has a line break in it, the lines that it makes may match nothing.
+- Each line of a message is matched by itself, with any `end` that `print` gives it. A line that several calls wrote may match nothing. If a value has a line break in it, the lines that it makes may match nothing.
 - A template that has blanks but no fixed letter or digit, such as `"%s: %s"`, never matches. One that begins with a blank and has fewer than five bytes of them gets a caution.
 - A template is shown with its own braces doubled. A blank whose expression has a brace is shown by its number, as `{value 2}`, and the expression is beside the second value.
 - A blank made by `%d`, `%f` or the like holds only the characters of a number. A value includes any padding or quotes that formatting gave it.

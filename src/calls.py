@@ -1,8 +1,9 @@
 """Recognizes logging calls, and works out the shapes of their messages."""
 
 import ast
+import re
 
-from shapes import has_text, joined, with_braces, with_percents
+from shapes import has_text, joined, merged, with_braces, with_percents
 from stet import Level, Logger
 
 LEVELS = {
@@ -65,7 +66,7 @@ def message_shapes(call, shapes_of):
     name, arguments = last_name(call.func), call.args
     keywords = {keyword.arg: keyword.value for keyword in call.keywords}
     if name == "print":
-        return printed_shapes(arguments, keywords.get("sep"), shapes_of)
+        return printed_shapes(arguments, keywords, shapes_of)
 
     # Logger.log takes a level first, and an application's own `log` often doesn't.
     if name == "log" and len(arguments) > 1 and may_be_level(shapes_of(arguments[0])):
@@ -90,7 +91,22 @@ def formatted(shape, arguments, keywords):
     return with_braces(shape, arguments, keywords)  # As loguru does.
 
 
-def printed_shapes(arguments, separator, shapes_of):
-    is_default = separator is None or isinstance(separator, ast.Constant) and separator.value is None
-    between = [(" ",)] if is_default else shapes_of(separator)
-    return joined([shapes for argument in arguments for shapes in (between, shapes_of(argument))][1:])
+def printed_shapes(arguments, keywords, shapes_of):
+    def option(name, default):
+        match keywords.get(name):
+            case None | ast.Constant(value=None):
+                return [(default,)]
+            case given:
+                return shapes_of(given)
+
+    between = option("sep", " ")
+    parts = [shapes for argument in arguments for shapes in (between, shapes_of(argument))][1:]
+    return joined([*parts, [before_line_break(end) for end in option("end", "\n")]])
+
+
+def before_line_break(end):
+    """Returns what an `end` adds to the line. One that isn't known is taken for a line break."""
+    if not has_text([end]):
+        return ()
+    *start, last = merged(end)
+    return (*start, re.sub(r"\r?\n\Z", "", last) if isinstance(last, str) else last)

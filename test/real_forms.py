@@ -59,6 +59,10 @@ log.log(20, "@ %s", who)
 logging.error("@ %s", who)
 print("@", n, "for", who)
 print("@", who, n, sep=" | ")
+print("@", who, end=" is done\n")
+print("@", end="!\r\n")
+print("@", who, sep=None, end=None)
+print("@ for %s\n" % who, end="")
 print("@ %5d|%s" % (n, who), "@ again", sep="\n")
 """.strip().splitlines()
 
