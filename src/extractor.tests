@@ -171,6 +171,11 @@ test "a message in a variable has the forms that can reach the call" {
   expect templates(`level = "INFO"; log.log(level, "On")`) == ["On"]
 }
 
+test "a variable keeps its message past another logging call" {
+  expect templates(`text = "Held"; log.info("Begin"); log.info(text); log.error(text)`)
+    == ["Begin", "Held", "Held"]
+}
+
 test "a module's constant is used unless something hides it" {
   source = `
     TEXT = "Paid %s"

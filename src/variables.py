@@ -21,6 +21,8 @@ class Variables:
         for point, following in enumerate(self.scope.graph):
             for target in following:
                 sources[target].append(point)
+        for call in self.scope.calls:  # The graph leaves a gap for each call's messages.
+            sources[call.after].append(call.before)
         return sources
 
     def at(self, point):
