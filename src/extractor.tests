@@ -176,6 +176,10 @@ test "a variable keeps its message past another logging call" {
     == ["Begin", "Held", "Held"]
 }
 
+test "a finally can set the message on the way out of a loop" {
+  expect templates("s = 'a'\nwhile True:\n try: break\n finally: s = 'b'\nlog.info(s)") == ["b"]
+}
+
 test "a module's constant is used unless something hides it" {
   source = `
     TEXT = "Paid %s"

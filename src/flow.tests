@@ -67,3 +67,13 @@ test "a handler can follow any part of its try, and a finally anything" {
 test "a handler that raises doesn't reach what's after the finally" {
   expect orders("try: f()\nexcept E: info('a'); raise\nfinally: g()\ninfo('b')") == "a: b:"
 }
+
+test "a jump goes on its way after the finally" {
+  expect orders("while True:\n try: break\n finally: info('a')\ninfo('b')") == "a:AB b:"
+  expect orders("while True:\n try: continue\n finally: info('a')\n return") == "a:A"
+  expect orders("while True:\n try: info('a'); break\n finally: g()\ninfo('b')") == "a:B b:"
+}
+
+test "a jump in a finally overrides a return" {
+  expect orders("while True:\n try: info('a'); return\n finally: break\ninfo('b')") == "a:B b:"
+}

@@ -31,7 +31,9 @@ class Binding(NamedTuple):
 
 
 class Loop(NamedTuple):
-    top: int
+    """The points that jump to a loop's top, and out of it."""
+
+    continues: list[int]
     breaks: list[int]
 
 
@@ -142,7 +144,7 @@ class Scope(ast.NodeVisitor):
 
     def visit_Continue(self, node):
         if self.loops:
-            self.link([self.here], self.loops[-1].top)
+            self.loops[-1].continues.append(self.here)
         self.here = self.point_after([])
 
     def bind(self, name, value=None):
@@ -252,9 +254,10 @@ class Scope(ast.NodeVisitor):
     def loop(self, header, test, body, otherwise):
         top = self.point_after([self.here])
         tested = [self.branch([top], [], [test])]
-        self.loops.append(Loop(top, []))
-        self.link([self.branch(tested, [header], body)], top)
-        breaks = self.loops.pop().breaks
+        self.loops.append(Loop([], []))
+        body_end = self.branch(tested, [header], body)
+        continues, breaks = self.loops.pop()
+        self.link([body_end, *continues], top)
         is_endless = isinstance(test, ast.Constant) and test.value
         end = self.branch([] if is_endless else tested, [f"if `{header}` ended without a break"], otherwise)
         self.here = self.point_after([end, *breaks])
@@ -279,22 +282,38 @@ class Scope(ast.NodeVisitor):
 
     visit_SetComp = visit_DictComp = visit_GeneratorExp = visit_ListComp
 
-    def visit_Try(self, node):
+    def try_and_handlers(self, node):
         # Anything may raise, so every point that's added for the body leads to each handler.
         first = len(self.graph)
         body_end = self.branch([self.here], [], node.body)
         raised = self.point_after(range(first, len(self.graph)))
         ends = [self.branch([raised], [catches(handler)], [handler]) for handler in node.handlers]
         ends.append(self.branch([body_end], [f"if the `try` at line {node.lineno} raised nothing"], node.orelse))
+        self.here = self.point_after(ends)
+
+    def visit_Try(self, node):
         if not node.finalbody:
-            self.here = self.point_after(ends)
+            self.try_and_handlers(node)
             return
 
-        # The graph has one copy of a `finally`. So if that logs, the ways into it and out of it get mixed.
-        leaving, call_count = range(first, len(self.graph)), len(self.calls)
-        finally_start = len(self.graph)
-        self.branch(ends, [f"finally, whether or not the `try` at line {node.lineno} raised"], node.finalbody)
-        if len(self.calls) > call_count:
-            self.link(leaving, finally_start)
+        first = len(self.graph)
+        self.loops.append(Loop([], []))  # This holds back the jumps, which run the `finally` on their way.
+        self.try_and_handlers(node)
+        jumps = self.loops.pop()
+
+        # The graph has one copy of a `finally`, where the ways into it and out of it get mixed. So
+        # they only go through it if it can change what's logged.
+        start, call_count, binding_count = len(self.graph), len(self.calls), len(self.bindings)
+        self.branch([self.here], [f"finally, whether or not the `try` at line {node.lineno} raised"], node.finalbody)
+        has_jump = any(isinstance(part, (ast.Break, ast.Continue)) for each in node.finalbody for part in ast.walk(each))
+        changes_order = has_jump or len(self.calls) > call_count
+        if changes_order:
+            self.link(range(first, start), start)
+        if changes_order or len(self.bindings) > binding_count:
+            self.link(jumps.continues + jumps.breaks, start)
+            jumps = Loop([self.here] if jumps.continues else [], [self.here] if jumps.breaks else [])
+        if self.loops:
+            self.loops[-1].continues.extend(jumps.continues)
+            self.loops[-1].breaks.extend(jumps.breaks)
 
     visit_TryStar = visit_Try
