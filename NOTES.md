@@ -24,6 +24,6 @@
 - A header is looked for in a line's first 300 bytes. A statement never matches a line whose header names another level.
 - A candidate is close if its fixed letters and digits come to at least three quarters of the best one's. If the header names the logger of a close candidate, those known to use other loggers aren't close.
 - Close candidates are ranked by the 20 matched lines on each side that could come from the same call of their function, with the nearest counting most. Lines that fit with no message missing come first, and others count only if there are none. More fixed wording breaks a tie.
-- A missing message is overlooked if its level is below all that the log shows. Lines aren't grouped by thread or request.
+- A missing message is overlooked if its level is below all that the log shows. Lines aren't grouped by thread or request. A `with` is only taken to swallow an error if it calls `suppress`.
 - The best three of the candidates that lost are named as less likely, and the rest are counted.
 - Lines end with LF or CR LF, and a byte-order mark is dropped. Control characters other than tabs, and bytes that aren't UTF-8, are printed as `\xNN`.

@@ -77,3 +77,9 @@ test "a jump goes on its way after the finally" {
 test "a jump in a finally overrides a return" {
   expect orders("while True:\n try: info('a'); return\n finally: break\ninfo('b')") == "a:B b:"
 }
+
+test "only a with that suppresses errors can be left early" {
+  body = "info('a'); info('b'); raise E\ninfo('c')"
+  expect orders("with suppress(E): {body}") == "a:BC b:C c:"
+  expect orders("with lock: {body}") == "a:B b: c:"
+}

@@ -282,6 +282,14 @@ class Scope(ast.NodeVisitor):
 
     visit_SetComp = visit_DictComp = visit_GeneratorExp = visit_ListComp
 
+    def visit_With(self, node):
+        self.block(node.items)
+        first = len(self.graph)
+        self.branch([self.here], [], node.body)
+        managers = [item.context_expr for item in node.items]
+        if any(isinstance(each, ast.Call) and calls.last_name(each.func) == "suppress" for each in managers):
+            self.here = self.point_after(range(first, len(self.graph)))
+
     def try_and_handlers(self, node):
         # Anything may raise, so every point that's added for the body leads to each handler.
         first = len(self.graph)
