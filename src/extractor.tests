@@ -146,6 +146,10 @@ test "loops, handlers and cases are conditions" {
   ]
 }
 
+test "a handler of a group keeps its star" {
+  expect conditions("try: f()\nexcept* E: log.info('m')") == ["except* E"]
+}
+
 test "an expression can be a condition" {
   expect conditions(`a and (b or log.info("m")); log.info("m")`) == ["if a; if not b", ""]
   expect conditions(`x if a else log.info("m")`) == ["if not a"]

@@ -83,3 +83,8 @@ test "only a with that suppresses errors can be left early" {
   expect orders("with suppress(E): {body}") == "a:BC b:C c:"
   expect orders("with lock: {body}") == "a:B b: c:"
 }
+
+test "one handler can follow another only if they handle a group" {
+  expect orders("try: f()\nexcept A: info('a')\nexcept B: info('b')") == "a: b:"
+  expect orders("try: f()\nexcept* A: info('a')\nexcept* B: info('b')") == "a:B b:"
+}

@@ -51,9 +51,10 @@ def iterates(loop):
     return f"for {ast.unparse(loop.target)} in {ast.unparse(loop.iter)}"
 
 
-def catches(handler):
+def catches(statement, handler):
+    star = "*" if isinstance(statement, ast.TryStar) else ""
     caught = f" {ast.unparse(handler.type)}" if handler.type else ""
-    return f"except{caught}" + (f" as {handler.name}" if handler.name else "")
+    return f"except{star}{caught}" + (f" as {handler.name}" if handler.name else "")
 
 
 def scopes_of(source):
@@ -295,7 +296,13 @@ class Scope(ast.NodeVisitor):
         first = len(self.graph)
         body_end = self.branch([self.here], [], node.body)
         raised = self.point_after(range(first, len(self.graph)))
-        ends = [self.branch([raised], [catches(handler)], [handler]) for handler in node.handlers]
+        starts, ends = [], []
+        for handler in node.handlers:
+            starts.append(len(self.graph))
+            ends.append(self.branch([raised], [catches(node, handler)], [handler]))
+        if isinstance(node, ast.TryStar):  # A group of errors can run several handlers, even if one raises.
+            for start in starts[1:]:
+                self.link(range(starts[0], start), start)
         ends.append(self.branch([body_end], [f"if the `try` at line {node.lineno} raised nothing"], node.orelse))
         self.here = self.point_after(ends)
 
