@@ -1,5 +1,6 @@
 // A message template is fixed text with blanks in it. This module recovers the values that were in
 // the blanks from a message.
+part proofs/fitting
 
 // What a blank can hold. Only Python's `%` conversions promise a number, since an object can
 // answer a format spec such as `{amount:.2f}` with any text.
@@ -38,10 +39,45 @@ fn Kind.allows(self, byte: u8) -> Bool {
 
 fn Kind.can_be_empty(self) -> Bool { self == :anything }
 
+// A blank of this kind can hold the part of the message from `start` to `end`.
+spec fn can_hold(kind: Kind, message: [u8], start: Int, end: Int) -> Bool {
+  0 <= start <= end <= message.size
+    and (start < end or kind.can_be_empty())
+    and every at in start..end { kind.allows(message[at]) }
+}
+
+// The blanks from `index` on, with the text after each, can make the message from `start` on.
+pub spec fn fits_from(blanks: [Blank], index: Int, message: [u8], start: Int) -> Bool {
+  decreases blanks.size - index
+
+  blank = blanks.get(index) else return start == message.size
+  any end in 0..message.size + 1 {
+    can_hold(blank.kind, message, start, end)
+      and appears_at(message, blank.after.bytes, end)
+      and fits_from(blanks, index + 1, message, end + blank.after.size)
+  }
+}
+
+pub spec fn fits(template: Template, message: [u8]) -> Bool {
+  appears_at(message, template.lead.bytes, 0)
+    and fits_from(template.blanks, 0, message, template.lead.size)
+}
+
+// Whatever is put in a template's blanks, it fits the message, unless a blank for a number was
+// given something else.
+pub proof fn fits_its_messages(template: Template, values: [List<u8>]) {
+  require values.size == template.blanks.size
+  require every at, value in values { can_hold(template.blanks[at].kind, value, 0, value.size) }
+  claim fits(template, filled(template, values))
+
+  fits_after_values(template, values, 0)
+}
+
 // Returns the values that make this template into the message, or none if there are none. Where
 // there's a choice, each blank from the left takes as little as it can.
 pub fn Template.recover(self, message: [u8]) -> Recovered? {
   claim if result is some(found) { reproduces(self, found.values, message) }
+  claim (result is not none) == fits(self, message)
 
   if not message.starts_with(@lead) or not @has_fixed_text_of(message) { return none }
 
@@ -50,7 +86,9 @@ pub fn Template.recover(self, message: [u8]) -> Recovered? {
   for index, blank in @blanks {
     invariant values.size == index and 0 <= at <= message.size
     invariant filled(self, values) == message[..at]
+    invariant fits(self, message) == fits_from(@blanks, index, message, at)
 
+    proof fits_by_ends(@blanks, index, message, ends[index], at)
     end = try first_end(blank.kind, ends[index], message, at, at)
     if first_end(blank.kind, ends[index], message, at, end + 1) is not none { is_ambiguous = true }
     if not message[end..].starts_with(blank.after) {
@@ -66,10 +104,16 @@ pub fn Template.recover(self, message: [u8]) -> Recovered? {
 
 // A quick test that turns most messages away: each piece of fixed text has to be there, in order.
 fn Template.has_fixed_text_of(self, message: [u8]) -> Bool {
-  var rest = message
-  for blank in @blanks {
-    at = rest.find_bytes(blank.after) else return false
-    rest = rest[at + blank.after.size..]
+  claim if fits(self, message) { result }
+
+  var passed = 0
+  for index, blank in @blanks {
+    invariant 0 <= passed <= message.size
+    invariant if fits(self, message) { fits_beyond(@blanks, index, message, passed) }
+
+    proof search_keeps_a_fit(@blanks, index, message, passed)
+    at = message[passed..].find_bytes(blank.after) else return false
+    passed += at + blank.after.size
   }
 
   true
@@ -79,33 +123,66 @@ fn Template.has_fixed_text_of(self, message: [u8]) -> Bool {
 // the blank's value ends there. Working from the right like this needs no backtracking, so no
 // message can make matching take exponential time.
 fn possible_ends(blanks: [Blank], message: [u8]) -> List<List<Bool>> {
-  var ends = List<List<Bool>>()
+  claim result.size == blanks.size
+  claim every index in 0..blanks.size { are_ends(blanks, index, message, result[index]) }
+
+  var ends = List.filled(blanks.size, List<Bool>())
   var rest_fits = List.filled_by(message.size + 1, at => at == message.size)
-  for _, blank in reverse blanks {
+  for index, blank in reverse blanks {
+    invariant ends.size == blanks.size and rest_fits.size == message.size + 1
+    invariant every done in index..blanks.size { are_ends(blanks, done, message, ends[done]) }
+    invariant every at in 0..message.size + 1 {
+      rest_fits[at] == fits_from(blanks, index, message, at)
+    }
+
     can_end = List.filled_by(message.size + 1, at => {
       next = at + blank.after.size
       next <= message.size and rest_fits[next] and message[at..].starts_with(blank.after)
     })
 
-    var has_value = false  // Whether a value of one byte or more can start at `at`.
-    for at in reverse 0..message.size + 1 {
-      has_value =
-        at < message.size and blank.kind.allows(message[at]) and (can_end[at + 1] or has_value)
-      rest_fits[at] = has_value or (blank.kind.can_be_empty() and can_end[at])
+    prove are_ends(blanks, index, message, can_end)
+    mark_starts(blank.kind, can_end, message, edit rest_fits)
+    prove every at in 0..message.size + 1 {
+      rest_fits[at] == fits_from(blanks, index, message, at)
+    } by {
+      fits_by_ends(blanks, index, message, can_end, at)
     }
 
-    ends.push(can_end)
+    ends[index] = can_end
   }
 
-  ends.reverse()
   ends
+}
+
+// Marks the positions where a value can start, given those where it can end.
+fn mark_starts(kind: Kind, can_end: [Bool], message: [u8], edit can_start: [Bool]) {
+  require can_end.size == message.size + 1, can_start.size == message.size + 1
+  claim every at in 0..message.size + 1 { can_start[at] == has_end(kind, can_end, message, at, at) }
+
+  var has_value = false  // Whether a value of one byte or more can start at `at`.
+  for at in reverse 0..message.size + 1 {
+    invariant has_value == has_end(kind, can_end, message, at, at + 1)
+    invariant every done in at..message.size + 1 {
+      can_start[done] == has_end(kind, can_end, message, done, done)
+    }
+
+    proof value_grows_leftward(kind, can_end, message, at)
+    has_value = at < message.size and kind.allows(message[at]) and (can_end[at + 1] or has_value)
+    can_start[at] = has_value or (kind.can_be_empty() and can_end[at])
+  }
 }
 
 // Returns the first position from `earliest` on where a value that begins at `start` can end.
 fn first_end(kind: Kind, can_end: [Bool], message: [u8], start: Int, earliest: Int) -> Int? {
+  require 0 <= start, can_end.size == message.size + 1
   claim if result is some(end) { start <= end <= message.size }
+  claim if result is some(end) { can_hold(kind, message, start, end) and can_end[end] }
+  claim (result is not none) == has_end(kind, can_end, message, start, earliest)
 
   for end in start..message.size + 1 {
+    invariant every at in start..end - 1 { kind.allows(message[at]) }
+    invariant every at in earliest..end { not (can_hold(kind, message, start, at) and can_end[at]) }
+
     if end > start and not kind.allows(message[end - 1]) { return none }
     if end >= earliest and can_end[end] and (end > start or kind.can_be_empty()) { return end }
   }
