@@ -1,10 +1,43 @@
 // An index of templates by their fixed words, so that a line is tried against only a few of them.
-import ./template { Template }
+part proofs/words
+
+import ./template { Blank, Template, fits, fits_from }
 
 // Every byte of a non-ASCII character counts, so that words in any script do.
 pub fn is_word_byte(byte: u8) -> Bool { byte >= 0x80 or byte.is_letter() or byte.is_digit() }
 
+// `word` is one of the text's words, and begins at `at`.
+spec fn is_word_at(text: [u8], word: [u8], at: Int) -> Bool {
+  word.size > 0
+    and appears_at(text, word, at)
+    and (every byte in word { is_word_byte(byte) })
+    and (at == 0 or not is_word_byte(text[at - 1]))
+    and (at + word.size == text.size or not is_word_byte(text[at + word.size]))
+}
+
+spec fn has_word(text: [u8], word: [u8]) -> Bool {
+  any at in 0..text.size { is_word_at(text, word, at) }
+}
+
+// Cutting the text here doesn't cut a word in two.
+pub spec fn is_between_words(text: [u8], at: Int) -> Bool {
+  0 <= at <= text.size
+    and (at == 0 or at == text.size or not is_word_byte(text[at - 1]) or not is_word_byte(text[at]))
+}
+
 pub fn words(text: [u8]) -> List<[u8]> {
+  claim every word in result { has_word(text, word) }
+  claim every word: List<u8> {
+    if has_word(text, word) { result.has(word) }
+  }
+
+  proof runs_are_words(text)
+  prove every word: List<u8> {
+    if has_word(text, word) { text.chunks_by(is_word_byte).has(word) }
+  } by {
+    word_is_a_run(text, word)
+  }
+
   text.chunks_by(is_word_byte).filter(run => is_word_byte(run[0]))
 }
 
@@ -22,8 +55,12 @@ pub fn is_searchable(template: Template) -> Bool {
 // The words that every message from this template has. That leaves out one that touches a blank,
 // since "{n}ms" makes the word "15ms".
 fn whole_words(template: Template) -> List<[u8]> {
+  claim every word in result { is_whole_word(template, word) }
+
   var found = words_apart(template.lead, false, not template.blanks.is_empty())
   for at, blank in template.blanks {
+    invariant every word in found { is_whole_word(template, word) }
+
     found.append(words_apart(blank.after, true, at + 1 < template.blanks.size))
   }
 
@@ -31,44 +68,121 @@ fn whole_words(template: Template) -> List<[u8]> {
 }
 
 fn words_apart(text: [u8], follows_blank: Bool, precedes_blank: Bool) -> List<[u8]> {
+  claim every word in result { has_word_apart(text, word, follows_blank, precedes_blank) }
+
   var start = 0, end = text.size
-  while follows_blank and start < end and is_word_byte(text[start]) { start += 1 }
-  while precedes_blank and start < end and is_word_byte(text[end - 1]) { end -= 1 }
-  words(text[start..end])
+  while follows_blank and start < end and is_word_byte(text[start]) {
+    invariant follows_blank or start == 0
+
+    start += 1
+  }
+
+  while precedes_blank and start < end and is_word_byte(text[end - 1]) {
+    invariant precedes_blank or end == text.size
+
+    end -= 1
+  }
+
+  found = words(text[start..end])
+  prove every word in found { has_word_apart(text, word, follows_blank, precedes_blank) } by {
+    trimmed_word_is_apart(text, word, start, end, follows_blank, precedes_blank)
+  }
+
+  found
 }
 
 // Each template is filed under its rarest whole word. One that has none, as is usual in Chinese or
 // Japanese, is tried against every line.
-pub type Index { by_word: Map<List<u8>, List<Size>>, unfiled: List<Size> }
+pub type Index {
+  by_word: Map<List<u8>, List<Size>>,
+  unfiled: List<Size>,
+  pub readonly templates: ProofOnly<List<Template>>,
+}
+  claim every position, template in @templates {
+    if is_searchable(template) {
+      @unfiled.any(each => each == position) or is_filed(@by_word, template, position)
+    }
+  }
 
 pub fn Index.new(templates: [Template]) -> Index {
+  claim result.templates == templates
+
   var uses_of = Map<List<u8>, Int>()
   for template in templates {
     for word in whole_words(template) { uses_of.increment(word) }
   }
 
-  var index = Index { by_word: Map(), unfiled: [] }
+  var by_word = Map<List<u8>, List<Size>>(), unfiled = List<Size>()
   for position, template in templates {
+    invariant every done in 0..position {
+      if is_searchable(templates[done]) {
+        unfiled.has(done) or is_filed(by_word, templates[done], done)
+      }
+    }
+
     if not is_searchable(template) { continue }
     match whole_words(template).min_by(word => uses_of.get(word) else panic("it was counted")) {
-      some(rarest) => index.by_word.get_or_insert(rarest, []).push(position)
-      none => index.unfiled.push(position)
+      some(rarest) => by_word.get_or_insert(rarest, []).push(position)
+      none => unfiled.push(position)
     }
   }
 
-  index
+  Index { by_word, unfiled, templates: proof_only(templates) }
 }
 
 // Returns, in order, the positions of the templates that may fit the text, or any part of it that
 // doesn't cut a word in two.
 pub fn Index.lookup(self, text: [u8]) -> List<Size> {
+  // The index never hides a template that fits the end of the text.
+  claim every position, template in @templates {
+    every start in 0..text.size + 1 {
+      if is_searchable(template)
+          and is_between_words(text, start)
+          and fits(template, text[start..]) {
+        result.has(position)
+      }
+    }
+  }
+
   var distinct = words(text)
   distinct.sort()
   distinct.dedup()
+  prove every word: List<u8> {
+    if has_word(text, word) { distinct.has(word) }
+  }
 
   var found = copy @unfiled
-  for word in distinct {
+  for at, word in distinct {
+    invariant every position in @unfiled { found.has(position) }
+    invariant every done in distinct[..at] {
+      if @by_word.get(done) is some(positions) {
+        every position in positions { found.has(position) }
+      }
+    }
+
     if @by_word.get(word) is some(positions) { found.extend(positions) }
+  }
+
+  prove every word, positions in @by_word {
+    if has_word(text, word) {
+      every position in positions { found.has(position) }
+    }
+  }
+
+  prove every position, template in @templates {
+    every start in 0..text.size + 1 {
+      if is_filed(@by_word, template, position)
+          and is_between_words(text, start)
+          and fits(template, text[start..]) {
+        found.has(position)
+      }
+    }
+  } by {
+    prove every word, _ in @by_word {
+      if is_whole_word(template, word) { has_word(text, word) }
+    } by {
+      line_has_whole_word(template, word, text, start)
+    }
   }
 
   found.sort()
