@@ -2,9 +2,9 @@
 import ./extractor { Function, Logger, Module, Statement }
 import ./flow { Order }
 import ./header { Reading }
-import ./index { Index }
+import ./index { Index, is_searchable, is_word_byte }
 import ./level { Level }
-import ./template { Recovered, reproduces }
+import ./template { Recovered, fits, reproduces }
 
 pub data SourceFile { name: Text, module: Module }
 
@@ -16,10 +16,11 @@ pub data Site { file: Text, place: Place, logger: Text?, statement: Statement }
 
 pub type Catalog {
   functions: List<Function>,
-  sites: List<Site>,
+  pub readonly sites: List<Site>,
   index: Index,
-  loggers: Set<List<u8>>,
+  pub readonly loggers: Set<List<u8>>,
 }
+  claim @index.templates == @sites.map(site => site.statement.template)
 
 // A statement whose template fits a message.
 pub type Match {
@@ -33,6 +34,10 @@ pub type Match {
 
 fn Match.of(site: Site, line: [u8], reading: Reading) -> Match? {
   from site, line
+  claim (result is not none) == fits(site.statement.template, line[reading.start..])
+  claim if result is some(found) {
+    found.site == site and found.message == line[reading.start..]
+  }
 
   message = line[reading.start..]
   recovered = try site.statement.template.recover(message)
@@ -77,7 +82,27 @@ fn logger_words(files: [SourceFile]) -> Set<List<u8>> {
   words
 }
 
+pub spec fn has_site(sites: [Site], file: Text, statement: Statement) -> Bool {
+  any site in sites { site.file == file and site.statement == statement }
+}
+
+spec fn is_in_its_file(site: Site, files: [SourceFile]) -> Bool {
+  any file in files {
+    file.name == site.file
+      and any function in file.module.functions { function.statements.has(site.statement) }
+  }
+}
+
 pub fn Catalog.new(files: [SourceFile]) -> Catalog {
+  // Every statement that was extracted is searched, and under the name of its own file.
+  claim every file in files {
+    every function in file.module.functions {
+      every statement in function.statements { has_site(result.sites, file.name, statement) }
+    }
+  }
+
+  claim every site in result.sites { is_in_its_file(site, files) }
+
   var functions = List<Function>(), sites = List<Site>()
   for file in files {
     for function in file.module.functions {
@@ -95,8 +120,17 @@ pub fn Catalog.new(files: [SourceFile]) -> Catalog {
   Catalog { index: Index(sites.map(site => site.statement.template)), functions, sites, loggers }
 }
 
+// The statement could have written the line, if that's read in this way.
+pub spec fn could_write(statement: Statement, line: [u8], reading: Reading) -> Bool {
+  if statement.level is some(own) and reading.level is some(named) and own != named { return false }
+
+  0 <= reading.start <= line.size
+    and fits(statement.template, line[reading.start..])
+    and if reading.overlaps_header { statement.template.lead.bytes.any(is_word_byte) }
+}
+
 fn is_plausible(statement: Statement, reading: Reading) -> Bool {
-  if reading.overlaps_header and not statement.template.lead.bytes.any(index.is_word_byte) {
+  if reading.overlaps_header and not statement.template.lead.bytes.any(is_word_byte) {
     return false
   }
 
@@ -105,6 +139,13 @@ fn is_plausible(statement: Statement, reading: Reading) -> Bool {
 
 fn first_match(site: Site, line: [u8], readings: [Reading]) -> Match? {
   from site, line
+  claim (result is not none)
+    == any reading in readings { could_write(site.statement, line, reading) }
+  claim if result is some(found) {
+    found.site == site and any reading in readings {
+      could_write(site.statement, line, reading) and found.message == line[reading.start..]
+    }
+  }
 
   for reading in readings {
     if not is_plausible(site.statement, reading) { continue }
@@ -116,6 +157,32 @@ fn first_match(site: Site, line: [u8], readings: [Reading]) -> Match? {
 
 // Returns every statement that could have written the line, in the order of their places.
 pub fn Catalog.matches(self, line: [u8]) -> List<Match> {
+  claim every site in @sites {
+    every reading in header.readings(line, @loggers) {
+      if is_searchable(site.statement.template) and could_write(site.statement, line, reading) {
+        any found in result { found.site == site }
+      }
+    }
+  }
+
+  // Nothing else is returned, and each message is the end of this line.
+  claim every found in result {
+    @sites.has(found.site) and any reading in header.readings(line, @loggers) {
+      could_write(found.site.statement, line, reading) and found.message == line[reading.start..]
+    }
+  }
+
+  claim every found in result { line.ends_with(found.message) }
+
+  // No wrong guess at a header can hide a statement that has a word before any blank, and fits the
+  // whole line.
+  claim every site in @sites {
+    if site.statement.template.lead.bytes.any(is_word_byte)
+        and fits(site.statement.template, line) {
+      any found in result { found.site == site }
+    }
+  }
+
   readings = header.readings(line, @loggers)
   @index.lookup(line).filter_map(position => first_match(@sites[position], line, readings))
 }
@@ -126,7 +193,7 @@ pub fn Catalog.orders_after(self, place: Place, quietest: Level) -> List<Order> 
   function = @functions[place.function]
   is_silent = function.statements.map(statement => {
     is_off = statement.level is some(level) and Int(level) < Int(quietest)
-    is_off or not index.is_searchable(statement.template)
+    is_off or not is_searchable(statement.template)
   })
 
   flow.orders_after(function.steps, place.statement, is_silent)

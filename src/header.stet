@@ -1,7 +1,7 @@
 // Works out where a line's message may begin, after its time, level and so on. The log's format
 // isn't known, and a message can begin with what looks like one more field. So this offers several
 // starts, and each template takes the first that it fits.
-import ./index { words }
+import ./index { is_between_words, words }
 import ./level { Level }
 
 // One way to read a line.
@@ -48,6 +48,12 @@ type Header {
 pub fn readings(line: [u8], loggers: Set<List<u8>>) -> List<Reading> {
   from line
 
+  // No reading cuts a word, which would hide it from the index.
+  claim every reading in result { is_between_words(line, reading.start) }
+
+  // However much it looks like a header, the whole line may be the message.
+  claim any reading in result { reading.start == 0 and reading.level is none }
+
   header = Header.scan(line, loggers)
   later = header.starts.filter(start => start >= header.likely_end)
   earlier = header.starts.filter(start => start < header.likely_end).reversed()
@@ -64,8 +70,15 @@ pub fn readings(line: [u8], loggers: Set<List<u8>>) -> List<Reading> {
 }
 
 fn Header.scan(line: [u8], loggers: Set<List<u8>>) -> Header {
+  claim result.starts.has(0) and every start in result.starts { is_between_words(line, start) }
+  claim if result.level is some((_, end)) { end > 0 }
+
   var header = Header {}, at = 0, plain_words = 0
   while at < min(line.size, max_header_bytes) {
+    invariant header.starts.has(0)
+      and every start in header.starts { is_between_words(line, start) }
+    invariant at >= 0 and if header.level is some((_, end)) { end > 0 }
+
     end = field_end(line, at)
     if end == at { break }
 
@@ -162,6 +175,8 @@ fn is_colon_in_time(text: [u8], at: Int) -> Bool {
 
 // A field is what's in a pair of brackets, or else runs up to a separator.
 fn field_end(line: [u8], start: Int) -> Int {
+  claim start <= result and is_between_words(line, result)
+
   if line[start] is '[' | '(' {
     closer: u8 = if line[start] == '[' { ']' } else { ')' }
     return start + (line[start..].find(closer) else return start) + 1
@@ -182,6 +197,8 @@ fn is_separator(line: [u8], at: Int) -> Bool {
 }
 
 fn separators_end(line: [u8], start: Int) -> Int {
+  claim start <= result and every at in start + 1..result + 1 { is_between_words(line, at) }
+
   var end = start
   while end < min(line.size, max_header_bytes) and is_separator(line, end) { end += 1 }
   end

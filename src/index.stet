@@ -49,7 +49,13 @@ pub fn wording(template: Template) -> Int {
 
 // A template such as "{a}: {b}" would fit nearly any line, and says nothing about it.
 pub fn is_searchable(template: Template) -> Bool {
-  wording(template) > 0 or (template.blanks.is_empty() and not template.lead.is_blank())
+  // One fixed letter or digit is enough.
+  claim if template.lead.bytes.any(is_word_byte) { result }
+  claim if template.blanks.any(blank => blank.after.bytes.any(is_word_byte)) { result }
+
+  template.lead.bytes.any(is_word_byte)
+    or template.blanks.any(blank => blank.after.bytes.any(is_word_byte))
+    or (template.blanks.is_empty() and not template.lead.is_blank())
 }
 
 // The words that every message from this template has. That leaves out one that touches a blank,
