@@ -1,6 +1,7 @@
 // Decides, for each line of a log, which of the statements that fit it are the best candidates.
-import ./catalog { Catalog, Match, Place }
-import ./index
+import ./catalog { Catalog, Match, Place, Site, could_write }
+import ./header
+import ./index { is_searchable }
 import ./level { Level }
 import ./neighbors { Neighbor, Neighborhood, Support }
 
@@ -24,8 +25,24 @@ pub type Finding {
     every other in @others { other.rank < shown.rank }
   }
   claim every shown in @best { shown.rank == @best[0].rank }
+  // Each candidate's values reproduce the end of this line.
+  claim every candidate in @best + @others { @line.ends_with(candidate.found.message) }
+
+// The statement is among the best, or else it lost to them by its rank.
+pub spec fn Finding.has_candidate(self, site: Site) -> Bool {
+  any candidate in @best + @others { candidate.found.site == site }
+}
+
+// The candidates are these matches, and no others.
+spec fn Finding.weighs(self, matches: [Match]) -> Bool {
+  candidates = @best + @others
+  (every found in matches {
+    any candidate in candidates { candidate.found == found }
+  }) and every candidate in candidates { matches.has(candidate.found) }
+}
 
 fn Finding.new(line: [u8], take candidates: List<Candidate>) -> Finding {
+  proved require every candidate in candidates { line.ends_with(candidate.found.message) }
   claim result.line == line
 
   // Equally good candidates are all shown, and none is lost or made up.
@@ -34,6 +51,8 @@ fn Finding.new(line: [u8], take candidates: List<Candidate>) -> Finding {
   }
 
   claim result.best.size + result.others.size == (old candidates).size
+  claim every candidate in old candidates { (result.best + result.others).has(candidate) }
+  claim every candidate in result.best + result.others { (old candidates).has(candidate) }
 
   top = candidates.max_by(candidate => candidate.rank)
     else return Finding { line, best: [], others: [] }
@@ -89,6 +108,8 @@ fn neighbors_of(matches: [List<Match>]) -> List<Neighbor> {
 
 fn ranked(take fitting: List<Match>, line_number: Int, around: Neighborhood) -> List<Candidate> {
   from fitting
+  claim result.size == (old fitting).size
+  claim every at in 0..result.size { result[at].found == (old fitting)[at] }
 
   close = closeness(fitting)
   has_choice = close.count(is_close => is_close) > 1
@@ -112,10 +133,34 @@ pub fn explain(catalog: Catalog, lines: [List<u8>]) -> List<Finding> {
   // Every line appears once, in its original order.
   claim result.size == lines.size and every at in 0..lines.size { result[at].line == lines[at] }
 
+  // Every statement that could have written a line is one of its candidates.
+  claim every at, line in lines {
+    every site in catalog.sites {
+      every reading in header.readings(line, catalog.loggers) {
+        if is_searchable(site.statement.template) and could_write(site.statement, line, reading) {
+          result[at].has_candidate(site)
+        }
+      }
+    }
+  }
+
+  // Every candidate is one of the matches for its own line.
+  claim every at, line in lines {
+    every candidate in result[at].best + result[at].others {
+      catalog.matches(line).has(candidate.found)
+    }
+  }
+
   matches = lines.map(line => catalog.matches(line))
   around = Neighborhood(catalog, neighbors_of(matches), quietest_level(matches))
+  spec all_matches = matches
   var findings = List<Finding>()
   for at, fitting in take matches {
+    invariant findings.size == at
+    invariant every done in 0..at {
+      findings[done].line == lines[done] and findings[done].weighs(all_matches[done])
+    }
+
     findings.push(Finding(lines[at], ranked(fitting, at + 1, around)))
   }
 
