@@ -41,8 +41,17 @@ pub fn words(text: [u8]) -> List<[u8]> {
   text.chunks_by(is_word_byte).filter(run => is_word_byte(run[0]))
 }
 
+pub spec fn fixed_word_bytes(template: Template) -> Int {
+  claim result >= 0
+
+  template.lead.bytes.count(is_word_byte)
+    + template.blanks.sum(blank => blank.after.bytes.count(is_word_byte))
+}
+
 // The size of a template's fixed words, which is how much of a message it vouches for.
 pub fn wording(template: Template) -> Int {
+  claim result == fixed_word_bytes(template)
+
   template.lead.bytes.count(is_word_byte)
     + template.blanks.sum(blank => blank.after.bytes.count(is_word_byte))
 }

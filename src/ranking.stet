@@ -41,6 +41,12 @@ spec fn Finding.weighs(self, matches: [Match]) -> Bool {
   }) and every candidate in candidates { matches.has(candidate.found) }
 }
 
+spec fn Finding.has_vague_winner(self) -> Bool {
+  any shown in @best {
+    any other in @best + @others { is_much_vaguer(shown.found, other.found) }
+  }
+}
+
 fn Finding.new(line: [u8], take candidates: List<Candidate>) -> Finding {
   proved require every candidate in candidates { line.ends_with(candidate.found.message) }
   claim result.line == line
@@ -66,10 +72,21 @@ fn Finding.new(line: [u8], take candidates: List<Candidate>) -> Finding {
 
 fn wording(found: Match) -> Int { index.wording(found.site.statement.template) }
 
+// A match has less than three quarters of the other's fixed letters and digits.
+spec fn is_much_vaguer(found: Match, other: Match) -> Bool {
+  4 * index.fixed_word_bytes(found.site.statement.template)
+    < 3 * index.fixed_word_bytes(other.site.statement.template)
+}
+
 // Says which matches are close to the best. Neighbors only choose among those, so that they can't
 // make "Failed {reason}" win over a template that spells out the whole line, or overrule a header
 // that names the logger.
 fn closeness(matches: [Match]) -> List<Bool> {
+  claim result.size == matches.size and (matches.is_empty() or result.has(true))
+  claim every at, found in matches {
+    every other in matches { not (result[at] and is_much_vaguer(found, other)) }
+  }
+
   best = matches.map(wording).max() else return []
   least = (best * 3).ceil_div(4)
   has_named = matches.any(found => found.is_logger_named and wording(found) >= least)
@@ -110,6 +127,12 @@ fn ranked(take fitting: List<Match>, line_number: Int, around: Neighborhood) -> 
   from fitting
   claim result.size == (old fitting).size
   claim every at in 0..result.size { result[at].found == (old fitting)[at] }
+  claim result.is_empty() or result.any(candidate => candidate.rank.is_close)
+  claim every candidate in result {
+    every other in result {
+      not (candidate.rank.is_close and is_much_vaguer(candidate.found, other.found))
+    }
+  }
 
   close = closeness(fitting)
   has_choice = close.count(is_close => is_close) > 1
@@ -151,12 +174,16 @@ pub fn explain(catalog: Catalog, lines: [List<u8>]) -> List<Finding> {
     }
   }
 
+  // Whatever the neighbors say, the best candidates spell out nearly as much as any other does.
+  claim every finding in result { not finding.has_vague_winner() }
+
   matches = lines.map(line => catalog.matches(line))
   around = Neighborhood(catalog, neighbors_of(matches), quietest_level(matches))
   spec all_matches = matches
   var findings = List<Finding>()
   for at, fitting in take matches {
     invariant findings.size == at
+    invariant every finding in findings { not finding.has_vague_winner() }
     invariant every done in 0..at {
       findings[done].line == lines[done] and findings[done].weighs(all_matches[done])
     }
