@@ -1,6 +1,6 @@
 // A message template is fixed text with blanks in it. This module recovers the values that were in
 // the blanks from a message.
-part proofs/fitting
+part proofs/braces, proofs/fitting
 
 // What a blank can hold. Only Python's `%` conversions promise a number, since an object can
 // answer a format spec such as `{amount:.2f}` with any text.
@@ -190,11 +190,52 @@ fn first_end(kind: Kind, can_end: [Bool], message: [u8], start: Int, earliest: I
   none
 }
 
+// The message that a reader gets by putting these values into a template as it's displayed. A
+// doubled brace is a brace, and each pair of single ones takes the next value. It's none if a brace
+// or a value is left over, or a value is missing.
+pub spec fn with_values(shown: [u8], values: [List<u8>]) -> List<u8>? {
+  decreases shown.size
+
+  match shown {
+    [] => if values.is_empty() { some([]) } else { none }
+    ['{', '{', ..] | ['}', '}', ..] => [shown[0]] + try with_values(shown[2..], values)
+    ['{', ..] => {
+      end = try shown.find('}')
+      (try values.first()) + try with_values(shown[end + 1..], values[1..])
+    }
+    ['}', ..] => none
+    [byte, ..] => [byte] + try with_values(shown[1..], values)
+  }
+}
+
 // Returns the template with each blank's label in braces. Its own braces are doubled.
 pub fn Template.display(self) -> Text {
+  // What's displayed makes the same messages as the template itself.
+  claim every values: List<List<u8>> {
+    if values.size == @blanks.size { with_values(result.bytes, values) == filled(self, values) }
+  }
+
   var text = double_braces(@lead)
   for at, blank in @blanks {
-    text.add("\{{blank.label(at + 1)}}{double_braces(blank.after)}")
+    invariant every values: List<List<u8>> {
+      if values.size == at { with_values(text.bytes, values) == filled(self, values) }
+    }
+
+    label = blank.label(at + 1)
+    after = double_braces(blank.after)
+    spec before = text
+    text.add("\{{label}}{after}")
+    prove every values: List<List<u8>> {
+      if values.size == at + 1 { with_values(text.bytes, values) == filled(self, values) }
+    } by {
+      prove with_values(before.bytes, values[..at]) == filled(self, values[..at])
+      blank_takes_a_value(label.bytes, after.bytes, values[at])
+      readings_join(before.bytes, values[..at], ['{'] + label.bytes + ['}'] + after.bytes, [
+        values[at],
+      ])
+      prove values == values[..at] + [values[at]]
+      prove text.bytes == before.bytes + (['{'] + label.bytes + ['}'] + after.bytes)
+    }
   }
 
   text
@@ -203,7 +244,14 @@ pub fn Template.display(self) -> Text {
 // A brace in a blank's name would read as fixed text, or as the end of the blank. So such a blank
 // goes by its number, which no Python expression can be mistaken for.
 fn Blank.label(self, number: Int) -> Text {
+  claim not result.bytes.has('{') and not result.bytes.has('}')
+
   if @name.has('{') or @name.has('}') { "value {number}" } else { @name }
 }
 
-fn double_braces(text: Str) -> Text { text.replace("\{", "\{\{").replace("}", "}}") }
+fn double_braces(text: Str) -> Text {
+  claim with_values(result.bytes, []) == text.bytes
+
+  proof doubled_braces_read_back(text.bytes)
+  text.replace("\{", "\{\{").replace("}", "}}")
+}
