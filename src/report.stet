@@ -1,32 +1,10 @@
 // Words what was found for the operator. Each line of the log starts at the margin, and all that's
 // said about it is indented.
 import ./catalog { Site }
+import ./escaping { escaped, quoted }
 import ./index
 import ./ranking { Candidate, Finding }
 import ./template { Template }
-
-// Anyone may have chosen what's in a log, so nothing in it gets to control the terminal. Each byte
-// of a control character or of broken UTF-8 is written as \xNN.
-fn escaped(bytes: [u8], is_quoted: Bool = false) -> Text {
-  var text = "", at = 0
-  while at < bytes.size {
-    match bytes.decode_char(at) {
-      some((char, size)) if char == '\t' or not char.is_unsafe_to_print() => {
-        if is_quoted and char is '"' | '\\' { text.push('\\') }
-        text.push_char(char)
-        at += size
-      }
-      else => {
-        text.add("\\x{bytes[at].hex(2)}")
-        at += 1
-      }
-    }
-  }
-
-  text
-}
-
-fn quoted(bytes: [u8]) -> Text { "\"{escaped(bytes, is_quoted: true)}\"" }
 
 fn location(site: Site) -> Text {
   escaped("{site.file}:{site.statement.line} in {site.statement.function}")
