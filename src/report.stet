@@ -1,13 +1,88 @@
 // Words what was found for the operator. Each line of the log starts at the margin, and all that's
 // said about it is indented.
-import ./catalog { Site }
-import ./escaping { escaped, quoted }
+import ./catalog { Match, Site }
+import ./escaping { escaped, is_printable, quoted, unquoted }
 import ./index
 import ./ranking { Candidate, Finding }
-import ./template { Template }
+import ./template { Template, with_values }
+
+// The text is whole rows, and none starts at the margin, where it would pass for a line of the log.
+pub spec fn is_indented(text: [u8]) -> Bool {
+  text.is_empty()
+    or (text[0] == ' ' and text.last() == '\n' and every at in 1..text.size {
+      if text[at - 1] == '\n' { text[at] == ' ' }
+    })
+}
 
 fn location(site: Site) -> Text {
+  claim is_printable(result.bytes)
+
   escaped("{site.file}:{site.statement.line} in {site.statement.function}")
+}
+
+data ShownValue { name: Text, text: Text }
+
+// A match's template and values, as they're printed.
+data ShownMatch { template: Text, values: List<ShownValue> }
+
+// The message that a reader gets by taking off the quotes, and putting the values into the
+// template.
+spec fn ShownMatch.message(self) -> List<u8>? {
+  if @values.any(value => unquoted(value.text.bytes) is none) { return none }
+  with_values(
+    try unquoted(@template.bytes),
+    @values.map(value => unquoted(value.text.bytes) else []),
+  )
+}
+
+spec fn ShownMatch.rows(self) -> [u8] {
+  "      template  {@template}\n".bytes
+    + @values.flat_map(value => "      value     {value.name} = {value.text}\n".bytes)
+}
+
+fn ShownMatch.of(found: Match) -> ShownMatch {
+  // Putting the values that are shown into the template that's shown gives the message exactly.
+  claim result.message() == found.message
+
+  claim is_printable(result.template.bytes)
+  claim every value in result.values {
+    is_printable(value.name.bytes) and is_printable(value.text.bytes)
+  }
+
+  template = found.site.statement.template
+  var values = List<ShownValue>()
+  for at, blank in template.blanks {
+    invariant values.size == at
+    invariant every done, value in values {
+      unquoted(value.text.bytes) == found.recovered.values[done]
+        and is_printable(value.name.bytes)
+        and is_printable(value.text.bytes)
+    }
+
+    values.push(ShownValue { name: escaped(blank.name), text: quoted(found.recovered.values[at]) })
+  }
+
+  prove values.map(value => unquoted(value.text.bytes) else []) == found.recovered.values
+  ShownMatch { template: quoted(template.display()), values }
+}
+
+fn match_text(found: Match) -> Text {
+  claim result.bytes == "    {location(found.site)}\n".bytes + ShownMatch.of(found).rows()
+  claim is_indented(result.bytes)
+
+  shown = ShownMatch.of(found)
+  var text = "    {location(found.site)}\n      template  {shown.template}\n"
+  spec start = text.bytes
+  for at, value in shown.values {
+    invariant is_indented(text.bytes)
+    invariant text.bytes
+      == start
+        + shown.values[..at].flat_map(each => "      value     {each.name} = {each.text}\n".bytes)
+
+    text.add("      value     {value.name} = {value.text}\n")
+  }
+
+  text
 }
 
 // A template such as "{a} in {b}" fits many lines that it didn't write.
@@ -15,15 +90,12 @@ fn is_vague(template: Template) -> Bool {
   template.lead.is_blank() and index.wording(template) < 5 and not template.blanks.is_empty()
 }
 
-fn candidate_text(candidate: Candidate) -> Text {
-  found = candidate.found
-  template = found.site.statement.template
-  var text = "    {location(found.site)}\n      template  {quoted(template.display())}\n"
-  for at, blank in template.blanks {
-    text.add("      value     {escaped(blank.name)} = {quoted(found.recovered.values[at])}\n")
-  }
+fn remarks_text(candidate: Candidate) -> Text {
+  claim is_indented(result.bytes)
 
-  if is_vague(template) {
+  found = candidate.found
+  var text = ""
+  if is_vague(found.site.statement.template) {
     text.add("      caution   the template has so few fixed words that it may fit by chance\n")
   }
 
@@ -32,6 +104,8 @@ fn candidate_text(candidate: Candidate) -> Text {
   }
 
   for condition in found.site.statement.conditions {
+    invariant is_indented(text.bytes)
+
     text.add("      when      {escaped(condition)}\n")
   }
 
@@ -47,10 +121,14 @@ const max_others_shown = 3
 
 // Names the best few of the statements that lost, since the ranking is only evidence.
 fn others_text(finding: Finding) -> Text {
+  claim is_indented(result.bytes)
+
   var seen = Set.of(finding.best.map(candidate => location(candidate.found.site)))
   var others = copy finding.others, places = List<Text>(), text = ""
   others.sort_with((a, b) => a.rank > b.rank)
   for other in others {
+    invariant every each in places { is_printable(each.bytes) }
+
     place = location(other.found.site)
     if not seen.has(place) { places.push(place) }
     seen.add(place)
@@ -64,13 +142,52 @@ fn others_text(finding: Finding) -> Text {
   text
 }
 
-pub fn finding_text(line_number: Int, finding: Finding) -> Text {
-  var text = "{line_number} | {escaped(finding.line)}\n"
-  if finding.best.is_empty() { text.add("    no match\n") }
+// All that's said about a line.
+pub fn notes_text(finding: Finding) -> Text {
+  claim is_indented(result.bytes)
+
+  // Equally good candidates are all shown, each with its location, its template and its values.
+  claim every candidate in finding.best { result.bytes.contains(match_text(candidate.found).bytes) }
+  claim if finding.best.is_empty() { result == "    no match\n" }
+
+  if finding.best.is_empty() { return "    no match\n" }
+
+  var text = ""
   if finding.best.size > 1 {
     text.add("    {finding.best.size} equally good candidates:\n")
   }
 
-  for candidate in finding.best { text.add(candidate_text(candidate)) }
-  text + others_text(finding)
+  for at, candidate in finding.best {
+    invariant is_indented(text.bytes)
+    invariant every done in 0..at {
+      text.bytes.contains(match_text(finding.best[done].found).bytes)
+    }
+
+    add_rows(edit text, match_text(candidate.found))
+    add_rows(edit text, remarks_text(candidate))
+  }
+
+  add_rows(edit text, others_text(finding))
+  text
+}
+
+fn add_rows(edit text: Text, rows: Str) {
+  claim if is_indented((old text).bytes) and is_indented(rows.bytes) { is_indented(text.bytes) }
+  claim text.bytes.contains(rows.bytes)
+  claim every part: Text {
+    if (old text).bytes.contains(part.bytes) { text.bytes.contains(part.bytes) }
+  }
+
+  spec before = text.bytes
+  text.add(rows)
+  prove appears_at(text.bytes, rows.bytes, before.size)
+  prove every part: Text {
+    every at in 0..before.size + 1 {
+      if appears_at(before, part.bytes, at) { appears_at(text.bytes, part.bytes, at) }
+    }
+  }
+}
+
+pub fn finding_text(line_number: Int, finding: Finding) -> Text {
+  "{line_number} | {escaped(finding.line)}\n{notes_text(finding)}"
 }
