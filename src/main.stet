@@ -25,6 +25,17 @@ fn read_log(log: cli.FileOrDash?) -> List<List<u8>> {
 
 // Returns the exit code, which is 1 if some of the source had to be left out.
 fn run(options: Options) -> u8 {
+  // It prints the findings for the whole log and the whole application, once each and in order.
+  claim if succeeds {
+    any sources.read_all(_, _) returned application {
+      any read_log(_) returned lines {
+        findings = ranking.explain(Catalog(application.files), lines)
+        io.printed() == range_list(0, findings.size)
+          .flat_map(at => report.finding_text(at + 1, findings[at]).bytes)
+      }
+    }
+  }
+
   source = options.source
   application = sources.read_all(source.path(), source.text()) catch e {
     fail Failure.read_failed("{e}")
@@ -38,11 +49,7 @@ fn run(options: Options) -> u8 {
   lines = read_log(options.log) catch e { fail Failure.read_failed("{e}") }
   catalog = Catalog(application.files)
   findings = ranking.explain(catalog, lines)
-  io.with_stdout(
-    add => for at, finding in findings { add(report.finding_text(at + 1, finding)) }
-  ) catch e {
-    fail Failure.write_failed("the output is incomplete: {e}")
-  }
+  report.print(findings) catch e { fail Failure.write_failed("the output is incomplete: {e}") }
 
   if application.problems.is_empty() { 0 } else { 1 }
 }
@@ -53,6 +60,10 @@ fn main() -> u8 {
   // The application and the log are only read.
   claim never uses files except [files.read]
   claim never uses programs
+
+  // Nothing but the report or the help is printed.
+  claim never uses Stdout except [report.print, cli.read, cli.report]
+  claim report.print.calls.size <= 1
 
   options = cli.read<Options>("logsource") catch e { return cli.report(e) }
   run(options) catch failure {

@@ -1,5 +1,6 @@
 // Words what was found for the operator. Each line of the log starts at the margin, and all that's
 // said about it is indented.
+import io
 import ./catalog { Match, Site }
 import ./escaping { escaped, is_printable, quoted, unquoted }
 import ./index
@@ -7,7 +8,7 @@ import ./ranking { Candidate, Finding }
 import ./template { Template, with_values }
 
 // The text is whole rows, and none starts at the margin, where it would pass for a line of the log.
-pub spec fn is_indented(text: [u8]) -> Bool {
+spec fn is_indented(text: [u8]) -> Bool {
   text.is_empty()
     or (text[0] == ' ' and text.last() == '\n' and every at in 1..text.size {
       if text[at - 1] == '\n' { text[at] == ' ' }
@@ -143,7 +144,7 @@ fn others_text(finding: Finding) -> Text {
 }
 
 // All that's said about a line.
-pub fn notes_text(finding: Finding) -> Text {
+fn notes_text(finding: Finding) -> Text {
   claim is_indented(result.bytes)
 
   // Equally good candidates are all shown, each with its location, its template and its values.
@@ -188,6 +189,24 @@ fn add_rows(edit text: Text, rows: Str) {
   }
 }
 
+// Prints each line with its number, and then its notes.
+pub fn print(findings: [Finding]) {
+  claim if succeeds {
+    io.printed()
+      == range_list(0, findings.size).flat_map(at => finding_text(at + 1, findings[at]).bytes)
+  }
+
+  io.with_stdout(add => for at, finding in findings { add(finding_text(at + 1, finding)) })
+}
+
 pub fn finding_text(line_number: Int, finding: Finding) -> Text {
-  "{line_number} | {escaped(finding.line)}\n{notes_text(finding)}"
+  // The first row is the line, and the rest are its notes.
+  claim result.bytes.cut('\n') is (first, some(rest))
+    and first == "{line_number} | {escaped(finding.line)}".bytes
+    and rest == notes_text(finding).bytes
+
+  first_row = "{line_number} | {escaped(finding.line)}"
+  notes = notes_text(finding)
+  proof cut_join(first_row.bytes, '\n', notes.bytes)
+  "{first_row}\n{notes}"
 }
