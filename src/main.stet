@@ -36,6 +36,13 @@ fn run(options: Options) -> u8 {
     }
   }
 
+  // The exit code is only 0 if nothing was left out.
+  claim if succeeds {
+    every sources.read_all(_, _) returned application {
+      (result == 0) == application.problems.is_empty()
+    }
+  }
+
   source = options.source
   application = sources.read_all(source.path(), source.text()) catch e {
     fail Failure.read_failed("{e}")

@@ -13,8 +13,21 @@ fn is_searched(folder: Str) -> Bool {
   not name.starts_with(".") and name != "site-packages" and name != "node_modules"
 }
 
+// Every Python file among the entries has been read, unless there's a problem to report.
+spec fn Sources.accounts_for(self, entries: [io.WalkEntry]) -> Bool {
+  not @problems.is_empty() or every entry in entries {
+    if entry.name.ends_with(".py") and entry.stat.kind != :folder {
+      any file in @files { file.name == entry.name }
+    }
+  }
+}
+
 // Reads one file, or every .py file below a folder. `root_name` is what the user called it.
 pub fn read_all(root: Path, root_name: Str) -> Sources {
+  claim if succeeds {
+    every io.walk(_, _, _) returned entries { result.accounts_for(entries) }
+  }
+
   var sources = Sources {}
   if io.stat(root)?.kind != :folder {
     sources.add(root_name, io.read(root))
@@ -22,7 +35,9 @@ pub fn read_all(root: Path, root_name: Str) -> Sources {
   }
 
   entries = io.walk(root, is_searched, (_, e) => sources.problems.push("{e.unquoted()}"))
-  for entry in entries {
+  for at, entry in entries {
+    invariant sources.accounts_for(entries[..at])
+
     if not entry.name.ends_with(".py") or entry.stat.kind == :folder { continue }
     source = io.read(entry.path) catch e {
       sources.problems.push("{e.unquoted()}")
