@@ -13,6 +13,7 @@ class Variables:
         self.outer = outer
         self.local_names = {binding.name for binding in scope.bindings.values()}
         self.known = {}  # The shapes of each assignment that has been worked out, by its point.
+        self.searched = {}  # What `assignments` has found, so that a later search can stop there.
 
     @cached_property
     def sources(self):
@@ -60,7 +61,9 @@ class Variables:
 
         found, pending, seen = [], [point], {point}
         for current in pending:  # The list grows as the search goes back.
-            if current in self.scope.bindings and self.scope.bindings[current].name == name:
+            if (name, current) in self.searched:
+                found.extend(self.searched[name, current])
+            elif current in self.scope.bindings and self.scope.bindings[current].name == name:
                 found.append((self, current))
             elif current == 0:
                 found.append((self, None))
@@ -68,7 +71,8 @@ class Variables:
                 unseen = set(self.sources[current]) - seen
                 seen |= unseen
                 pending.extend(sorted(unseen))
-        return found
+        self.searched[name, point] = list(dict.fromkeys(found))
+        return self.searched[name, point]
 
     def inherited(self, name):
         """The same for an inner scope, which may run at any time, and so see any of the assignments."""

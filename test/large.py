@@ -33,3 +33,8 @@ assert run("wide.py", "Checked 1 at 2 of 3\n" * 100).count(" | Checked") == 100
 with open("long.py", "w") as file:
     file.write("log.info('%s at %s of %d', a, b, c)")
 assert 'c = "3"' in run("long.py", "1 at " * 2_000_000 + "2 of 3")
+
+# A long script, in which each call's logger is looked for back at the top.
+with open("script.py", "w") as file:
+    file.write("log = logging.getLogger('batch')\n" + "".join(f"log.info('Step {n}')\n" for n in range(50_000)))
+assert "script.py:50001 in" in run("script.py", "INFO:batch:Step 49999")
