@@ -77,7 +77,6 @@ fn Header.scan(line: [u8], loggers: Set<List<u8>>) -> Header {
   while at < min(line.size, max_header_bytes) {
     invariant header.starts.has(0)
       and every start in header.starts { is_between_words(line, start) }
-    invariant at >= 0 and if header.level is some((_, end)) { end > 0 }
 
     end = field_end(line, at)
     if end == at { break }

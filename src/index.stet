@@ -74,8 +74,6 @@ fn whole_words(template: Template) -> List<[u8]> {
 
   var found = words_apart(template.lead, false, not template.blanks.is_empty())
   for at, blank in template.blanks {
-    invariant every word in found { is_whole_word(template, word) }
-
     found.append(words_apart(blank.after, true, at + 1 < template.blanks.size))
   }
 
@@ -98,12 +96,7 @@ fn words_apart(text: [u8], follows_blank: Bool, precedes_blank: Bool) -> List<[u
     end -= 1
   }
 
-  found = words(text[start..end])
-  prove every word in found { has_word_apart(text, word, follows_blank, precedes_blank) } by {
-    trimmed_word_is_apart(text, word, start, end, follows_blank, precedes_blank)
-  }
-
-  found
+  words(text[start..end])
 }
 
 // Each template is filed under its rarest whole word. One that has none, as is usual in Chinese or
@@ -168,7 +161,6 @@ pub fn Index.lookup(self, text: [u8]) -> List<Size> {
 
   var found = copy @unfiled
   for at, word in distinct {
-    invariant every position in @unfiled { found.has(position) }
     invariant every done in distinct[..at] {
       if @by_word.get(done) is some(positions) {
         every position in positions { found.has(position) }
@@ -176,12 +168,6 @@ pub fn Index.lookup(self, text: [u8]) -> List<Size> {
     }
 
     if @by_word.get(word) is some(positions) { found.extend(positions) }
-  }
-
-  prove every word, positions in @by_word {
-    if has_word(text, word) {
-      every position in positions { found.has(position) }
-    }
   }
 
   prove every position, template in @templates {

@@ -75,7 +75,6 @@ fn match_text(found: Match) -> Text {
   var text = "    {location(found.site)}\n      template  {shown.template}\n"
   spec start = text.bytes
   for at, value in shown.values {
-    invariant is_indented(text.bytes)
     invariant text.bytes
       == start
         + shown.values[..at].flat_map(each => "      value     {each.name} = {each.text}\n".bytes)
@@ -158,12 +157,7 @@ fn notes_text(finding: Finding) -> Text {
     text.add("    {finding.best.size} equally good candidates:\n")
   }
 
-  for at, candidate in finding.best {
-    invariant is_indented(text.bytes)
-    invariant every done in 0..at {
-      text.bytes.contains(match_text(finding.best[done].found).bytes)
-    }
-
+  for candidate in finding.best {
     add_rows(edit text, match_text(candidate.found))
     add_rows(edit text, remarks_text(candidate))
   }
@@ -179,14 +173,7 @@ fn add_rows(edit text: Text, rows: Str) {
     if (old text).bytes.contains(part.bytes) { text.bytes.contains(part.bytes) }
   }
 
-  spec before = text.bytes
   text.add(rows)
-  prove appears_at(text.bytes, rows.bytes, before.size)
-  prove every part: Text {
-    every at in 0..before.size + 1 {
-      if appears_at(before, part.bytes, at) { appears_at(text.bytes, part.bytes, at) }
-    }
-  }
 }
 
 // Prints each line with its number, and then its notes.
@@ -205,8 +192,5 @@ pub fn finding_text(line_number: Int, finding: Finding) -> Text {
     and first == "{line_number} | {escaped(finding.line)}".bytes
     and rest == notes_text(finding).bytes
 
-  first_row = "{line_number} | {escaped(finding.line)}"
-  notes = notes_text(finding)
-  proof cut_join(first_row.bytes, '\n', notes.bytes)
-  "{first_row}\n{notes}"
+  "{line_number} | {escaped(finding.line)}\n{notes_text(finding)}"
 }

@@ -88,7 +88,6 @@ pub fn Template.recover(self, message: [u8]) -> Recovered? {
     invariant filled(self, values) == message[..at]
     invariant fits(self, message) == fits_from(@blanks, index, message, at)
 
-    proof fits_by_ends(@blanks, index, message, ends[index], at)
     end = try first_end(blank.kind, ends[index], message, at, at)
     if first_end(blank.kind, ends[index], message, at, end + 1) is not none { is_ambiguous = true }
     if not message[end..].starts_with(blank.after) {
@@ -108,10 +107,9 @@ fn Template.has_fixed_text_of(self, message: [u8]) -> Bool {
 
   var passed = 0
   for index, blank in @blanks {
-    invariant 0 <= passed <= message.size
+    // The first copy of each piece is no later than the one that a fit uses.
     invariant if fits(self, message) { fits_beyond(@blanks, index, message, passed) }
 
-    proof search_keeps_a_fit(@blanks, index, message, passed)
     at = message[passed..].find_bytes(blank.after) else return false
     passed += at + blank.after.size
   }
@@ -129,8 +127,6 @@ fn possible_ends(blanks: [Blank], message: [u8]) -> List<List<Bool>> {
   var ends = List.filled(blanks.size, List<Bool>())
   var rest_fits = List.filled_by(message.size + 1, at => at == message.size)
   for index, blank in reverse blanks {
-    invariant ends.size == blanks.size and rest_fits.size == message.size + 1
-    invariant every done in index..blanks.size { are_ends(blanks, done, message, ends[done]) }
     invariant every at in 0..message.size + 1 {
       rest_fits[at] == fits_from(blanks, index, message, at)
     }
@@ -140,14 +136,7 @@ fn possible_ends(blanks: [Blank], message: [u8]) -> List<List<Bool>> {
       next <= message.size and rest_fits[next] and message[at..].starts_with(blank.after)
     })
 
-    prove are_ends(blanks, index, message, can_end)
     mark_starts(blank.kind, can_end, message, edit rest_fits)
-    prove every at in 0..message.size + 1 {
-      rest_fits[at] == fits_from(blanks, index, message, at)
-    } by {
-      fits_by_ends(blanks, index, message, can_end, at)
-    }
-
     ends[index] = can_end
   }
 
@@ -162,11 +151,7 @@ fn mark_starts(kind: Kind, can_end: [Bool], message: [u8], edit can_start: [Bool
   var has_value = false  // Whether a value of one byte or more can start at `at`.
   for at in reverse 0..message.size + 1 {
     invariant has_value == has_end(kind, can_end, message, at, at + 1)
-    invariant every done in at..message.size + 1 {
-      can_start[done] == has_end(kind, can_end, message, done, done)
-    }
 
-    proof value_grows_leftward(kind, can_end, message, at)
     has_value = at < message.size and kind.allows(message[at]) and (can_end[at + 1] or has_value)
     can_start[at] = has_value or (kind.can_be_empty() and can_end[at])
   }
@@ -180,9 +165,6 @@ fn first_end(kind: Kind, can_end: [Bool], message: [u8], start: Int, earliest: I
   claim (result is not none) == has_end(kind, can_end, message, start, earliest)
 
   for end in start..message.size + 1 {
-    invariant every at in start..end - 1 { kind.allows(message[at]) }
-    invariant every at in earliest..end { not (can_hold(kind, message, start, at) and can_end[at]) }
-
     if end > start and not kind.allows(message[end - 1]) { return none }
     if end >= earliest and can_end[end] and (end > start or kind.can_be_empty()) { return end }
   }
@@ -228,13 +210,10 @@ pub fn Template.display(self) -> Text {
     prove every values: List<List<u8>> {
       if values.size == at + 1 { with_values(text.bytes, values) == filled(self, values) }
     } by {
-      prove with_values(before.bytes, values[..at]) == filled(self, values[..at])
       blank_takes_a_value(label.bytes, after.bytes, values[at])
       readings_join(before.bytes, values[..at], ['{'] + label.bytes + ['}'] + after.bytes, [
         values[at],
       ])
-      prove values == values[..at] + [values[at]]
-      prove text.bytes == before.bytes + (['{'] + label.bytes + ['}'] + after.bytes)
     }
   }
 

@@ -15,8 +15,6 @@ proof fn readings_join(left: [u8], left_values: [List<u8>], right: [u8], right_v
     spec used = if is_blank { 1 } else { 0 }
     readings_join(left[size..], left_values[used..], right, right_values)
     prove (left + right)[size..] == left[size..] + right
-    prove (left_values + right_values)[used..] == left_values[used..] + right_values
-    prove if is_blank { (left + right).find('}') == left.find('}') }
   }
 }
 
@@ -25,16 +23,9 @@ proof fn blank_takes_a_value(label: [u8], after: [u8], value: [u8]) {
 
   spec shown = ['{'] + label + ['}'] + after
   claim if with_values(after, []) is some(text) { with_values(shown, [value]) == value + text }
-
-  prove shown.find('}') == label.size + 1
-  prove shown[label.size + 2..] == after
 }
 
-proof fn finding_one_byte(text: [u8], byte: u8) {
-  claim text.find_bytes([byte]) == text.find(byte)
-
-  prove every at in 0..text.size { appears_at(text, [byte], at) == (text[at] == byte) }
-}
+proof fn finding_one_byte(text: [u8], byte: u8) { claim text.find_bytes([byte]) == text.find(byte) }
 
 proof fn replacing_starts_at_first_byte(first: u8, rest: [u8], byte: u8, by: [u8]) {
   claim ([first] + rest).replace([byte], by)
@@ -42,15 +33,7 @@ proof fn replacing_starts_at_first_byte(first: u8, rest: [u8], byte: u8, by: [u8
 
   spec text = [first] + rest
   finding_one_byte(text, byte)
-  finding_one_byte(rest, byte)
-  if first == byte {
-    prove text.find(byte) == 0 and text[1..] == rest
-  } else if rest.find(byte) is some(at) {
-    prove text.find(byte) == at + 1
-    prove text[at + 2..] == rest[at + 1..] and text[..at + 1] == [first] + rest[..at]
-  } else {
-    prove text.find(byte) is none
-  }
+  if first != byte and rest.find(byte) is some(at) { prove text.find(byte) == at + 1 }
 }
 
 spec fn doubled(text: [u8]) -> [u8] { text.replace(['{'], ['{', '{']).replace(['}'], ['}', '}']) }
@@ -64,13 +47,11 @@ proof fn doubled_braces_read_back(text: [u8]) {
     spec rest = text[1..]
     spec opened = rest.replace(['{'], ['{', '{'])
     doubled_braces_read_back(rest)
-    prove text == [first] + rest
     replacing_starts_at_first_byte(first, rest, '{', ['{', '{'])
     replacing_starts_at_first_byte(first, opened, '}', ['}', '}'])
     replacing_starts_at_first_byte(first, [first] + opened, '}', ['}', '}'])
     spec start: [u8] = if first is '{' | '}' { [first, first] } else { [first] }
     prove doubled(text) == start + doubled(rest)
-    prove with_values(start, []) == [first]
     readings_join(start, [], doubled(rest), [])
   }
 }

@@ -14,7 +14,6 @@ proof fn unescaping_joins(left: [u8], right: [u8]) {
   if left.size > 0 and unescaped(left) is not none {
     spec size = if left[0] != '\\' { 1 } else if left[1] == 'x' { 4 } else { 2 }
     unescaping_joins(left[size..], right)
-    prove (left + right)[size..] == left[size..] + right
   }
 }
 
@@ -26,18 +25,13 @@ proof fn adding_plain_bytes(text: [u8], bytes: [u8], added: [u8], is_quoted: Boo
 
   if added.first() is some(byte) {
     unescaping_joins(text, [byte])
-    prove if is_quoted { unescaped([byte]) == [byte] }
     adding_plain_bytes(text + [byte], bytes + [byte], added[1..], is_quoted)
-    prove text + added == text + [byte] + added[1..]
-    prove bytes + added == bytes + [byte] + added[1..]
   }
 }
 
 proof fn adding_a_marked_byte(text: [u8], bytes: [u8], added: [u8]) {
   require stands_for(text, bytes, true), added is ['"' | '\\']
   claim stands_for(text + ['\\'] + added, bytes + added, true)
-
-  prove unescaped(['\\'] + added) == added
 
   unescaping_joins(text, ['\\'] + added)
 }
@@ -46,8 +40,6 @@ proof fn adding_a_hex_byte(text: [u8], bytes: [u8], byte: u8, digits: [u8], is_q
   require stands_for(text, bytes, is_quoted), byte is not ' '..='~'
   require digits is [high, low] and hex_byte(high, low) == byte
   claim stands_for(text + ['\\', 'x'] + digits, bytes + [byte], is_quoted)
-
-  prove unescaped(['\\', 'x'] + digits) == [byte]
 
   unescaping_joins(text, ['\\', 'x'] + digits)
 }

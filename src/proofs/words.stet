@@ -23,23 +23,6 @@ spec fn is_filed(by_word: Map<List<u8>, List<Size>>, template: Template, positio
   }
 }
 
-// Cutting a text between words changes none of the words after the cut.
-proof fn cut_keeps_words(text: [u8], word: [u8], cut: Int) {
-  require is_between_words(text, cut)
-  claim has_word(text[cut..], word) == any at in cut..text.size { is_word_at(text, word, at) }
-
-  prove every at in 0..text.size - cut {
-    is_word_at(text[cut..], word, at) == is_word_at(text, word, cut + at)
-  } by {
-    prove appears_at(text[cut..], word, at) == appears_at(text, word, cut + at)
-    prove if word.size > 0 and appears_at(text, word, cut + at) { text[cut + at] == word[0] }
-  }
-
-  prove every at in cut..text.size {
-    is_word_at(text, word, at) == is_word_at(text[cut..], word, at - cut)
-  }
-}
-
 spec fn first_run_end(text: [u8]) -> Int {
   require text.size > 0
   claim 0 < result <= text.size
@@ -61,11 +44,6 @@ proof fn runs_are_words(text: [u8]) {
     spec cut = first_run_end(text)
     runs_are_words(text[cut..])
     prove if is_word_byte(text[0]) { is_word_at(text, text[..cut], 0) }
-    prove every run in text[cut..].chunks_by(is_word_byte) {
-      if is_word_byte(run[0]) { has_word(text, run) }
-    } by {
-      cut_keeps_words(text, run, cut)
-    }
   }
 }
 
@@ -75,65 +53,12 @@ proof fn word_is_a_run(text: [u8], word: [u8]) {
   claim text.chunks_by(is_word_byte).has(word)
 
   spec cut = first_run_end(text)
-  cut_keeps_words(text, word, cut)
   if has_word(text[cut..], word) {
     word_is_a_run(text[cut..], word)
   } else {
-    prove every at in 0..cut {
-      if is_word_at(text, word, at) { text[at] == word[0] and at == 0 }
-    }
-
     prove is_word_at(text, word, 0)
     prove every at in 0..word.size { text[at] == word[at] and is_word_byte(text[at]) }
     prove word == text[..cut]
-  }
-}
-
-// A word of some text is a word of any message that the text is in, unless it's at an end where
-// the message goes on.
-proof fn word_stays_whole(message: [u8], text: [u8], start: Int, word: [u8]) {
-  require appears_at(message, text, start)
-  require has_word_apart(text, word, start > 0, start + text.size < message.size)
-  claim has_word(message, word)
-
-  prove every at in 0..text.size {
-    if is_word_at(text, word, at)
-        and (at > 0 or start == 0)
-        and (at + word.size < text.size or start + text.size == message.size) {
-      is_word_at(message, word, start + at)
-    }
-  } by {
-    prove appears_at(message, word, start + at)
-  }
-}
-
-proof fn trimmed_word_is_apart(
-  text: [u8],
-  word: [u8],
-  start: Int,
-  end: Int,
-  follows_blank: Bool,
-  precedes_blank: Bool,
-) {
-  require 0 <= start <= end <= text.size, has_word(text[start..end], word)
-  require if follows_blank { start == end or not is_word_byte(text[start]) } else { start == 0 }
-  require if precedes_blank {
-    start == end or not is_word_byte(text[end - 1])
-  } else {
-    end == text.size
-  }
-
-  claim has_word_apart(text, word, follows_blank, precedes_blank)
-
-  prove every at in 0..end - start {
-    if is_word_at(text[start..end], word, at) {
-      is_word_at(text, word, start + at)
-        and (at > 0 or not follows_blank)
-        and (start + at + word.size < end or not precedes_blank)
-    }
-  } by {
-    prove appears_at(text, word, start + at)
-    prove text[start + at] == word[0] and text[start + at + word.size - 1] == word[word.size - 1]
   }
 }
 
@@ -156,9 +81,7 @@ proof fn fit_has_later_word(
       has_word(message, word)
     }
   } by {
-    if index == later {
-      word_stays_whole(message, text, end, word)
-    } else {
+    if index < later {
       fit_has_later_word(blanks, index + 1, message, end + text.size, later, word)
     }
   }
@@ -171,9 +94,6 @@ proof fn line_has_whole_word(template: Template, word: [u8], line: [u8], start: 
   claim has_word(line, word)
 
   spec message = line[start..]
-  if has_word_apart(template.lead.bytes, word, false, template.blanks.size > 0) {
-    word_stays_whole(message, template.lead.bytes, 0, word)
-  }
 
   prove every at, blank in template.blanks {
     if has_word_apart(blank.after.bytes, word, true, at + 1 < template.blanks.size) {
@@ -182,6 +102,4 @@ proof fn line_has_whole_word(template: Template, word: [u8], line: [u8], start: 
   } by {
     fit_has_later_word(template.blanks, 0, message, template.lead.size, at, word)
   }
-
-  cut_keeps_words(line, word, start)
 }
