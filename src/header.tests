@@ -70,6 +70,13 @@ test "a statement can't have written a line of another level" {
   expect fits("03:00:01 ERROR Wire W1 sent").is_empty()
 }
 
+test "each level's name chooses the calls of that level" {
+  catalog = catalog_of("debug('m')\ninfo('m')\nwarning('m')\nerror('m')\ncritical('m')")
+  lines = ["DEBUG", "INFO", "WARN", "WARNING", "ERROR", "CRITICAL", "FATAL"].map(name => "{name} m")
+  expect lines.map(line => catalog.matches(line).map(found => found.site.statement.line))
+    == [[1], [2], [3], [3], [4], [5], [5]]
+}
+
 test "no reading cuts a word, which would hide it from the index" (line: List<u8>) {
   check_readings(line)
 }

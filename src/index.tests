@@ -39,6 +39,7 @@ test "the index never hides a template that fits" (all: List<Pieces>) {
     message =
       spell(pieces[0].1) + pieces[1..].map(piece => spell(piece.0) + spell(piece.1)).join("")
     found = index.lookup("INFO " + message)
+    expect found.is_sorted()
     for position, template in templates {
       if is_searchable(template) and template.recover(message) is not none {
         expect found.count(each => each == position) == 1

@@ -1,5 +1,5 @@
 // These tests run the real main on a simulated machine, with the real Python.
-import server/scenarios { CommandResult, run_command }
+import server/scenarios { CommandResult, main_host, run_command }
 
 const wires = `
   def send(ref, amount):
@@ -26,6 +26,7 @@ fn with_tool(scene: fn()) {
     ("app/logs.py", `log = logging.getLogger("payments")`),
     ("vague.py", `print(a, "in", b)`),
     ("braces.py", `log.info("Held %s", {acct}); log.info("Held {acct}")`),
+    ("alike.py", List.filled_by(6, n => "info('{"abcdef"[..n + 1]}%s', x)\n").join("")),
     ("mixed/good.py", `log.info("Fine")`),
     ("mixed/old.py", "x = (\n"),
     ("empty/notes.txt", ""),
@@ -153,6 +154,37 @@ test "a file that can't be parsed is reported, and the rest are searched" with s
       stdout: "1 | Fine\n    good.py:1 in <module>\n      template  \"Fine\"\n",
       stderr: "logsource: skipped old.py: line 1: '(' was never closed\n",
     }
+  })
+}
+
+test "a folder whose entries can't be looked up is refused" with scenarios {
+  with_tool(() => {
+    main_host().edit_disk(disk => disk.denied = ["app/cards"])
+    expect run_command("app", input: "Held")
+      == CommandResult { exit_code: 2, stderr: "logsource: \"app\": access is denied\n" }
+  })
+}
+
+test "the best three that lost are named, and the rest are counted" with scenarios {
+  with_tool(() => {
+    expect run_command("alike.py", input: "abcdefg") == printed(`
+      1 | abcdefg
+          alike.py:6 in <module>
+            template  "abcdef{x}"
+            value     x = "g"
+          less likely: alike.py:5 in <module>
+          less likely: alike.py:4 in <module>
+          less likely: alike.py:3 in <module>
+          less likely: 2 more
+      `)
+  })
+}
+
+test "only LF and CR LF end a line, and a byte-order mark is dropped" with scenarios {
+  with_tool(() => {
+    expect run_command("app", input: "\u{feff}a\rb\u{c}c\r\n\r\n\nd") == printed(
+      ["1 | a\\x0db\\x0cc", "2 | ", "3 | ", "4 | d"].map(row => "{row}\n    no match").join("\n")
+    )
   })
 }
 

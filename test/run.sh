@@ -30,6 +30,12 @@ echo 'raise SystemExit(open("ran", "w"))' > app/setup.py
 expect_exit 0 "$PROGRAM" app < excerpt.log
 test ! -e ran
 
+# A report that couldn't be written in full doesn't pass for a whole one.
+if [ -w /dev/full ]; then
+  expect_exit 3 sh -c '"$PROGRAM" app excerpt.log > /dev/full'
+  expect_text err 'the output is incomplete'
+fi
+
 ln -s missing.py app/broken.py
 expect_exit 1 "$PROGRAM" app excerpt.log
 expect_text err 'broken.py'
