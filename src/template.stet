@@ -90,9 +90,6 @@ pub fn Template.recover(self, message: [u8]) -> Recovered? {
 
     end = try first_end(blank.kind, ends[index], message, at, at)
     if first_end(blank.kind, ends[index], message, at, end + 1) is not none { is_ambiguous = true }
-    if not message[end..].starts_with(blank.after) {
-      panic("a value's end is followed by its text")
-    }
 
     values.push(copy message[at..end])
     at = end + blank.after.size
