@@ -19,6 +19,12 @@ fn fits(line: Str) -> List<Text> {
   })
 }
 
+// The values that one call gets from the line. There are none if it doesn't match.
+fn values_of(call: Str, line: Str) -> List<Text> {
+  catalog = catalog_of("{call}\nlogging.getLogger('bank.wires')")
+  catalog.matches(line).flat_map(found => found.recovered.values.map(value => value.utf8_lossy()))
+}
+
 const headers: List<Text> = [
   "",
   "INFO ",
@@ -52,6 +58,10 @@ test "a message may begin with what looks like a field" {
   expect fits("03:00:01 INFO acct.7: balance low") == ["4:acct.7"]
   expect fits("03:00:01 INFO   retrying") == ["5:"]
   expect fits("ERROR: disk sda full") == ["6:sda"]
+}
+
+test "an indented message may begin with a value" {
+  expect values_of(`log.info("  %d rows loaded", n)`, "03:00:01 INFO   5 rows loaded") == ["5"]
 }
 
 test "a blank doesn't swallow the time, the level or the logger" {
