@@ -64,6 +64,17 @@ test "an indented message may begin with a value" {
   expect values_of(`log.info("  %d rows loaded", n)`, "03:00:01 INFO   5 rows loaded") == ["5"]
 }
 
+test "a message may begin with any marks, after any header" {
+  marks: List<Text> = ["", " ", "\t", "-", ":", "|", "*"]
+  lead = each(marks) + each(marks) + each(marks)
+  catalog = catalog_of("logging.getLogger('bank.wires').info('{lead}%s logged in', user)")
+  for header in headers {
+    line = "{header}{lead}Ann logged in"
+    messages = catalog.matches(line).map(found => found.message.utf8_lossy())
+    expect (line, messages) == (line, ["{lead}Ann logged in"])
+  }
+}
+
 test "a blank doesn't swallow the time, the level or the logger" {
   expect fits("INFO bank.wires: balance low").is_empty()
   expect fits("03:00:01 INFO logged in").is_empty()
