@@ -4,7 +4,7 @@ import ./flow { Order }
 import ./header { Reading }
 import ./index { Index, is_searchable, is_word_byte }
 import ./level { Level }
-import ./template { Recovered, fits, reproduces }
+import ./template { Recovered, Template, fits, reproduces }
 
 pub data SourceFile { name: Text, module: Module }
 
@@ -120,19 +120,23 @@ pub fn Catalog.new(files: [SourceFile]) -> Catalog {
   Catalog { index: Index(sites.map(site => site.statement.template)), functions, sites, loggers }
 }
 
+// The first blank would hold some of the header. A template that begins with a word is taken to
+// spell the header out.
+fn swallows_header(template: Template, reading: Reading) -> Bool {
+  template.lead.size < reading.overlap and not template.lead.bytes.any(is_word_byte)
+}
+
 // The statement could have written the line, if that's read in this way.
 pub spec fn could_write(statement: Statement, line: [u8], reading: Reading) -> Bool {
   if statement.level is some(own) and reading.level is some(named) and own != named { return false }
 
   0 <= reading.start <= line.size
     and fits(statement.template, line[reading.start..])
-    and if reading.overlaps_header { statement.template.lead.bytes.any(is_word_byte) }
+    and not swallows_header(statement.template, reading)
 }
 
 fn is_plausible(statement: Statement, reading: Reading) -> Bool {
-  if reading.overlaps_header and not statement.template.lead.bytes.any(is_word_byte) {
-    return false
-  }
+  if swallows_header(statement.template, reading) { return false }
 
   statement.level is none or reading.level is none or statement.level == reading.level
 }

@@ -10,9 +10,8 @@ pub data Reading {
   logger: [u8]? = none,  // The application's logger that's named outside the message.
   level: Level? = none,  // The level that's named outside the message.
 
-  // The message begins in what's almost surely the header. A template that begins with a word
-  // may spell that out, but any other would only swallow it in a blank.
-  overlaps_header: Bool = false,
+  // How many of the message's first bytes are almost surely the header, or the marks after it.
+  overlap: Int = 0,
 }
 
 // Fields aren't looked for past this, so that a long line doesn't have thousands of readings.
@@ -65,7 +64,7 @@ pub fn readings(line: [u8], loggers: Set<List<u8>>) -> List<Reading> {
       none
     },
     level: if header.level is some((named, end)) and end <= start { named } else { none },
-    overlaps_header: start < header.certain_end,
+    overlap: max(header.certain_end - start, 0),
   })
 }
 
