@@ -82,6 +82,12 @@ test "a blank doesn't swallow the time, the level or the logger" {
   expect fits("03:00:01 INFO: balance low").is_empty()
 }
 
+test "a print may write the time itself" {
+  expect values_of(`print(now(), "Batch began")`, "2027-01-08 03:00:01.5 Batch began")
+    == ["2027-01-08 03:00:01.5"]
+  expect values_of(`print(f"[{now}] {level} Sent")`, "[03:00:01] INFO Sent") == ["03:00:01", "INFO"]
+}
+
 test "a statement doesn't match just the end of another message" {
   expect fits("03:00:01 INFO No Wire W1 sent").is_empty()
   expect fits("03:00:01 Could not confirm: Wire W1 sent").is_empty()
