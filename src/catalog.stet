@@ -187,6 +187,15 @@ pub fn Catalog.matches(self, line: [u8]) -> List<Match> {
     }
   }
 
+  // Nor can one hide a call with no level, such as a print, which may write all of a line itself.
+  claim every site in @sites {
+    if site.statement.level is none
+        and is_searchable(site.statement.template)
+        and fits(site.statement.template, line) {
+      any found in result { found.site == site }
+    }
+  }
+
   readings = header.readings(line, @loggers)
   @index.lookup(line).filter_map(position => first_match(@sites[position], line, readings))
 }
