@@ -28,6 +28,7 @@ pub type Match {
   pub readonly message: [u8],
   pub readonly recovered: Recovered,
   pub readonly is_logger_named: Bool,  // The line's header names the statement's logger.
+  pub readonly has_header_in_value: Bool,
 }
   // Putting the recovered values into the template reproduces the message exactly.
   claim reproduces(@site.statement.template, @recovered.values, @message)
@@ -44,7 +45,8 @@ fn Match.of(site: Site, line: [u8], reading: Reading) -> Match? {
   is_logger_named = site.logger is some(own)
     and reading.logger is some(named)
     and (is_tail(own, named) or is_tail(named, own))
-  Match { site, message, recovered, is_logger_named }
+  has_header_in_value = swallows_header(site.statement.template, reading)
+  Match { site, message, recovered, is_logger_named, has_header_in_value }
 }
 
 // The folder that was given may be above or below the one that Python imports from, so a module's
@@ -132,13 +134,14 @@ pub spec fn could_write(statement: Statement, line: [u8], reading: Reading) -> B
 
   0 <= reading.start <= line.size
     and fits(statement.template, line[reading.start..])
-    and not swallows_header(statement.template, reading)
+    and (statement.level is none or not swallows_header(statement.template, reading))
 }
 
 fn is_plausible(statement: Statement, reading: Reading) -> Bool {
+  if statement.level is none { return true }  // A print may have written the header too.
   if swallows_header(statement.template, reading) { return false }
 
-  statement.level is none or reading.level is none or statement.level == reading.level
+  reading.level is none or statement.level == reading.level
 }
 
 fn first_match(site: Site, line: [u8], readings: [Reading]) -> Match? {

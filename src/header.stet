@@ -55,8 +55,11 @@ pub fn readings(line: [u8], loggers: Set<List<u8>>) -> List<Reading> {
 
   header = Header.scan(line, loggers)
   later = header.starts.filter(start => start >= header.likely_end)
-  earlier = header.starts.filter(start => start < header.likely_end).reversed()
-  (later + earlier).map(start => Reading {
+  earlier = header.starts.filter(start => header.certain_end <= start < header.likely_end)
+
+  // A statement that wrote some of the header itself most likely wrote all of it.
+  overlapping = header.starts.filter(start => start < header.certain_end)
+  (later + earlier.reversed() + overlapping).map(start => Reading {
     start,
     logger: if header.logger is some((first, end)) and end <= start {
       line[first..end]

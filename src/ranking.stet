@@ -6,7 +6,13 @@ import ./level { Level }
 import ./neighbors { Neighbor, Neighborhood, Support }
 
 // How good a candidate is. Greater is better, and an earlier field outweighs the later ones.
-pub data Rank { is_close: Bool, unbroken: Int, in_order: Int, wording: Int }
+pub data Rank {
+  is_close: Bool,
+  spares_header: Bool,  // It fits without taking the line's header for a value.
+  unbroken: Int,
+  in_order: Int,
+  wording: Int,
+}
 
 pub Rank is Ordered
 
@@ -145,7 +151,8 @@ fn ranked(take fitting: List<Match>, line_number: Int, around: Neighborhood) -> 
       Support {}
     }
 
-    rank = Rank { is_close, unbroken, in_order, wording: wording(found) }
+    spares_header = not found.has_header_in_value
+    rank = Rank { is_close, spares_header, unbroken, in_order, wording: wording(found) }
     candidates.push(Candidate { found, rank, neighbors: lines })
   }
 

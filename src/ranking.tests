@@ -24,6 +24,14 @@ test "equally good candidates are all chosen" {
   expect chosen(source, ["Sent 7"]) == [[1, 3]]
 }
 
+test "a print that would have had to write the header loses to a statement that wouldn't" {
+  source = `
+    print(job, "began")
+    log.info("began")
+    `
+  expect chosen(source, ["03:00:01 INFO began"]) == [[2]]
+}
+
 const twins = `
   def wire():
       log.info("Wire begins")
