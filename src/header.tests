@@ -88,6 +88,18 @@ test "a print may write the time itself" {
   expect values_of(`print(f"[{now}] {level} Sent")`, "[03:00:01] INFO Sent") == ["03:00:01", "INFO"]
 }
 
+test "a first value isn't lost to the header" {
+  call = `logging.getLogger("api.v2").info("%s came in", what)`
+  (header, value) = each(
+    ("INFO:root:", "10.0.0.1:8080"),
+    ("INFO:root:", "17:30"),
+    ("INFO:api.v2:", "250"),
+    ("03:00:01 INFO ", "root"),
+  )
+
+  expect values_of(call, "{header}{value} came in") == ["{value}"]
+}
+
 test "a statement doesn't match just the end of another message" {
   expect fits("03:00:01 INFO No Wire W1 sent").is_empty()
   expect fits("03:00:01 Could not confirm: Wire W1 sent").is_empty()
