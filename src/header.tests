@@ -100,6 +100,47 @@ test "a first value isn't lost to the header" {
   expect values_of(call, "{header}{value} came in") == ["{value}"]
 }
 
+// Values that resemble a header's fields, or run into them.
+const awkward_values: List<Text> = [
+  "7",
+  "250",
+  "-3.50",
+  "10.0.0.1:8080",
+  "db1:5432",
+  "[::1]:80",
+  "2027-01-08",
+  "May",
+  "root",
+  "wires",
+  "[Errno 111] refused",
+  "a.csv: row 3",
+  "job[3] step 2",
+  "Thread-1 of 4",
+  "(a, b) c",
+]
+
+test "a statement is found whatever its first value, however the fields are joined" {
+  between: Text = each(" ", ":", ": ", " - ", " | ", "|", "\t")
+  logger: Text = each("root", "api.v2", "s3")
+  time = "2027-01-08 03:00:01,123"
+  catalog = catalog_of("logging.getLogger('{logger}').info('%s came in', what)")
+  formats: List<List<Text>> = [
+    [time],
+    ["INFO"],
+    [time, "INFO"],
+    ["INFO", logger],
+    [time, logger, "INFO"],
+    [time, "INFO", logger],
+  ]
+  for fields in formats {
+    for value in awkward_values {
+      line = "{fields.join(between)}{between}{value} came in"
+      found = catalog.matches(line).map(each => "{value} came in".bytes.ends_with(each.message))
+      expect (line, found) == (line, [true])
+    }
+  }
+}
+
 test "a statement doesn't match just the end of another message" {
   expect fits("03:00:01 INFO No Wire W1 sent").is_empty()
   expect fits("03:00:01 Could not confirm: Wire W1 sent").is_empty()
