@@ -1,7 +1,7 @@
 // Works out where a line's message may begin, after its time, level and so on. The log's format
 // isn't known, and a message can begin with what looks like one more field. So this offers several
 // starts, and each template takes the first that it fits.
-import ./index { is_between_words, words }
+import ./index { is_between_words, is_word_byte, words }
 import ./level { Level }
 
 // One way to read a line.
@@ -127,7 +127,8 @@ fn Header.take_logger(
   if not has_begun and not has_mark { return none }
 
   @logger = (start + margin, start + margin + name.size)
-  is_unmistakable = name.has('.') or name == "root" or name == "__main__"
+  is_set_off = has_mark or margin > 0  // A bare "root" may be a user.
+  is_unmistakable = name.has('.') or name == "__main__" or (name == "root" and is_set_off)
   if has_begun and is_unmistakable { :certain } else { :likely }
 }
 
@@ -142,7 +143,11 @@ fn Header.take_field(edit self, field: [u8], end: Int, has_mark: Bool) -> Certai
     return :certain
   }
 
-  if is_first_time { return :certain }
+  // A level and a logger make a whole header, as in Python's default format.
+  if is_first_time {
+    return if @level is none or @logger is none { :certain } else { :likely }
+  }
+
   if field.ends_with("]") or (has_mark and field.has('.') and not is_numeric) { return :likely }
   if @has_time and worker_names.any(name => field.starts_with(name)) { return :likely }
 
@@ -167,11 +172,20 @@ fn has_clock_time(field: [u8]) -> Bool {
   false
 }
 
+// Digits on both sides aren't enough, since "10.0.0.1:8080" and "api.v2:250" have those too.
 fn is_colon_in_time(text: [u8], at: Int) -> Bool {
-  1 <= at < text.size - 1
-    and text[at] == ':'
-    and text[at - 1].is_digit()
-    and text[at + 1].is_digit()
+  [':', tens, units, ..] = text[at..] else return false
+  if not tens.is_digit() or not units.is_digit() { return false }
+
+  match text[..at] {
+    [hour] | [.., ' ' | '[' | '(', hour] => hour.is_digit()
+    [first, second] => first.is_digit() and second.is_digit()
+    [.., before, first, second] => {
+      is_apart = before == 'T' or (before != '.' and not is_word_byte(before))
+      is_apart and first.is_digit() and second.is_digit()
+    }
+    [] => false
+  }
 }
 
 // A field is what's in a pair of brackets, or else runs up to a separator.

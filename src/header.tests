@@ -42,6 +42,10 @@ const headers: List<Text> = [
   "[2027-01-08 03:00:01 +0000] [812] [info] ",
   "[2027-01-08 03:00:01,123: INFO/MainProcess] ",
   "Jan  8 03:00:01 pay-3 bank[812]: ",
+  "1/8/2027 3:00:01 AM INFO ",
+  "2027-01-08T03:00:01.123+00:00 ",
+  "[08/Jan/2027:03:00:01 +0000] ",
+  "INFO:root:2027-01-08 03:00:01,123:",
   "web_1  | INFO 2027-01-08 03:00:01,123 ",
 ]
 
