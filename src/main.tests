@@ -24,6 +24,7 @@ fn with_tool(scene: fn()) {
     ("app/env/site-packages/other.py", cards),
     ("app/notes.txt", cards),
     ("app/logs.py", `log = logging.getLogger("payments")`),
+    ("first.py", `log.error("%s while sending", error)`),
     ("vague.py", `print(a, "in", b)`),
     ("braces.py", `log.info("Held %s", {acct}); log.info("Held {acct}")`),
     ("alike.py", List.filled_by(6, n => "info('{"abcdef"[..n + 1]}%s', x)\n").join("")),
@@ -117,6 +118,18 @@ test "a match that may mislead has a caution" with scenarios {
             value     b = "y in z"
             caution   the template has so few fixed words that it may fit by chance
             caution   the message can be split into values in more than one way
+      `)
+  })
+}
+
+test "a value that depends on the guess at the header has a caution" with scenarios {
+  with_tool(() => {
+    expect run_command("first.py", input: "ERROR [Errno 111] Refused while sending") == printed(`
+      1 | ERROR [Errno 111] Refused while sending
+          first.py:1 in <module>
+            template  "{error} while sending"
+            value     error = "Refused"
+            caution   the message may begin elsewhere in the line, which would change its values
       `)
   })
 }
