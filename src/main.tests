@@ -134,6 +134,38 @@ test "a value that depends on the guess at the header has a caution" with scenar
   })
 }
 
+test "a value after a plain header has no caution" with scenarios {
+  with_tool(() => {
+    log = ["", "ERROR:root:", "03:00:01 ERROR    ", "03:00:01 - root - ERROR - "].map(
+      header => "{header}Not found while sending\n"
+    )
+    output = run_command("first.py", input: log.join("")).stdout
+    expect output.count(`error = "Not found"`) == log.size and not output.contains("caution")
+  })
+}
+
+// Each of these can be the end of a header, or the start of a value.
+table Field | text: Str {
+  number    | "812 "
+  bracket   | "[Errno 111] "
+  dotted    | "a.csv: "
+  marked    | "Ledger - "
+  indexed   | "job[3] "
+  zone      | "UTC "
+  thread    | "Thread-1 "
+}
+
+type Fields = List<Field> where it.size <= 3
+
+test "a value is what was logged, or has a caution" (extra: Fields, start: Fields) with scenarios {
+  header = "03:00:01 ERROR " + extra.map(field => field.text).join("")
+  value = start.map(field => field.text).join("") + "Refused"
+  with_tool(() => {
+    output = run_command("first.py", input: "{header}{value} while sending").stdout
+    expect output.contains("error = \"{value}\"") or output.contains("may begin elsewhere")
+  })
+}
+
 test "a blank whose expression has braces isn't shown as fixed text" with scenarios {
   with_tool(() => {
     expect run_command("braces.py", input: "Held \{7}\nHeld \{acct}") == printed(`
