@@ -29,6 +29,7 @@ pub type Match {
   pub readonly recovered: Recovered,
   pub readonly is_logger_named: Bool,  // The line's header names the statement's logger.
   pub readonly has_header_in_value: Bool,
+  pub readonly has_other_start: Bool = false,  // It also fits under a less likely reading.
 }
   // Putting the recovered values into the template reproduces the message exactly.
   claim reproduces(@site.statement.template, @recovered.values, @message)
@@ -154,9 +155,14 @@ fn first_match(site: Site, line: [u8], readings: [Reading]) -> Match? {
     }
   }
 
-  for reading in readings {
+  for at, reading in readings {
     if not is_plausible(site.statement, reading) { continue }
-    if Match.of(site, line, reading) is some(found) { return found }
+    found = Match.of(site, line, reading) else continue
+    has_other_start = readings[at + 1..].any(other => {
+      is_plausible(site.statement, other) and Match.of(site, line, other) is not none
+    })
+
+    return Match { ..found, has_other_start }
   }
 
   none

@@ -151,14 +151,15 @@ table Field | text: Str {
   dotted    | "a.csv: "
   marked    | "Ledger - "
   indexed   | "job[3] "
-  zone      | "UTC "
   thread    | "Thread-1 "
 }
 
 type Fields = List<Field> where it.size <= 3
 
-test "a value is what was logged, or has a caution" (extra: Fields, start: Fields) with scenarios {
-  header = "03:00:01 ERROR " + extra.map(field => field.text).join("")
+test "a value is what was logged, or has a caution" (has_zone: Bool, extra: Fields, start: Fields)
+    with scenarios {
+  opening = if has_zone { "03:00:01 UTC " } else { "03:00:01 ERROR " }
+  header = opening + extra.map(field => field.text).join("")
   value = start.map(field => field.text).join("") + "Refused"
   with_tool(() => {
     output = run_command("first.py", input: "{header}{value} while sending").stdout

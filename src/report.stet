@@ -99,6 +99,12 @@ fn remarks_text(candidate: Candidate) -> Text {
     text.add("      caution   the template has so few fixed words that it may fit by chance\n")
   }
 
+  if found.has_other_start {
+    text.add(
+      "      caution   the message may begin elsewhere in the line, which would change its values\n"
+    )
+  }
+
   if found.recovered.is_ambiguous {
     text.add("      caution   the message can be split into values in more than one way\n")
   }
