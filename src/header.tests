@@ -56,6 +56,10 @@ test "the message is found after any usual header" {
   }
 }
 
+test "syslog's prefix needn't have a process id" {
+  expect fits("Jan  8 03:00:01 pay-3 bank: Wire W1 sent") == ["1:W1"]
+}
+
 test "a message may begin with what looks like a field" {
   expect fits("[03:00:01] [INFO] [sweep] done") == ["3:sweep"]
   expect fits("03:00:01 INFO 10.0.0.1 (ann) logged in") == ["2:10.0.0.1 (ann)"]
