@@ -60,6 +60,18 @@ test "syslog's prefix needn't have a process id" {
   expect fits("Jan  8 03:00:01 pay-3 bank: Wire W1 sent") == ["1:W1"]
 }
 
+test "each form of syslog's prefix may come before any other header" {
+  time: Text = each("Jan  8 03:00:01", "Dec 18 23:00:01", "2027-01-08T03:00:01.123456+00:00")
+  host: Text = each("pay", "pay-3", "pay3.bank.example", "10.0.0.3")
+  program: Text = each("bank", "bank[812]", "bank.py", "python3.11", "wires")
+  catalog = catalog_of(source)
+  for header in headers.filter(each => not each.starts_with("Jan")) {
+    line = "{time} {host} {program}: {header}Wire W1 sent"
+    messages = catalog.matches(line).map(found => found.message.utf8_lossy())
+    expect (line, messages) == (line, ["Wire W1 sent"])
+  }
+}
+
 test "a message may begin with what looks like a field" {
   expect fits("[03:00:01] [INFO] [sweep] done") == ["3:sweep"]
   expect fits("03:00:01 INFO 10.0.0.1 (ann) logged in") == ["2:10.0.0.1 (ann)"]
@@ -151,6 +163,9 @@ test "a statement is found whatever its first value, however the fields are join
 
 test "a statement doesn't match just the end of another message" {
   expect fits("03:00:01 INFO No Wire W1 sent").is_empty()
+  expect fits("2027-01-08 03:00:01,123 Not confirmed: Wire W1 sent").is_empty()
+  expect fits("2027-01-08T03:00:01Z INFO Not confirmed: Wire W1 sent").is_empty()
+  expect fits("Jan  8 03:00:01 pay bank: not confirmed: Wire W1 sent").is_empty()
   expect fits("03:00:01 Could not confirm: Wire W1 sent").is_empty()
 }
 
