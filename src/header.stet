@@ -75,6 +75,7 @@ fn Header.scan(line: [u8], loggers: Set<List<u8>>) -> Header {
   claim result.starts.has(0) and every start in result.starts { is_between_words(line, start) }
   claim if result.level is some((_, end)) { end > 0 }
 
+  program_start = syslog_program_start(line)
   var header = Header {}, at = 0, plain_words = 0
   while at < min(line.size, max_header_bytes) {
     invariant header.starts.has(0)
@@ -86,8 +87,10 @@ fn Header.scan(line: [u8], loggers: Set<List<u8>>) -> Header {
     field = line[at..end]
     next = separators_end(line, end)
     has_mark = not line[end..next].trim().is_empty()
-    certainty =
+    var certainty =
       header.take_logger(field, at, has_mark, loggers) else header.take_field(field, end, has_mark)
+    is_program = at == program_start and header.level is none and line[end..].starts_with(": ")
+    if is_program and certainty == :possible { certainty = :likely }
     at = next
 
     if certainty == :plain_word or (plain_words > 0 and certainty == :possible) {
@@ -105,6 +108,25 @@ fn Header.scan(line: [u8], loggers: Set<List<u8>>) -> Header {
 
   header
 }
+
+// Syslog writes a time, as "Jan  8 03:00:01" or "2027-01-08T03:00:01Z", a host and then a program.
+fn syslog_program_start(line: [u8]) -> Int? {
+  var fields = List<[u8]>(), at = 0
+  while fields.size < 4 and at < line.size {
+    end = field_end(line, at)
+    fields.push(line[at..end])
+    at = separators_end(line, end)
+    match fields {
+      [time, _] if time.get(10) == 'T' and has_clock_time(time) => return at
+      [month, _, time, _] if is_calendar_word(month) and has_clock_time(time) => return at
+      else => {}
+    }
+  }
+
+  none
+}
+
+fn is_calendar_word(field: [u8]) -> Bool { calendar_words.any(word => word.bytes == field) }
 
 pub fn last_part(name: [u8]) -> [u8] {
   (first, last) = name.cut_last('.')
@@ -151,7 +173,7 @@ fn Header.take_field(edit self, field: [u8], end: Int, has_mark: Bool) -> Certai
   if field.ends_with("]") or (has_mark and field.has('.') and not is_numeric) { return :likely }
   if @has_time and worker_names.any(name => field.starts_with(name)) { return :likely }
 
-  is_calendar = @level is none and calendar_words.any(word => word.bytes == field)
+  is_calendar = @level is none and is_calendar_word(field)
   is_marked = has_mark or is_bracketed or field.has('.') or field.has('=')
   if is_numeric or is_calendar or is_marked { :possible } else { :plain_word }
 }

@@ -130,6 +130,7 @@ test "a logger that the header names outweighs neighbors" {
     def c(): logging.info("End")
     `
   expect chosen(source, ["INFO:bank.app:Begin", "INFO:audit:End"]) == [[2], [3]]
+  expect chosen(source, ["2027-01-08T03:00:01Z INFO audit: End"]) == [[3]]
   expect chosen(source, ["INFO:bank.app:End", "INFO:root:End", "INFO:other:End"])
     == [[2], [4], [2, 3, 4]]
 }
