@@ -72,6 +72,16 @@ test "each form of syslog's prefix may come before any other header" {
   }
 }
 
+test "a logger's name may be a constant or a keyword argument" {
+  making: Text = each(
+    "NAME = 'payments'\nlog = getLogger(NAME)",
+    "NAME = 'payments'\ndef make(): return getLogger(NAME)",
+    "log = getLogger(name='payments')",
+  )
+
+  expect values_of("{making}\nlog.info('Wire %s', ref)", "03:00:01 INFO payments Wire W1") == ["W1"]
+}
+
 test "a message may begin with what looks like a field" {
   expect fits("[03:00:01] [INFO] [sweep] done") == ["3:sweep"]
   expect fits("03:00:01 INFO 10.0.0.1 (ann) logged in") == ["2:10.0.0.1 (ann)"]
