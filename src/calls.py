@@ -49,15 +49,24 @@ def logger_of(call, value_of):
     return logger_made_by(receiver)
 
 
-def logger_made_by(expression):
-    if isinstance(expression, ast.Call) and last_name(expression.func) == "getLogger" and not expression.keywords:
-        match expression.args:
+def logger_made_by(expression, value_of=lambda _: None):
+    if isinstance(expression, ast.Call) and last_name(expression.func) == "getLogger":
+        match [*expression.args, *(keyword.value for keyword in expression.keywords)]:
             case []:
                 return Logger.named("root")
             case [ast.Name(id="__name__")]:
                 return Logger.of_module
-            case [ast.Constant(value=str(name))] if name.isprintable():
-                return Logger.named(name or "root")
+            case [ast.Name(id=constant)]:
+                return logger_named(value_of(constant))
+            case [name]:
+                return logger_named(name)
+    return Logger.unknown
+
+
+def logger_named(expression):
+    match expression:
+        case ast.Constant(value=str(name)) if name.isprintable():
+            return Logger.named(name or "root")
     return Logger.unknown
 
 

@@ -18,7 +18,11 @@ sys.setrecursionlimit(10_000)  # A long chain of `elif` or `+` is a deep tree.
 def extract(source):
     try:
         scopes = scopes_of(source)
-        loggers = [logger for scope in scopes for logger in scope.loggers]
+        loggers = [
+            calls.logger_made_by(call, partial(scope.variables.only_value, point=point))
+            for scope in scopes
+            for call, point in scope.logger_calls
+        ]
         return Module([function_of(scope) for scope in scopes if scope.calls], loggers)
     except SyntaxError as error:
         raise Unparsable(f"line {error.lineno}: {error.msg}" if error.lineno else error.msg) from None

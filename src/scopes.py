@@ -86,7 +86,7 @@ class Scope(ast.NodeVisitor):
         self.shared_names = set()  # Those that an inner scope declares global or nonlocal.
         self.children = []
         self.calls = []
-        self.loggers = []
+        self.logger_calls = []  # Each call of getLogger, and its point.
         self.conditions = []  # Those around the code that's being visited, from the outermost.
         self.graph = [[]]  # For each point in the code, the points that can come next.
         self.here = 0
@@ -127,7 +127,7 @@ class Scope(ast.NodeVisitor):
     def visit_Call(self, node):
         self.generic_visit(node)
         if calls.last_name(node.func) == "getLogger":
-            self.loggers.append(calls.logger_made_by(node))
+            self.logger_calls.append((node, self.here))
         if calls.is_logging(node):
             before, self.here = self.here, self.point_after([])
             self.calls.append(LoggingCall(node, self.conditions, before, self.here))
