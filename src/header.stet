@@ -87,10 +87,19 @@ fn Header.scan(line: [u8], loggers: Set<List<u8>>) -> Header {
     field = line[at..end]
     next = separators_end(line, end)
     has_mark = not line[end..next].trim().is_empty()
-    var certainty =
+
+    // A program often has a logger's name. It follows a host, and not a level or a thread.
+    is_program = at == program_start
+      and line[end..].starts_with(": ")
+      and header.level is none
+      and header.likely_end == header.certain_end
+      and level_in(field, false) is none
+    certainty = if is_program {
+      Certainty.likely
+    } else {
       header.take_logger(field, at, has_mark, loggers) else header.take_field(field, end, has_mark)
-    is_program = at == program_start and header.level is none and line[end..].starts_with(": ")
-    if is_program and certainty == :possible { certainty = :likely }
+    }
+
     at = next
 
     if certainty == :plain_word or (plain_words > 0 and certainty == :possible) {
