@@ -32,6 +32,15 @@ test "a print that would have had to write the header loses to a statement that 
   expect chosen(source, ["03:00:01 INFO began"]) == [[2]]
 }
 
+test "a statement doesn't tie with itself" {
+  source = `
+    text = "Summary"
+    if late: text += "\nSome were late"
+    print(text)
+    `
+  expect chosen(source, ["Summary"]) == [[3]]
+}
+
 const twins = `
   def wire():
       log.info("Wire begins")
