@@ -41,6 +41,21 @@ test "a statement doesn't tie with itself" {
   expect chosen(source, ["Summary"]) == [[3]]
 }
 
+table Row | format: Str    | written: Str {
+  rule    | "=="           | "=="
+  whole   | "Paid %(n)d"   | "Paid 5"
+  decimal | "Paid %(n).2f" | "Paid 5.25"
+  quoted  | "Paid %(n)r"   | "Paid 'x'"
+}
+
+type Form = List<Row> where 1 <= it.size <= 3
+
+test "each line of each form of a call leads to it once" (first: Form, second: Form) {
+  texts = [first, second].map(form => form.map(row => row.format).join(`\n`))
+  source = "log.info('{texts[0]}' if x else '{texts[1]}', values)"
+  for row in first + second { expect chosen(source, [row.written]) == [[1]] }
+}
+
 const twins = `
   def wire():
       log.info("Wire begins")
