@@ -7,7 +7,7 @@ from functools import partial
 
 import calls
 from scopes import scopes_of
-from shapes import line_templates
+from shapes import line_templates, widen
 from stet import Function, Module, Statement, Step, Unparsable
 
 warnings.simplefilter("ignore")  # The parser would warn about the application's style.
@@ -38,12 +38,18 @@ def function_of(scope):
         # Each form of the message is a path through the call, with a step for each of its lines.
         level, logger = calls.level_of(call), calls.logger_of(call, partial(scope.variables.only_value, point=before))
         shapes = calls.message_shapes(call, scope.variables.at(before))
+        positions = {}  # Lines that are shown alike share a statement.
         for lines in [line_templates(shape) for shape in shapes] or [[]]:
             previous = before
             for template in lines:
+                shown = (template.lead, *((blank.name, blank.after) for blank in template.blanks))
+                at = positions.setdefault(shown, len(statements))
+                if at == len(statements):
+                    statements.append(Statement(call.lineno, scope.name, level, logger, template, conditions))
+                else:
+                    widen(statements[at].template, template)
                 steps[previous].next.append(len(steps))
                 previous = len(steps)
-                steps.append(Step([], len(statements)))
-                statements.append(Statement(call.lineno, scope.name, level, logger, template, conditions))
+                steps.append(Step([], at))
             steps[previous].next.append(after)
     return Function(statements, steps)

@@ -8,7 +8,7 @@ import ./template { Template }
 pub type Logger = unknown | of_module | named(Text)
 
 // One form of one line that a logging call can write. A call whose message has several forms, or
-// several lines, has a Statement for each.
+// several lines, has a Statement for each that reads differently.
 pub data Statement {
   line: Int,
   function: Text,  // Such as Ledger.post, or <module>.

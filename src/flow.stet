@@ -10,14 +10,18 @@ pub type Order = never_after | later | next
 // Says how each of a function's statements can follow one of them in the same call. A silent
 // statement is one that wouldn't be seen in the log, so it doesn't come between any others.
 pub fn orders_after(steps: [Step], first: Size, is_silent: [Bool]) -> List<Order> {
-  start = steps.first_where(step => step.statement == first) else panic("a statement has a step")
+  var starts = List<Size>()
+  for step in steps {
+    if step.statement == first { starts.extend(step.next) }
+  }
+
   var orders = List.filled(is_silent.size, Order.never_after)
-  visit(steps, start, statement => {
+  visit(steps, starts, statement => {
     orders[statement] = :later
     true
   })
 
-  visit(steps, start, statement => {
+  visit(steps, starts, statement => {
     orders[statement] = :next
     is_silent[statement]
   })
@@ -25,9 +29,9 @@ pub fn orders_after(steps: [Step], first: Size, is_silent: [Bool]) -> List<Order
   orders
 }
 
-// Calls `goes_past` once with each statement that can be reached after `start`.
-fn visit(steps: [Step], start: Step, goes_past: fn(Size) -> Bool) {
-  var pending = copy start.next, is_seen = List.filled(steps.size, false)
+// Calls `goes_past` once with each statement that can be reached from one of the `starts`.
+fn visit(steps: [Step], starts: [Size], goes_past: fn(Size) -> Bool) {
+  var pending = copy starts, is_seen = List.filled(steps.size, false)
   while pending.pop() is some(at) {
     if is_seen[at] { continue }
     is_seen[at] = true

@@ -30,6 +30,10 @@ test "statements follow one another, and a silent one doesn't come between" {
   expect orders(`info('a\nb'); info('c')`) == "a:Bc b:C c:"
 }
 
+test "a line that's twice in a message can be followed as either" {
+  expect orders(`info('a\nb\na'); info('c')`) == "a:aBC b:Ac c:"
+}
+
 test "the branches of a choice exclude each other" {
   expect orders("info('a')\nif x: info('b')\nelse: info('c')\ninfo('d')") == "a:BCd b:D c:D d:"
   expect orders("info('a')\nx and info('b')\ninfo('c')") == "a:BC b:C c:"

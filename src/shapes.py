@@ -21,6 +21,8 @@ PERCENT = re.compile(
 
 MAX_SHAPES = 32  # Each optional part of a message doubles its shapes.
 
+NARROWEST_FIRST = [Kind.integer, Kind.number, Kind.anything]
+
 
 class Hole(NamedTuple):
     name: str
@@ -213,3 +215,9 @@ def line_templates(shape):
             lines[-1] = Template(first, [])
         lines.extend(Template(text, []) for text in later)
     return lines
+
+
+def widen(template, other):
+    """Lets each of a template's blanks hold what the other's can."""
+    for at, (blank, twin) in enumerate(zip(template.blanks, other.blanks, strict=True)):
+        template.blanks[at] = max(blank, twin, key=lambda each: NARROWEST_FIRST.index(each.kind))
