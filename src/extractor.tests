@@ -200,6 +200,19 @@ test "a module's constant is used unless something hides it" {
   expect templates(source) == [`{TEXT}`, `{TEXT}`, `{TEXT}`, `Paid {x}`]
 }
 
+test "a message can be a class's constant, or follow an or" {
+  source: Text = each(
+    "class C:\n TEXT = 'Held'\n def f(self): log.info(self.TEXT)",
+    "log.info(reason or 'Held')",
+  )
+
+  expect templates(source).has("Held")
+}
+
+test "a module's own call sees what a function gave its variable" {
+  expect templates("S = 'a'\ndef g(): global S; S = h()\ng()\nlog.info('In ' + S)").has(`In {S}`)
+}
+
 test "a value that may come from elsewhere is a blank" {
   expect templates("S = 'a'\ndef f(): log.info('In ' + S)\ndef g(): global S; S = h()")
     == ["In a", `In {S}`]
