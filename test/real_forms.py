@@ -46,6 +46,18 @@ log.info("@ " + who + " and " + str(n))
 log.info("@ high for %s" if n > 0 else "@ low for %s", who)
 log.info(_("@ for %s"), who)
 text = "@ for %s"; text += " at %d"; log.info(text, who, n)
+text = other = "@ for %s"; log.info(text, who)
+level, text = 20, "@ for %s"; log.log(level, text, who)
+a, b = "@ for %s", who; [a, (b, c)] = b, (a, n); log.info(b, who)
+log.info(text := "@ for %s", who)
+(text := "@ for %s") and log.info(text, who)
+text = "@"; log.info(text := text + " for %s", who)
+log.info(None or "@ for %s", who)
+log.info(n > 0 and "@ high for %s" or "@ low for %s", who)
+log.info(Texts.HELD, who)
+self = Texts(); log.info(self.FREED % who)
+set_text(); log.info(shared_text, who)
+global first_text; log.info(first_text, who); first_text = str(first_text)
 log.info("@ from %s\n  @ for %d\r\n\t@ ends", who, n)
 log.info(f"@ from {who}\n{n} is @")
 log.info("@ from {}\n@ {{for}} {}".format(who, n))
@@ -66,6 +78,19 @@ print("@ for %s\n" % who, end="")
 print("@ %5d|%s" % (n, who), "@ again", sep="\n")
 """.strip().splitlines()
 
+# The rest of the application, which follows the calls.
+DEFINITIONS = """
+import logging
+log = logging.getLogger(__name__)
+first_text = "Opened for %s"
+class Texts:
+    HELD = "Held for %s"
+    FREED: str = "Freed for %s"
+def set_text():
+    global shared_text
+    shared_text = "Shared with %s"
+"""
+
 VALUES = [
     {"who": "W-17", "n": 7, "cost": 250.5},
     {"who": "Ann Lee", "n": -1234567, "cost": -0.25},
@@ -84,7 +109,7 @@ def is_spelling_of(shown, value):
 
 def check(values, log_format):
     source = "".join(f"def job{line}(): {call.replace('@', f'Step{line}x')}\n" for line, call in enumerate(CALLS, 1))
-    source += "import logging\nlog = logging.getLogger(__name__)\n"
+    source += DEFINITIONS
     names = {"__name__": "app", "_": str, "width": 11, "row": values, **values}
     names |= {"pair": (values["who"], values["n"]), "padded": (11, values["who"])}
     exec(source, names)
