@@ -78,7 +78,7 @@ def message_shapes(call, shapes_of):
         return printed_shapes(arguments, keywords, shapes_of)
 
     # Logger.log takes a level first, and an application's own `log` often doesn't.
-    if name == "log" and len(arguments) > 1 and may_be_level(shapes_of(arguments[0])):
+    if name == "log" and len(arguments) > 1 and may_be_level(arguments[0], shapes_of):
         arguments = arguments[1:]
     if "msg" in keywords:
         arguments = [keywords["msg"]]
@@ -87,7 +87,10 @@ def message_shapes(call, shapes_of):
     return [formatted(shape, arguments[1:], call.keywords) for shape in shapes_of(arguments[0])]
 
 
-def may_be_level(shapes):
+def may_be_level(argument, shapes_of):
+    if isinstance(argument, ast.Attribute):  # Such as Level.NOTICE, whatever it holds.
+        return True
+    shapes = shapes_of(argument)
     return not has_text(shapes) or any(shape in ((name,), (name.upper(),)) for shape in shapes for name in LEVELS)
 
 

@@ -173,6 +173,7 @@ test "a message in a variable has the forms that can reach the call" {
   expect templates(source).sorted() == ["Held", `Held for {x}`, `Paid {x}`]
   expect templates(`log.info("On" if x else "Off")`) == ["On", "Off"]
   expect templates(`level = "INFO"; log.log(level, "On")`) == ["On"]
+  expect templates("class Level: NOTICE = 'notice'\nlog(Level.NOTICE, 'On')") == ["On"]
 }
 
 test "a variable keeps its message past another logging call" {

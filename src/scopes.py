@@ -23,11 +23,11 @@ class LoggingCall(NamedTuple):
 
 
 class Binding(NamedTuple):
-    """A name is given a value, which is worked out at the point `before`. It's None if it isn't known."""
+    """A name is given a value, which is worked out at the point `before`. Both are None if it isn't known."""
 
     name: str
     value: ast.expr | None
-    before: int
+    before: int | None
 
 
 class Loop(NamedTuple):
@@ -57,8 +57,15 @@ def catches(statement, handler):
     return f"except{star}{caught}" + (f" as {handler.name}" if handler.name else "")
 
 
+def pairs_up(target, value):
+    """Says whether each part of an unpacking gets the item that's written in the same position."""
+    if not isinstance(value, (ast.Tuple, ast.List)) or len(value.elts) != len(target.elts):
+        return False
+    return not any(isinstance(item, ast.Starred) for item in value.elts)
+
+
 def scopes_of(source):
-    """Returns the module's scope, and then those of its classes and functions that may matter."""
+    """Returns the module's scope, and then those of its classes, and of its functions that may matter."""
     lines = [number for number, line in enumerate(source.splitlines(), 1) if WORDS_THAT_MATTER.search(line)]
 
     def may_matter(scope):
@@ -70,7 +77,7 @@ def scopes_of(source):
     for scope in scopes:  # The list grows as they're found.
         scope.block(scope.body)
         scope.variables = Variables(scope, scope.parent and scope.parent.variables)
-        scopes.extend(filter(may_matter, scope.children))
+        scopes.extend(child for child in scope.children if child.is_class or may_matter(child))
     return scopes
 
 
@@ -83,7 +90,8 @@ class Scope(ast.NodeVisitor):
         self.parent = parent
         self.is_class = is_class
         self.bindings = {}  # By their points.
-        self.shared_names = set()  # Those that an inner scope declares global or nonlocal.
+        self.outer_names = set()  # Those that it declares global or nonlocal.
+        self.sharers = {}  # For each name, the inner scopes that declare it so.
         self.children = []
         self.calls = []
         self.logger_calls = []  # Each call of getLogger, and its point.
@@ -148,9 +156,19 @@ class Scope(ast.NodeVisitor):
             self.loops[-1].continues.append(self.here)
         self.here = self.point_after([])
 
-    def bind(self, name, value=None):
-        before, self.here = self.here, self.point_after([self.here])
+    def bind(self, name, value=None, before=None):
+        self.here = self.point_after([self.here])
         self.bindings[self.here] = Binding(name, value, before)
+
+    def assign(self, target, value, before):
+        match target:
+            case ast.Name(id=name):
+                self.bind(name, value, before)
+            case ast.Tuple() | ast.List() if pairs_up(target, value):
+                for part, item in zip(target.elts, value.elts):
+                    self.assign(part, item, before)
+            case _:
+                self.visit(target)
 
     def visit_Name(self, node):
         if not isinstance(node.ctx, ast.Load):
@@ -158,15 +176,15 @@ class Scope(ast.NodeVisitor):
 
     def visit_Assign(self, node):
         self.visit(node.value)
-        match node.targets:
-            case [ast.Name(id=name)]:
-                self.bind(name, node.value)
-            case targets:
-                self.block(targets)
+        before = self.here
+        for target in node.targets:
+            self.assign(target, node.value, before)
 
     def visit_AnnAssign(self, node):
         if node.value:
             self.visit(ast.Assign([node.target], node.value))
+
+    visit_NamedExpr = visit_AnnAssign
 
     def visit_AugAssign(self, node):
         match node.target:
@@ -187,8 +205,11 @@ class Scope(ast.NodeVisitor):
 
     def visit_Global(self, node):
         outer = self.parent
+        if outer:  # At the top of a module, it changes nothing.
+            self.outer_names.update(node.names)
         while outer:
-            outer.shared_names.update(node.names)
+            for name in node.names:
+                outer.sharers.setdefault(name, []).append(self)
             outer = outer.parent
 
     visit_Nonlocal = visit_Global

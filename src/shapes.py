@@ -40,7 +40,7 @@ def has_text(shapes):
 def shapes_of(expression, variable):
     """Returns every shape that the expression can have. What can't be worked out is a hole.
 
-    `variable` gives the shapes of a name.
+    `variable` gives the shapes of a name, or of a class's constant such as `self.TEXT`.
     """
 
     def inner(part):
@@ -51,8 +51,12 @@ def shapes_of(expression, variable):
             return [(text,)]
         case ast.JoinedStr(values=parts):
             return [tuple(part.value if isinstance(part, ast.Constant) else unknown(part.value)[0] for part in parts)]
-        case ast.Name(id=name):
+        case ast.Name(id=name) | ast.NamedExpr(target=ast.Name(id=name)):
             shapes = variable(name)
+        case ast.Attribute(value=ast.Name(id=owner), attr=constant) if constant.isupper():
+            shapes = variable(f"{owner}.{constant}")
+        case ast.BoolOp(values=values):
+            shapes = few([shape for value in values for shape in inner(value)], "the rest")
         case ast.IfExp():
             shapes = few(inner(expression.body) + inner(expression.orelse), "the rest")
         case ast.BinOp(op=ast.Add()):

@@ -12,6 +12,9 @@ class Variables:
         self.scope = scope
         self.outer = outer
         self.local_names = {binding.name for binding in scope.bindings.values()}
+        self.classes = outer.classes if outer else []  # The Variables of each class in the module.
+        if scope.is_class:
+            self.classes.append(self)
         self.known = {}  # The shapes of each assignment that has been worked out, by its point.
         self.searched = {}  # What `assignments` has found, so that a later search can stop there.
 
@@ -56,8 +59,10 @@ class Variables:
 
         The point is None for a value that comes from somewhere else.
         """
-        if name not in self.local_names:
-            return self.outer.inherited(name) if self.outer else [(self, None)]
+        if "." in name:
+            return self.class_constant(*name.split("."))
+        if name not in self.local_names or name in self.scope.outer_names or name in self.scope.sharers:
+            return self.at_any_time(name)
 
         found, pending, seen = [], [point], {point}
         for current in pending:  # The list grows as the search goes back.
@@ -74,9 +79,19 @@ class Variables:
         self.searched[name, point] = list(dict.fromkeys(found))
         return self.searched[name, point]
 
-    def inherited(self, name):
-        """The same for an inner scope, which may run at any time, and so see any of the assignments."""
-        if self.scope.is_class or name not in self.local_names:
-            return self.outer.inherited(name) if self.outer else [(self, None)]
-        found = [(self, point) for point, binding in self.scope.bindings.items() if binding.name == name]
-        return [*found, (self, None)] if name in self.scope.shared_names else found
+    def at_any_time(self, name):
+        """The same for a name that several scopes use. They may run in any order, and so see any of the assignments."""
+        is_own = name in self.local_names and name not in self.scope.outer_names
+        if self.outer and (self.scope.is_class or not is_own):
+            return self.outer.at_any_time(name)
+        sharers = [scope.variables for scope in self.scope.sharers.get(name, [])]
+        found = [assignment for variables in [self, *sharers] for assignment in variables.own_assignments(name)]
+        return found if is_own and not sharers else [*found, (self, None)]
+
+    def class_constant(self, owner, name):
+        """The same for `owner.name`. Any class may be a base of `self`, and another file may override the name."""
+        classes = [each for each in self.classes if name in each.local_names and owner in ("self", "cls", each.scope.names[-1])]
+        return [*(assignment for each in classes for assignment in each.own_assignments(name)), (self, None)]
+
+    def own_assignments(self, name):
+        return [(self, point) for point, binding in self.scope.bindings.items() if binding.name == name]
