@@ -16,6 +16,11 @@ test "a logger's arguments fill its % conversions" {
   expect templates(`log.info("Paid {} to {}", a, b)`) == [`Paid {a} to {b}`]
 }
 
+test "a logger's braces can be filled by keywords, or be beside a percent sign" {
+  expect templates(`log.info("Disk {} is 90% full", disk)`).has(`Disk {disk} is 90% full`)
+  expect templates(`log.info("Paid {n}", n=amount)`).has(`Paid {amount}`)
+}
+
 test "with no arguments, a % is fixed text" {
   expect templates(`log.info("100%% of %s {}")`) == [`100%% of %s {{}}`]
 }
