@@ -21,6 +21,21 @@ test "a logger's braces can be filled by keywords, or be beside a percent sign" 
   expect templates(`log.info("Paid {n}", n=amount)`).has(`Paid {amount}`)
 }
 
+test "either style of field is found, whatever signs of the other are beside it" {
+  braces: List<(Text, Text)> = [(`{}`, "x"), (`{0:>5}`, "x"), (`{:.1%}`, "x"), (`{n!r}`, "n=x")]
+  for (field, argument) in braces {
+    for text in ["", "%", "% full", "%%", " of %s"] {
+      expect templates("log.info('At {field}{text}', {argument})").has("At \{x}{text}")
+    }
+  }
+
+  for name in ["", "0", "n"] {
+    expect templates("log.info('At %s \{{name}}', x)").has("At \{x} \{\{{name}}}")
+  }
+
+  expect templates(`log.info("At {id: %s}", x)`) == [`At {{id: {x}}}`]
+}
+
 test "with no arguments, a % is fixed text" {
   expect templates(`log.info("100%% of %s {}")`) == [`100%% of %s {{}}`]
 }
