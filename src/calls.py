@@ -3,7 +3,7 @@
 import ast
 import re
 
-from shapes import has_text, joined, merged, with_braces, with_percents
+from shapes import PERCENT, has_text, joined, marked, merged, with_braces, with_percents
 from stet import Level, Logger
 
 LEVELS = {
@@ -84,7 +84,7 @@ def message_shapes(call, shapes_of):
         arguments = [keywords["msg"]]
     if not arguments:
         return []
-    return [formatted(shape, arguments[1:], call.keywords) for shape in shapes_of(arguments[0])]
+    return [form for shape in shapes_of(arguments[0]) for form in formatted(shape, arguments[1:], call.keywords)]
 
 
 def may_be_level(argument, shapes_of):
@@ -95,12 +95,17 @@ def may_be_level(argument, shapes_of):
 
 
 def formatted(shape, arguments, keywords):
-    """Applies a logger's arguments. With none, logging leaves a % as it is."""
-    if not arguments:
-        return shape
-    if any(isinstance(piece, str) and "%" in piece for piece in shape):
-        return with_percents(shape, arguments)
-    return with_braces(shape, arguments, keywords)  # As loguru does.
+    """Returns what a logger may make of its arguments. Logging fills % conversions, and loguru fills braces."""
+    text = marked(shape)[0]
+    if arguments and PERCENT.search(text):
+        # If the braces hold a conversion, as in "{id: %s}", they aren't a field.
+        braced = with_braces(shape, arguments, keywords)
+        may_be_braced = "{" in text and PERCENT.findall(marked(braced)[0]) == PERCENT.findall(text)
+        return [with_percents(shape, arguments), *([braced] if may_be_braced else [])]
+    if arguments:
+        return [with_braces(shape, arguments, keywords)]
+    has_named_field = any(f"{{{keyword.arg}" in text for keyword in keywords)
+    return [shape, with_braces(shape, [], keywords)] if has_named_field else [shape]
 
 
 def printed_shapes(arguments, keywords, shapes_of):
