@@ -59,6 +59,12 @@ test "a message can be formatted before the call" {
   expect templates(`log.info(describe(a))`) == [`{describe(a)}`]
 }
 
+test "a starred argument may be empty" { expect templates(`print("Done", *notes)`).has("Done") }
+
+test "a CR at the end of a message becomes part of its line ending" {
+  expect templates(`log.info("Done\r")`) == ["Done"]
+}
+
 test "each line of a message is a template" {
   expect templates(`log.info("Sent %s\r\n  to %s", a, b)`) == [`Sent {a}`, `  to {b}`]
 }
