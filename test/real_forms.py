@@ -69,7 +69,12 @@ log.critical(msg="@ %s")
 log.log(logging.ERROR, "@ %s", who)
 log.log(20, "@ %s", who)
 logging.error("@ %s", who)
+log.info("@ 100%% of %s", *())
+log.info("@ for %s.\r", who)
 print("@", n, "for", who)
+print("@", *())
+print(*(), "@", *(), n, *(), sep="|")
+print("@ ends\r")
 print("@", who, n, sep=" | ")
 print("@", who, end=" is done\n")
 print("@", end="!\r\n")
