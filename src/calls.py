@@ -84,7 +84,10 @@ def message_shapes(call, shapes_of):
         arguments = [keywords["msg"]]
     if not arguments:
         return []
-    return [form for shape in shapes_of(arguments[0]) for form in formatted(shape, arguments[1:], call.keywords)]
+    shapes, values = shapes_of(arguments[0]), arguments[1:]
+    forms = [form for shape in shapes for form in formatted(shape, values, call.keywords)]
+    may_be_none = values and all(isinstance(value, ast.Starred) for value in values)
+    return forms + shapes if may_be_none else forms
 
 
 def may_be_level(argument, shapes_of):
@@ -117,8 +120,11 @@ def printed_shapes(arguments, keywords, shapes_of):
                 return shapes_of(given)
 
     between = option("sep", " ")
-    parts = [shapes for argument in arguments for shapes in (between, shapes_of(argument))][1:]
-    return joined([*parts, [before_line_break(end) for end in option("end", "\n")]])
+    shapes, nothing = [], [()]  # What the arguments so far can print, and that they may print nothing.
+    for argument in arguments:
+        longer = joined([joined([shapes, between]) + nothing, shapes_of(argument)])
+        shapes, nothing = (longer + shapes, nothing) if isinstance(argument, ast.Starred) else (longer, [])
+    return joined([shapes + nothing, [before_line_break(end) for end in option("end", "\n")]])
 
 
 def before_line_break(end):

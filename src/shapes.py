@@ -208,7 +208,7 @@ def with_braces(shape, arguments, keywords):
 def line_templates(shape):
     """Returns a Template for each line of a shape."""
     lines = [Template("", [])]
-    for piece in merged(shape):
+    for piece in merged((*shape, "\n")):  # The line break that's written after it may complete a CR LF.
         if isinstance(piece, Hole):
             lines[-1].blanks.append(Blank(piece.name, piece.kind, ""))
             continue
@@ -218,7 +218,7 @@ def line_templates(shape):
         else:
             lines[-1] = Template(first, [])
         lines.extend(Template(text, []) for text in later)
-    return lines
+    return lines[:-1]
 
 
 def widen(template, other):
