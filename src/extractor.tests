@@ -59,6 +59,11 @@ test "a message can be formatted before the call" {
   expect templates(`log.info(describe(a))`) == [`{describe(a)}`]
 }
 
+test "a value isn't given the name of an argument that an unknown text took" {
+  expect templates(`log.info(PREFIX + " paid %s", account, amount)`)
+    == [`{PREFIX} paid {an argument}`]
+}
+
 test "a starred argument may be empty" { expect templates(`print("Done", *notes)`).has("Done") }
 
 test "a CR at the end of a message becomes part of its line ending" {
