@@ -64,6 +64,40 @@ test "a value isn't given the name of an argument that an unknown text took" {
     == [`{PREFIX} paid {an argument}`]
 }
 
+// Each part of a format is a field of its own, or an unknown text with this many fields.
+type FieldCount = Int where 0 <= it <= 2
+type Part = field | unknown(FieldCount)
+
+test "a field has its own argument's name, or says that it isn't known" (parts: List<Part>) {
+  (field, form) =
+    each(("%s", "log.info(@, #)"), ("%s", "log.info(@ % (#))"), (`{}`, "log.info(@.format(#))"))
+  var format = "'Paid'", owners = List<(Text, Bool)>(), count = 0, is_sure = true
+  for part in parts {
+    match part {
+      :field => {
+        format.add(" + ' {field}'")
+        owners.push(("a{count}", is_sure))
+        count += 1
+      }
+      :unknown(fields) => {
+        format.add(" + TEXT")
+        is_sure = false
+        count += fields
+      }
+    }
+  }
+
+  arguments = List.filled_by(count, at => "a{at}, ").join("")
+  [statement] = statements(form.replace("@", "({format})").replace("#", arguments))
+    else panic("there's one statement")
+  names = statement.template.blanks.map(blank => blank.name).filter(name => name != "TEXT")
+  expect names.size == owners.size
+  for at, (owner, is_before_unknown) in owners {
+    may_be_unknown = not is_before_unknown and count > owners.size
+    expect names[at] == owner or (may_be_unknown and names[at] == "an argument")
+  }
+}
+
 test "a starred argument may be empty" { expect templates(`print("Done", *notes)`).has("Done") }
 
 test "a CR at the end of a message becomes part of its line ending" {
