@@ -115,6 +115,13 @@ def argument_name(arguments, position):
     return f"argument {position + 1}"
 
 
+def with_sure_names(pieces, after_holes, arguments, used):
+    """If arguments are left over, a hole had fields too. Then it's unknown which went to the pieces `after_holes`."""
+    has_spare = sum(not isinstance(argument, ast.Starred) for argument in arguments) > used
+    unsure = after_holes if has_spare else ()
+    return tuple(piece._replace(name="an argument") if at in unsure else piece for at, piece in enumerate(pieces))
+
+
 def entry_name(arguments, key):
     if arguments and isinstance(arguments[0], ast.Dict):
         for entry, value in zip(arguments[0].keys, arguments[0].values):
@@ -153,7 +160,7 @@ def field_text(text, holes):
 def with_percents(shape, arguments):
     """Returns the shape of `shape % arguments`."""
     text, holes = marked(shape)
-    pieces, position, done = [], 0, 0
+    pieces, after_holes, position, done = [], set(), 0, 0
     for conversion in PERCENT.finditer(text):
         pieces += unmarked(text[done : conversion.start()], holes)
         done = conversion.end()
@@ -165,9 +172,11 @@ def with_percents(shape, arguments):
             pieces.append(Hole(entry_name(arguments, key), percent_kind(conversion)))
         else:
             position += conversion["layout"].count("*")  # A width or a precision of * takes an argument.
+            if MARK in text[: conversion.start()]:
+                after_holes.add(len(pieces))
             pieces.append(Hole(argument_name(arguments, position), percent_kind(conversion)))
             position += 1
-    return (*pieces, *unmarked(text[done:], holes))
+    return with_sure_names(pieces + unmarked(text[done:], holes), after_holes, arguments, position)
 
 
 def with_percent_operand(shape, operand):
@@ -181,7 +190,7 @@ def with_percent_operand(shape, operand):
 def with_braces(shape, arguments, keywords):
     """Returns the shape of `shape.format(*arguments, **keywords)`."""
     named = {keyword.arg: keyword.value for keyword in keywords}
-    pieces, positions = [], itertools.count()
+    pieces, after_holes, positions = [], set(), itertools.count()
 
     def field_name(field):
         first = re.match(r"[^.\[]*", field)[0]
@@ -192,17 +201,21 @@ def with_braces(shape, arguments, keywords):
         return name + field[len(first) :]
 
     whole, holes = marked(shape)
+    is_after_hole = False
     try:
         for text, field, spec, conversion in string.Formatter().parse(whole):
             pieces += unmarked(text, holes)
+            is_after_hole |= MARK in text
             if field is not None:
+                if is_after_hole and field[:1] in ("", ".", "["):
+                    after_holes.add(len(pieces))
                 pieces.append(Hole(field_name(field_text(field, holes))))
                 unmarked((conversion or "") + spec, holes)  # A width isn't written.
                 for _ in re.findall(r"\{[}.\[:!]", spec):  # An unnamed field inside the spec takes an argument too.
                     next(positions)
     except ValueError:  # A brace has no partner, so nothing is known of what it makes.
-        pieces.append(Hole("the rest"))
-    return tuple(pieces)
+        return (*pieces, Hole("the rest"))
+    return with_sure_names(pieces, after_holes, arguments, next(positions))
 
 
 def line_templates(shape):
