@@ -151,6 +151,11 @@ test "a field's name can be worked out as the program runs, and its brace may ha
   expect templates(`log.info(("a {} b {" + end).format(c, d))`) == [`a {c}{the rest}`]
 }
 
+test "a no-break space in an f-string's expression doesn't lose the file" {
+  source = `log.info("Paid %s", f"{sum.replace(',', '~')} EUR")`.replace("~", "\u{a0}")
+  expect templates(source) == [`Paid {value 1}`]
+}
+
 test "source that isn't Python is refused" {
   expect Extractor.extract("x = 1\nprint 'a'") fails Unparsable { .. }
   expect Extractor.extract([0xff, 0]) fails Unparsable { .. }
