@@ -156,6 +156,25 @@ test "a no-break space in an f-string's expression doesn't lose the file" {
   expect templates(source) == [`Paid {value 1}`]
 }
 
+test "any character can be in any expression that's shown" {
+  character: Text = each("\t", "\n", "\u{1b}", "\u{a0}", "\u{202f}", "\u{200b}", "é")
+  expression: Text = each(`f"""{g('''~''')}"""`, `f"""{a:{g('''~''')}}"""`, `f"""{f'''{a}~'''}"""`)
+  place: Text = each(
+    "info('m%s', @)",
+    "info('m%(k)s', \{'k': @})",
+    "info('m\{k}'.format(k=@))",
+    "info('m' + g(@))",
+    "if @ > a: pass\nelse: info('m')",
+    "while @: info('m')",
+    "for a[@] in @: info('m')",
+    "try: g()\nexcept g(@): info('m')",
+    "match @:\n case 1 if @: info('m')",
+  )
+
+  source = place.replace("@", expression.replace("~", character))
+  expect statements(source).map(statement => statement.template.lead) == ["m"]
+}
+
 test "source that isn't Python is refused" {
   expect Extractor.extract("x = 1\nprint 'a'") fails Unparsable { .. }
   expect Extractor.extract([0xff, 0]) fails Unparsable { .. }
