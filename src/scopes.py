@@ -7,6 +7,7 @@ from contextlib import contextmanager
 from typing import NamedTuple
 
 import calls
+from shapes import spelled
 from variables import Variables
 
 # A function that has none of these words neither logs nor changes another scope's variables.
@@ -38,22 +39,22 @@ class Loop(NamedTuple):
 
 
 def holds(test):
-    return f"if {ast.unparse(test)}"
+    return f"if {spelled(test)}"
 
 
 def fails(test):
     if isinstance(test, ast.UnaryOp) and isinstance(test.op, ast.Not):
         return holds(test.operand)
-    return f"if not ({ast.unparse(test)})" if isinstance(test, ast.Compare) else holds(ast.UnaryOp(ast.Not(), test))
+    return f"if not ({spelled(test)})" if isinstance(test, ast.Compare) else holds(ast.UnaryOp(ast.Not(), test))
 
 
 def iterates(loop):
-    return f"for {ast.unparse(loop.target)} in {ast.unparse(loop.iter)}"
+    return f"for {spelled(loop.target)} in {spelled(loop.iter)}"
 
 
 def catches(statement, handler):
     star = "*" if isinstance(statement, ast.TryStar) else ""
-    caught = f" {ast.unparse(handler.type)}" if handler.type else ""
+    caught = f" {spelled(handler.type)}" if handler.type else ""
     return f"except{star}{caught}" + (f" as {handler.name}" if handler.name else "")
 
 
@@ -265,7 +266,7 @@ class Scope(ast.NodeVisitor):
         ends = []
         for case in node.cases:
             guard = f" {holds(case.guard)}" if case.guard else ""
-            condition = f"match {ast.unparse(node.subject)}: case {ast.unparse(case.pattern)}{guard}"
+            condition = f"match {spelled(node.subject)}: case {spelled(case.pattern)}{guard}"
             self.block([case.pattern, case.guard])
             tested = [self.here]
             ends.append(self.branch(tested, [condition], case.body))
@@ -285,7 +286,7 @@ class Scope(ast.NodeVisitor):
         self.here = self.point_after([end, *breaks])
 
     def visit_While(self, node):
-        self.loop(f"while {ast.unparse(node.test)}", node.test, node.body, node.orelse)
+        self.loop(f"while {spelled(node.test)}", node.test, node.body, node.orelse)
 
     def visit_For(self, node):
         self.visit(node.iter)

@@ -4,6 +4,7 @@ A shape is a tuple of pieces. Each piece is fixed text, as a str, or a Hole.
 """
 
 import ast
+import copy
 import itertools
 import os.path
 import re
@@ -29,8 +30,20 @@ class Hole(NamedTuple):
     kind: Kind = Kind.anything
 
 
+def spelled(node):
+    """Returns a node's source. Python 3.11 won't write an escape inside an f-string's braces, so it's given a stand-in."""
+    try:
+        return ast.unparse(node)
+    except ValueError:
+        node, stand_in = copy.deepcopy(node), "\N{REVERSE SOLIDUS OPERATOR}"
+        for part in reversed(list(ast.walk(node))):  # The innermost come first.
+            if isinstance(part, ast.FormattedValue):
+                part.value = ast.Name(ast.unparse(part.value).replace("\\", stand_in))
+        return ast.unparse(node).replace(stand_in, "\\")
+
+
 def unknown(expression):
-    return (Hole(ast.unparse(expression)),)
+    return (Hole(spelled(expression)),)
 
 
 def has_text(shapes):
@@ -107,11 +120,11 @@ def merged(shape):
 def argument_name(arguments, position):
     for index, argument in enumerate(arguments):
         if isinstance(argument, ast.Starred) and index == len(arguments) - 1:
-            return f"{ast.unparse(argument.value)}[{position - index}]"
+            return f"{spelled(argument.value)}[{position - index}]"
         if isinstance(argument, ast.Starred):
             break
         if index == position:
-            return ast.unparse(argument)
+            return spelled(argument)
     return f"argument {position + 1}"
 
 
@@ -126,7 +139,7 @@ def entry_name(arguments, key):
     if arguments and isinstance(arguments[0], ast.Dict):
         for entry, value in zip(arguments[0].keys, arguments[0].values):
             if isinstance(entry, ast.Constant) and entry.value == key:
-                return ast.unparse(value)
+                return spelled(value)
     return key
 
 
@@ -197,7 +210,7 @@ def with_braces(shape, arguments, keywords):
         if first == "" or first.isdecimal():
             name = argument_name(arguments, int(first) if first else next(positions))
         else:
-            name = ast.unparse(named[first]) if first in named else first
+            name = spelled(named[first]) if first in named else first
         return name + field[len(first) :]
 
     whole, holes = marked(shape)
