@@ -61,6 +61,7 @@ pub fn is_searchable(template: Template) -> Bool {
   // One fixed letter or digit is enough.
   claim if template.lead.bytes.any(is_word_byte) { result }
   claim if template.blanks.any(blank => blank.after.bytes.any(is_word_byte)) { result }
+  claim if result and not template.blanks.is_empty() { fixed_word_bytes(template) > 0 }
 
   template.lead.bytes.any(is_word_byte)
     or template.blanks.any(blank => blank.after.bytes.any(is_word_byte))

@@ -72,6 +72,11 @@ fn main() -> u8 {
   claim never uses Stdout except [report.print, cli.read, cli.report]
   claim report.print.calls.size <= 1
 
+  // A valid command line is carried out, and exits with 0 or 1 only if `run` said so.
+  claim cli.read called
+  claim after cli.read<Options>(_) returned given { run(given) called }
+  claim result > 1 or run never called or any run(_) returned code { result == code }
+
   options = cli.read<Options>("logsource") catch e { return cli.report(e) }
   run(options) catch failure {
     match failure {

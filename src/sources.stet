@@ -28,6 +28,11 @@ pub fn read_all(root: Path, root_name: Str) -> Sources {
     every io.walk(_, _, _) returned entries { result.accounts_for(entries) }
   }
 
+  // Only a folder that was really listed can give nothing at all.
+  claim if succeeds and result.files.is_empty() and result.problems.is_empty() {
+    io.walk returned _
+  }
+
   var sources = Sources {}
   if io.stat(root)?.kind != :folder {
     sources.add(root_name, io.read(root))
