@@ -27,8 +27,8 @@ pub type Match {
   pub readonly site: read Site,
   pub readonly message: [u8],
   pub readonly recovered: Recovered,
-  pub readonly is_logger_named: Bool,  // The line's header names the statement's logger.
-  pub readonly has_header_in_value: Bool,
+  pub readonly is_logger_named: Bool,          // The line's header names the statement's logger.
+  pub readonly has_header_in_value: Bool,      // Only a call with no level can.
   pub readonly has_other_start: Bool = false,  // It also fits under a less likely reading.
 }
   // Putting the recovered values into the template reproduces the message exactly.

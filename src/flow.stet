@@ -15,6 +15,8 @@ pub fn orders_after(steps: [Step], first: Size, is_silent: [Bool]) -> List<Order
     if step.statement == first { starts.extend(step.next) }
   }
 
+  if starts.is_empty() { panic("a statement has a step, which leads on") }
+
   var orders = List.filled(is_silent.size, Order.never_after)
   visit(steps, starts, statement => {
     orders[statement] = :later
@@ -29,7 +31,7 @@ pub fn orders_after(steps: [Step], first: Size, is_silent: [Bool]) -> List<Order
   orders
 }
 
-// Calls `goes_past` once with each statement that can be reached from one of the `starts`.
+// Calls `goes_past` with the statement of each step that can be reached from one of the `starts`.
 fn visit(steps: [Step], starts: [Size], goes_past: fn(Size) -> Bool) {
   var pending = copy starts, is_seen = List.filled(steps.size, false)
   while pending.pop() is some(at) {
