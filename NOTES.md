@@ -1,12 +1,6 @@
 # Notes
 ## Open questions
-- **Which log formats must it read?** The spec names none. It guesses at the usual headers, and takes the message to run to the end of the line. JSON lines, color codes, UTF-16 and fields after the message aren't understood.
-- **Should the operator be able to give the format?** Some lines can't be guessed. A bare word after the level that isn't a known logger, such as a class's name, is taken for part of the message, so the line matches nothing, or the word ends up in the first value with no caution. And if a log has no times or no levels, a first value such as `17:30` or `ERROR` is taken for one, so a logger's line matches nothing. An option for the format would settle both.
-- **Should a linked folder be read, or reported?** Here it's left out with no warning, and the exit code is 0. Reading it needs access beyond the folder that was named. Reporting every link that leaves the folder would also report those of a virtual environment.
-- **Should lines be grouped by thread or request?** Here they aren't, so where threads interleave, another thread's line can choose the wrong statement, and the true one is only "less likely". Grouping needs to know which field names the thread.
-- **How far should a message's text be followed?** Imported constants, tables of messages and text that fills a blank, as in `log.error("%s", text)`, aren't followed, and a variable that may hold more than 32 texts keeps only their common start. Such lines may match nothing.
-- **What's a logging statement?** Here it's any call named `debug`, `info`, `warn`, `warning`, `error`, `exception`, `critical`, `fatal`, `log` or `print`, on any object. A wrapper with another name, such as `audit("…")`, and the text of a raised exception aren't searched.
-- **Do earlier exits count as conditions surrounding a message?** Here they don't. Only the branches, loops and handlers that enclose the call in its own function are shown. Nor is a condition that only chooses the text, as in `log.info("On" if x else "Off")`.
+None.
 
 ## Rules that must always hold
 1. If I put the values that I'm shown into the template that I'm shown, I get the message exactly.
@@ -18,7 +12,8 @@
 
 ## Other rules
 - It reads each .py file below the folder, except in hidden folders, site-packages, node_modules and linked folders. It understands the syntax of the Python that it was built with.
-- A message can be built with `%`, an f-string, `.format`, `+`, `_()`, `and`, `or` or a conditional expression, in the call or in a variable or constant of the same file. A class's constant has to be named in capitals. Anything else, such as an imported constant, is a blank.
+- A logging statement is any call named `debug`, `info`, `warn`, `warning`, `error`, `exception`, `critical`, `fatal`, `log` or `print`, on any object. Wrappers with other names and raised exceptions aren't followed.
+- A message can be built with `%`, an f-string, `.format`, `+`, `_()`, `and`, `or` or a conditional expression, in the call or in a variable or constant of the same file. A class's constant has to be named in capitals. Anything else, such as an imported constant or an entry in a table, is a blank. Text that fills a blank isn't followed.
 - A logger's arguments may fill `%` conversions, or braces as in loguru. A value is called "an argument" if an unknown part of the text before it may have taken some.
 - A message with more than 32 forms keeps only their common start, followed by a blank.
 - Each line of a message is matched by itself, with any `end` that `print` gives it. A line that several calls wrote may match nothing. If a value has a line break in it, the lines that it makes may match nothing.
@@ -27,9 +22,12 @@
 - A blank made by `%d`, `%f` or the like holds only the characters of a number, in any order. For `%f` those include the letters of "inf" and "nan". A value includes any padding or quotes that formatting gave it.
 - If a message can be split into values in several ways, each blank from the left takes as little as it can, and there's a caution. There's one too if the template fits under more than one guess at where the message begins.
 - A call with no level, such as a `print`, may have written the header itself. If that puts the header in a value, it ranks below the close candidates that don't.
+- The log's format is always guessed, and the message runs to the end of the line.
 - A header is looked for in a line's first 300 bytes. A statement never matches a line whose header names another level.
 - A candidate is close if its fixed letters and digits come to at least three quarters of the best one's. If the header names the logger of a close candidate, those known to use other loggers aren't close.
 - Close candidates are ranked by the 20 matched lines on each side that could come from the same call of their function, with the nearest counting most. Lines that fit with no message missing come first, and others count only if there are none. More fixed wording breaks a tie.
+- Lines aren't grouped by thread or request, so any line can be another's neighbor.
 - A missing message is overlooked if its level is below all that the log shows. A `with` is only taken to swallow an error if it calls `suppress`.
+- The conditions shown are the branches, loops and handlers that enclose the call in its own function, and not earlier exits or conditions that only choose the text.
 - The best three of the candidates that lost are named as less likely, and the rest are counted.
 - Lines end with LF or CR LF, and a byte-order mark is dropped. Control characters other than tabs, and bytes that aren't UTF-8, are printed as `\xNN`.
