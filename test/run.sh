@@ -36,6 +36,17 @@ if [ -w /dev/full ]; then
   expect_text err 'the output is incomplete'
 fi
 
+# A link out of the folder isn't followed, and the operator is told just that.
+mkdir lib
+echo 'log.info("Shared")' > lib/shared.py
+ln -s ../lib app/shared
+printf 'Paid 5\nShared\n' > shared.log
+expect_exit 1 "$PROGRAM" app shared.log
+echo "logsource: skipped app/shared: it's a link that leads out of the folder" | diff - err
+expect_text out 'pay.py:1 in <module>'
+expect_text out 'no match'
+rm app/shared
+
 ln -s missing.py app/broken.py
 expect_exit 1 "$PROGRAM" app excerpt.log
 expect_text err 'broken.py'
