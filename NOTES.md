@@ -9,9 +9,11 @@ None.
 4. The index never hides a statement whose template fits the message.
 5. The location and the conditions that I'm shown are those of that statement.
 6. The application is only read. None of it is run or changed, and I'm told of any file that couldn't be read.
+7. If it exits with 0, no Python in my application's folder was left out, beyond the places that README.md says are never searched.
 
 ## Other rules
-- It reads each .py file below the folder, except in hidden folders, site-packages, node_modules and linked folders. It understands the syntax of the Python that it was built with.
+- A link counts as leading out if its path passes through anything outside the named folder, other than the real folders above it. Nothing is said of a loop of links, or of a link to a file or a missing name inside the folder, unless the link's name ends in .py.
+- It understands the syntax of the Python that it was built with.
 - A logging statement is any call named `debug`, `info`, `warn`, `warning`, `error`, `exception`, `critical`, `fatal`, `log` or `print`, on any object. Wrappers with other names and raised exceptions aren't followed.
 - A message can be built with `%`, an f-string, `.format`, `+`, `_()`, `and`, `or` or a conditional expression, in the call or in a variable or constant of the same file. A class's constant has to be named in capitals. Anything else, such as an imported constant or an entry in a table, is a blank. Text that fills a blank isn't followed.
 - A logger's arguments may fill `%` conversions, or braces as in loguru. A value is called "an argument" if an unknown part of the text before it may have taken some.

@@ -2,8 +2,9 @@
 import io
 import ./catalog { SourceFile }
 import ./extractor { Extractor }
+import ./links
 
-// `problems` has a message for each file or folder that had to be left out.
+// `problems` has a message for each file, folder or link that had to be left out.
 pub data Sources { files: List<SourceFile> = [], problems: List<Text> = [] }
 
 // Hidden folders and installed packages aren't the application's own code.
@@ -40,6 +41,7 @@ pub fn read_all(root: Path, root_name: Str) -> Sources {
   }
 
   entries = io.walk(root, is_searched, (_, e) => sources.problems.push("{e.unquoted()}"))
+  sources.problems.append(link_problems(root, entries))
   for at, entry in entries {
     invariant sources.accounts_for(entries[..at])
 
@@ -53,6 +55,37 @@ pub fn read_all(root: Path, root_name: Str) -> Sources {
   }
 
   sources
+}
+
+// No link is followed but a linked .py file, so this names those that may hide some Python. Every
+// virtual environment has links to its interpreter, which aren't worth a warning.
+fn link_problems(root: Path, entries: [io.WalkEntry]) -> List<Text> {
+  environments = entries
+    .filter(entry => entry.name.ends_with("/pyvenv.cfg") and entry.stat.kind != :folder)
+    .map(entry => copy entry.name.trim_suffix("pyvenv.cfg"))
+
+  var problems = List<Text>()
+  for entry in entries {
+    if entry.stat.kind != :link or entry.name.ends_with(".py") { continue }
+    is_in_environment = environments.any(folder => entry.name.starts_with(folder))
+    if is_in_environment or not is_searched(entry.name) { continue }
+
+    destination = links.destination(root, entry.name) catch e {
+      problems.push("{entry.path.display()}: {e.reason}")
+      continue
+    }
+
+    direction = match destination {
+      :outside => "out of the folder"
+      :folder(parts) if not parts.all(part => is_searched(part)) =>
+        "to a folder that isn't searched"
+      :folder(_) | :other => continue
+    }
+
+    problems.push("{entry.path.display()}: it's a link that leads {direction}")
+  }
+
+  problems
 }
 
 fn Sources.add(edit self, name: Str, source: [u8]) {
