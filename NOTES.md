@@ -10,6 +10,7 @@ None.
 5. The location and the conditions that I'm shown are those of that statement.
 6. The application is only read. None of it is run or changed, and I'm told of any file that couldn't be read.
 7. If it exits with 0, no Python in my application's folder was left out, beyond the places that README.md says are never searched.
+8. The value shown for a number's blank is one number, and no number that Python wrote there is turned away.
 
 ## Other rules
 - A link counts as leading out if its path passes through anything outside the named folder, other than the real folders above it. Nothing is said of a loop of links, or of a link to a file or a missing name inside the folder, unless the link's name ends in .py.
@@ -21,7 +22,8 @@ None.
 - Each line of a message is matched by itself, with any `end` that `print` gives it. A line that several calls wrote may match nothing. If a value has a line break in it, the lines that it makes may match nothing.
 - A template that has blanks but no fixed letter or digit, such as `"%s: %s"`, never matches. One that begins with a blank and has fewer than five bytes of them gets a caution.
 - A template is shown with its own braces doubled. A blank whose expression has a brace is shown by its number, as `{value 2}`, and the expression is beside the second value.
-- A blank made by `%d`, `%f` or the like holds only the characters of a number, in any order. For `%f` those include the letters of "inf" and "nan". A value includes any padding or quotes that formatting gave it.
+- A blank made by `%d`, `%i` or `%u` holds an optional sign and digits. One made by `%f`, `%e`, `%g` or their capitals may also have one point and an exponent, or have inf, nan, INF or NAN after the sign. Any other blank, even `%x` or `{amount:.2f}`, holds any text.
+- A number may have spaces around it, or zeros before inf or nan, only if its conversion has a width or the space flag. A value includes any padding or quotes that formatting gave it.
 - If a message can be split into values in several ways, each blank from the left takes as little as it can, and there's a caution. There's one too if the template fits under more than one guess at where the message begins.
 - A call with no level, such as a `print`, may have written the header itself. If that puts the header in a value, it ranks below the close candidates that don't.
 - The log's format is always guessed, and the message runs to the end of the line.

@@ -1,4 +1,5 @@
 // These tests call the real Python.
+import ./number { Notation }
 
 fn statements(source: [u8]) -> List<Statement> {
   Extractor.extract(source).functions.flat_map(function => function.statements)
@@ -43,8 +44,14 @@ test "with no arguments, a % is fixed text" {
 test "only % conversions promise a number" {
   [statement] = statements(`log.info(f"{a:.2f} %d %5d %.2f %x %s", b, c, d, e, f)`)
     else panic("there's one statement")
-  expect statement.template.blanks.map(blank => blank.kind)
-    == [:anything, :integer, :number, :number, :anything, :anything]
+  expect statement.template.blanks.map(blank => blank.kind) == [
+    :anything,
+    :number(Notation {}),
+    :number(Notation { is_padded: true }),
+    :number(Notation { is_float: true }),
+    :anything,
+    :anything,
+  ]
 }
 
 test "a message can be formatted before the call" {

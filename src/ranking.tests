@@ -45,6 +45,7 @@ table Row | format: Str    | written: Str {
   rule    | "=="           | "=="
   whole   | "Paid %(n)d"   | "Paid 5"
   decimal | "Paid %(n).2f" | "Paid 5.25"
+  padded  | "Paid %(n)3d"  | "Paid   5"
   quoted  | "Paid %(n)r"   | "Paid 'x'"
 }
 

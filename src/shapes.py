@@ -11,7 +11,7 @@ import re
 import string
 from typing import NamedTuple
 
-from stet import Blank, Kind, Template
+from stet import Blank, Kind, Notation, Template
 
 MARK = "\ud800"  # Stands for a hole while a shape is read as one string. No fixed text keeps a lone surrogate.
 
@@ -21,8 +21,6 @@ PERCENT = re.compile(
 )
 
 MAX_SHAPES = 32  # Each optional part of a message doubles its shapes.
-
-NARROWEST_FIRST = [Kind.integer, Kind.number, Kind.anything]
 
 
 class Hole(NamedTuple):
@@ -144,9 +142,10 @@ def entry_name(arguments, key):
 
 
 def percent_kind(conversion):
-    if conversion["type"] in "diu" and not conversion["layout"]:
-        return Kind.integer
-    return Kind.number if conversion["type"] in "diueEfFgG" else Kind.anything
+    if conversion["type"] not in "diueEfFgG":
+        return Kind.anything
+    space_or_width = conversion["layout"].partition(".")[0].lstrip("-+#0")
+    return Kind.number(Notation(is_float=conversion["type"] not in "diu", is_padded=bool(space_or_width)))
 
 
 def writable(text):
@@ -250,4 +249,11 @@ def line_templates(shape):
 def widen(template, other):
     """Lets each of a template's blanks hold what the other's can."""
     for at, (blank, twin) in enumerate(zip(template.blanks, other.blanks, strict=True)):
-        template.blanks[at] = max(blank, twin, key=lambda each: NARROWEST_FIRST.index(each.kind))
+        template.blanks[at] = blank._replace(kind=wider(blank.kind, twin.kind))
+
+
+def wider(kind, other):
+    match kind, other:
+        case Kind.number(first), Kind.number(second):
+            return Kind.number(Notation(first.is_float or second.is_float, first.is_padded or second.is_padded))
+    return Kind.anything

@@ -2,9 +2,12 @@
 // the blanks from a message.
 part proofs/braces, proofs/fitting
 
+import arrays
+import ./number { Notation, State }
+
 // What a blank can hold. Only Python's `%` conversions promise a number, since an object can
 // answer a format spec such as `{amount:.2f}` with any text.
-pub type Kind = anything | integer | number
+pub type Kind = anything | number(Notation)
 
 // `name` is the expression that fills the blank, and `after` is the fixed text that follows it.
 pub data Blank { name: Text, kind: Kind = :anything, after: Text = "" }
@@ -22,28 +25,23 @@ pub spec fn filled(template: Template, values: [List<u8>]) -> [u8] {
   filled(template, values[..values.size - 1]) + last + blank.after.bytes
 }
 
+// The values make the message, and each is one that its blank can hold.
 pub spec fn reproduces(template: Template, values: [List<u8>], message: [u8]) -> Bool {
-  values.size == template.blanks.size and filled(template, values) == message
+  values.size == template.blanks.size
+    and filled(template, values) == message
+    and every at, value in values { template.blanks[at].kind.holds(value) }
 }
 
-const integer_bytes = ascii_set("0123456789-")
-const number_bytes = ascii_set("0123456789+-. eEinfaINFA")  // With padding, "inf" and "nan".
-
-fn Kind.allows(self, byte: u8) -> Bool {
+pub spec fn Kind.holds(self, value: [u8]) -> Bool {
   match self {
     :anything => true
-    :integer => integer_bytes.has(byte)
-    :number => number_bytes.has(byte)
+    :number(notation) => notation.completes(:start, value)
   }
 }
 
-fn Kind.can_be_empty(self) -> Bool { self == :anything }
-
 // A blank of this kind can hold the part of the message from `start` to `end`.
 spec fn can_hold(kind: Kind, message: [u8], start: Int, end: Int) -> Bool {
-  0 <= start <= end <= message.size
-    and (start < end or kind.can_be_empty())
-    and every at in start..end { kind.allows(message[at]) }
+  0 <= start <= end <= message.size and kind.holds(message[start..end])
 }
 
 // The blanks from `index` on, with the text after each, can make the message from `start` on.
@@ -67,7 +65,7 @@ pub spec fn fits(template: Template, message: [u8]) -> Bool {
 // given something else.
 pub proof fn fits_its_messages(template: Template, values: [List<u8>]) {
   require values.size == template.blanks.size
-  require every at, value in values { can_hold(template.blanks[at].kind, value, 0, value.size) }
+  require every at, value in values { template.blanks[at].kind.holds(value) }
   claim fits(template, filled(template, values))
 
   fits_after_values(template, values, 0)
@@ -86,6 +84,7 @@ pub fn Template.recover(self, message: [u8]) -> Recovered? {
   for index, blank in @blanks {
     invariant values.size == index and 0 <= at <= message.size
     invariant filled(self, values) == message[..at]
+    invariant every done, value in values { @blanks[done].kind.holds(value) }
     invariant fits(self, message) == fits_from(@blanks, index, message, at)
 
     end = try first_end(blank.kind, ends[index], message, at, at)
@@ -124,16 +123,15 @@ fn possible_ends(blanks: [Blank], message: [u8]) -> List<List<Bool>> {
   var ends = List.filled(blanks.size, List<Bool>())
   var rest_fits = List.filled_by(message.size + 1, at => at == message.size)
   for index, blank in reverse blanks {
-    invariant every at in 0..message.size + 1 {
-      rest_fits[at] == fits_from(blanks, index, message, at)
-    }
+    invariant index == 0
+      or every at in 0..message.size + 1 { rest_fits[at] == fits_from(blanks, index, message, at) }
 
     can_end = List.filled_by(message.size + 1, at => {
       next = at + blank.after.size
       next <= message.size and rest_fits[next] and message[at..].starts_with(blank.after)
     })
 
-    mark_starts(blank.kind, can_end, message, edit rest_fits)
+    if index > 0 { mark_starts(blank.kind, can_end, message, edit rest_fits) }
     ends[index] = can_end
   }
 
@@ -145,12 +143,30 @@ fn mark_starts(kind: Kind, can_end: [Bool], message: [u8], edit can_start: [Bool
   require can_end.size == message.size + 1, can_start.size == message.size + 1
   claim every at in 0..message.size + 1 { can_start[at] == has_end(kind, can_end, message, at, at) }
 
-  var has_value = false  // Whether a value of one byte or more can start at `at`.
-  for at in reverse 0..message.size + 1 {
-    invariant has_value == has_end(kind, can_end, message, at, at + 1)
+  :number(notation) = kind else {
+    last_end = can_end.find_last_where(is_end => is_end)
+    for at in 0..message.size + 1 { can_start[at] = last_end is some(end) and at <= end }
+    return
+  }
 
-    has_value = at < message.size and kind.allows(message[at]) and (can_end[at + 1] or has_value)
-    can_start[at] = has_value or (kind.can_be_empty() and can_end[at])
+  // For each State, whether a number that's in it at `at` can go on to an end. Mostly none can.
+  var is_live = arrays.map(State.all, _ => false), has_live = false
+  for at in reverse 0..message.size + 1 {
+    invariant has_live == is_live.has(true) and (at <= message.size or not has_live)
+    invariant every state: State {
+      is_live[Int(state)] == reaches_end(notation, state, can_end, message, at)
+    }
+
+    if can_end[at] or has_live {
+      is_live = arrays.map(State.all, state => {
+        (can_end[at] and state.is_complete)
+          or (has_live and is_live[Int(notation.next(state, message[at]))])
+      })
+
+      has_live = is_live.has(true)
+    }
+
+    can_start[at] = is_live[Int(State.start)]
   }
 }
 
@@ -161,9 +177,22 @@ fn first_end(kind: Kind, can_end: [Bool], message: [u8], start: Int, earliest: I
   claim if result is some(end) { can_hold(kind, message, start, end) and can_end[end] }
   claim (result is not none) == has_end(kind, can_end, message, start, earliest)
 
+  var state = State.start
   for end in start..message.size + 1 {
-    if end > start and not kind.allows(message[end - 1]) { return none }
-    if end >= earliest and can_end[end] and (end > start or kind.can_be_empty()) { return end }
+    invariant if kind is :number(notation) {
+      every later in end..message.size + 1 {
+        can_hold(kind, message, start, later)
+          == notation.completes(state, message[max(start, end - 1)..later])
+      }
+    }
+
+    if kind is :number(notation) {
+      if end > start { state = notation.next(state, message[end - 1]) }
+      if state == :refused { return none }
+      if not state.is_complete { continue }
+    }
+
+    if end >= earliest and can_end[end] { return end }
   }
 
   none

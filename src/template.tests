@@ -28,7 +28,10 @@ test "values that could be split another way are marked" {
 test "a blank for an integer holds nothing else" {
   retry = Template {
     lead: "",
-    blanks: [Blank { name: "job", after: " try " }, Blank { name: "n", kind: :integer }],
+    blanks: [
+      Blank { name: "job", after: " try " },
+      Blank { name: "n", kind: :number(Notation {}) },
+    ],
   }
 
   expect values(retry, "last try try -3") == ["last try", "-3"]
@@ -38,7 +41,7 @@ test "a blank for an integer holds nothing else" {
 
 test "a message that nearly fits in many ways is refused quickly" {
   var blanks = List.filled(40, Blank { name: "x", after: "a" })
-  blanks.push(Blank { name: "n", kind: :integer })
+  blanks.push(Blank { name: "n", kind: :number(Notation {}) })
   expect Template { lead: "", blanks }.recover("a".repeat(5_000)) is none
 }
 
@@ -58,12 +61,23 @@ table Symbol | text: Str {
   letter     | "x"
   digit      | "1"
   space      | " "
+  minus      | "-"
+  point      | "."
 }
 
 type Short = List<Symbol> where it.size <= 2
 type Shape = List<(Kind, Short, Short)> where it.size <= 4
 
 fn spell(symbols: [Symbol]) -> Text { symbols.map(symbol => symbol.text).join("") }
+
+// This only has to be right for text that's made of Symbols.
+fn is_number(notation: Notation, value: Str) -> Bool {
+  bare = if notation.is_padded { value.trim() } else { value }
+  unsigned = bare.trim_prefix("-")
+  unsigned.has('1')
+    and unsigned.bytes.all(byte => byte is '1' | '.')
+    and unsigned.count(".") <= if notation.is_float { 1 } else { 0 }
+}
 
 // Tries every length for every blank, shortest first.
 fn every_split(blanks: [Blank], message: Str) -> List<List<Text>> {
@@ -73,8 +87,7 @@ fn every_split(blanks: [Blank], message: Str) -> List<List<Text>> {
     value = message[..size]
     is_allowed = match blank.kind {
       :anything => true
-      :integer => size > 0 and not value.has('x') and not value.has(' ')
-      :number => size > 0 and not value.has('x')
+      :number(notation) => is_number(notation, value)
     }
 
     rest = message[size..].strip_prefix(blank.after) else continue
@@ -89,13 +102,24 @@ fn every_split(blanks: [Blank], message: Str) -> List<List<Text>> {
   splits
 }
 
-test "agrees with trying every split" (lead: Short, shape: Shape, extra: Short) {
-  blanks = shape.map(((kind, _, after)) => Blank { name: "v", kind, after: spell(after) })
-  template = Template { lead: spell(lead), blanks }
-  body = shape.map(((_, value, after)) => spell(value) + spell(after)).join("") + spell(extra)
-  message = spell(lead) + body
-
+fn check_splits(template: Template, body: Str) {
+  message = template.lead + body
   splits = every_split(template.blanks, body)
   expect values(template, message) == splits.first()
   expect (template.recover(message)?.is_ambiguous == true) == (splits.size > 1)
+}
+
+test "agrees with trying every split" (lead: Short, shape: Shape, extra: Short) {
+  blanks = shape.map(((kind, _, after)) => Blank { name: "v", kind, after: spell(after) })
+  body = shape.map(((_, value, after)) => spell(value) + spell(after)).join("") + spell(extra)
+  check_splits(Template { lead: spell(lead), blanks }, body)
+}
+
+test "and does so for every short message, where two blanks touch" (first: Kind, second: Kind) {
+  blanks = [first, second].map(kind => Blank { name: "v", kind })
+  var bodies: List<Text> = [""]
+  for _ in 0..4 {
+    bodies = bodies.flat_map(body => Symbol.all.map(symbol => body + symbol.text))
+    for body in bodies { check_splits(Template { lead: "", blanks }, body) }
+  }
 }

@@ -34,6 +34,11 @@ with open("long.py", "w") as file:
     file.write("log.info('%s at %s of %d', a, b, c)")
 assert 'c = "3"' in run("long.py", "1 at " * 2_000_000 + "2 of 3")
 
+# A long run of digits, in which a number can start and end anywhere.
+with open("digits.py", "w") as file:
+    file.write("log.info('Paid %s%9f%d.', a, b, c)")
+assert 'b = "0"' in run("digits.py", "Paid " + "0" * 1_000_000 + "x07.")
+
 # A long script, in which each call's logger is looked for back at the top.
 with open("script.py", "w") as file:
     file.write("log = logging.getLogger('batch')\n" + "".join(f"log.info('Step {n}')\n" for n in range(50_000)))

@@ -18,13 +18,26 @@ spec fn has_end(kind: Kind, can_end: [Bool], message: [u8], start: Int, earliest
   }
 }
 
+// A number that's in this state at `at` can go on to one of the ends.
+spec fn reaches_end(
+  notation: Notation,
+  state: State,
+  can_end: [Bool],
+  message: [u8],
+  at: Int,
+) -> Bool {
+  any end in 0..min(can_end.size, message.size + 1) {
+    0 <= at <= end and can_end[end] and notation.completes(state, message[at..end])
+  }
+}
+
 spec fn fits_beyond(blanks: [Blank], index: Int, message: [u8], passed: Int) -> Bool {
   any start in passed..message.size + 1 { fits_from(blanks, index, message, start) }
 }
 
 proof fn fits_after_values(template: Template, values: [List<u8>], count: Int) {
   require 0 <= count <= values.size, values.size == template.blanks.size
-  require every at, value in values { can_hold(template.blanks[at].kind, value, 0, value.size) }
+  require every at, value in values { template.blanks[at].kind.holds(value) }
   decreases values.size - count
 
   spec message = filled(template, values)
