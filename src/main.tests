@@ -280,6 +280,54 @@ test "a number fits with its padding and its flags" with scenarios {
     `)
 }
 
+test "a print doesn't win by spelling the level" with scenarios {
+  source = `
+    import logging
+    log = logging.getLogger("bank")
+    def check(account):
+        log.warning("Low %s", account)
+    def tell(error):
+        print("WARNING:", error)
+    `
+  input = `
+    2027-01-08 03:00:01 WARNING: Low A-1
+    WARNING: no such file
+    `
+  expect_report(source, input, `
+    1 | 2027-01-08 03:00:01 WARNING: Low A-1
+        pay.py:4 in check
+          template  "Low {account}"
+          value     account = "A-1"
+        less likely: pay.py:6 in tell
+    2 | WARNING: no such file
+        pay.py:6 in tell
+          template  "WARNING: {error}"
+          value     error = "no such file"
+    `)
+}
+
+test "a print that spells the level ties with the logger's call" with scenarios {
+  source = `
+    import logging
+    log = logging.getLogger("bank")
+    def post():
+        log.error("Ledger is locked")
+    def tell():
+        print("[ERROR] Ledger is locked")
+    `
+  input = `
+    [ERROR] Ledger is locked
+    `
+  expect_report(source, input, `
+    1 | [ERROR] Ledger is locked
+        2 equally good candidates:
+        pay.py:4 in post
+          template  "Ledger is locked"
+        pay.py:6 in tell
+          template  "[ERROR] Ledger is locked"
+    `)
+}
+
 test "a blank whose expression has braces isn't shown as fixed text" with scenarios {
   with_tool(() => {
     expect run_command("braces.py", input: "Held \{7}\nHeld \{acct}") == printed(`
