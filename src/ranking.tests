@@ -32,6 +32,50 @@ test "a print that would have had to write the header loses to a statement that 
   expect chosen(source, ["03:00:01 INFO began"]) == [[2]]
 }
 
+test "a print that spells the level ranks as a logger's call would with the rest of its text" {
+  name: Text = each("debug", "info", "warn", "warning", "error", "critical", "fatal")
+  capitals = name.upper_ascii()
+  headers = ["@ ", "@: ", "@:", "@ - ", "@|", "[@] ", "(@) "].map(
+    form => form.replace("@", capitals)
+  ) + ["[{name}] ", "( {capitals[..1]}{name[1..]} ) "]
+  for header in headers {
+    for (text, best) in [("Low %s", [1, 2][..]), ("%s", [1][..]), ("Low A%s", [2][..])] {
+      source = "def a(): log.{name}('Low %s', x)\ndef b(): print('{header}{text}' % x)"
+      expect (source, chosen(source, ["{header}Low A-1"])[0][..]) == (source, best)
+    }
+  }
+}
+
+test "only a level that begins a print's fixed text isn't wording" {
+  (call, line, is_wording) = each(
+    (`print("*** ERROR ***", x)`, "*** ERROR *** Low", false),
+    (`print("  ", "ERROR", x, sep="-")`, "  -ERROR-Low", false),
+    (`print(f"<{job}> ERROR: {x}")`, "<7> ERROR: Low", false),
+    (`print("ERROR" + x)`, "ERROR Low", false),
+    (`print("ERROR ERROR", x)`, "ERROR ERROR Low", true),
+    (`print("A ERROR", x)`, "A ERROR Low", true),
+    (`print("ERRORS:", x)`, "ERRORS: Low", true),
+    (`print("Error:", x)`, "Error: Low", true),
+    (`print("[error 5]", x)`, "[error 5] Low", true),
+    (`print("[] error", x)`, "[] error Low", true),
+    (`print("[error", x)`, "[error Low", true),
+    (`log.error("ERROR: %s", x)`, "ERROR: Low", true),
+    (`log.log(level, "ERROR: %s", x)`, "ERROR: Low", true),
+  )
+
+  expect chosen("{call}\nlog.log(level, '%sLow', x)", [line]) == [[if is_wording { 1 } else { 2 }]]
+}
+
+test "the level makes a print neither close nor out of reach, when neighbors choose" {
+  source = `
+    def a(): log.info("Check"); log.warning("Low %s", x)
+    def b(): print("WARNING: Low A" + x)
+    def c(): log.info("Tell"); print("WARNING:", x)
+    `
+  expect chosen(source, ["Check", "WARNING: Low A-1"]) == [[1], [1]]
+  expect chosen(source, ["Tell", "WARNING: Low A-1"]) == [[3], [2]]
+}
+
 test "a statement doesn't tie with itself" {
   source = `
     text = "Summary"
