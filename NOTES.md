@@ -28,7 +28,8 @@ None.
 - A call with no level, such as a `print`, may have written the header itself. If that puts the header in a value, it ranks below the close candidates that don't.
 - The log's format is always guessed, and the message runs to the end of the line.
 - A header is looked for in a line's first 300 bytes. A statement never matches a line whose header names another level.
-- A candidate is close if its fixed letters and digits come to at least three quarters of the best one's. If the header names the logger of a close candidate, those known to use other loggers aren't close.
+- Blanks aren't fixed text, so the level in `print(now(), "WARNING:", error)` doesn't count as wording either. In any call but a `print`, it does.
+- A candidate is close if its fixed letters and digits come to at least three quarters of the best one's, not counting a level that begins a print's fixed text. If the header names the logger of a close candidate, those known to use other loggers aren't close.
 - Close candidates are ranked by the 20 matched lines on each side that could come from the same call of their function, with the nearest counting most. Lines that fit with no message missing come first, and others count only if there are none. More fixed wording breaks a tie.
 - Lines aren't grouped by thread or request, so any line can be another's neighbor.
 - A missing message is overlooked if its level is below all that the log shows. A `with` is only taken to swallow an error if it calls `suppress`.

@@ -32,6 +32,10 @@ def is_logging(call):
     return name in LEVELS or name in ("log", "print")
 
 
+def is_print(call):
+    return last_name(call.func) == "print"
+
+
 def level_of(call):
     name = last_name(call.func)
     if name == "log" and len(call.args) > 1 and last_name(call.args[0]).isupper():
@@ -74,7 +78,7 @@ def message_shapes(call, shapes_of):
     """`shapes_of` gives the shapes of an expression where the call is."""
     name, arguments = last_name(call.func), call.args
     keywords = {keyword.arg: keyword.value for keyword in call.keywords}
-    if name == "print":
+    if is_print(call):
         return printed_shapes(arguments, keywords, shapes_of)
 
     # Logger.log takes a level first, and an application's own `log` often doesn't.

@@ -45,7 +45,7 @@ def function_of(scope):
                 shown = (template.lead, *((blank.name, blank.after) for blank in template.blanks))
                 at = positions.setdefault(shown, len(statements))
                 if at == len(statements):
-                    statements.append(Statement(call.lineno, scope.name, level, logger, template, conditions))
+                    statements.append(Statement(call.lineno, scope.name, level, calls.is_print(call), logger, template, conditions))
                 else:
                     widen(statements[at].template, template)
                 steps[previous].next.append(len(steps))

@@ -13,6 +13,7 @@ pub data Statement {
   line: Int,
   function: Text,  // Such as Ledger.post, or <module>.
   level: Level?,   // None if the call doesn't say, or works it out as it runs.
+  is_print: Bool,
   logger: Logger,
   template: Template,
   conditions: List<Text>,  // Those around the call in its function, from the outermost.

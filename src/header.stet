@@ -195,6 +195,18 @@ fn level_in(field: [u8], is_bracketed: Bool) -> Level? {
   inside.filter_map(word => level.from_word(try word.utf8())).first()
 }
 
+// If the text's first word is a level as a header would spell it, returns its size, and else 0.
+pub fn opening_level_size(text: [u8]) -> Int {
+  claim 0 <= result <= min(text.count(is_word_byte), "CRITICAL".size)
+
+  start = text.find_where(is_word_byte) else return 0
+  rest = text[start..]
+  word = rest[..rest.find_where(byte => not is_word_byte(byte)) else rest.size]
+  is_alone_in_brackets = text[..start].find_last_where(byte => byte is '[' | '(') is some(open)
+    and words(text[open..field_end(text, open)]).size == 1
+  if level_in(word, is_alone_in_brackets) is none { 0 } else { word.size }
+}
+
 fn has_clock_time(field: [u8]) -> Bool {
   for at in 0..field.size {
     if is_colon_in_time(field, at) { return true }

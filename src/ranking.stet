@@ -1,7 +1,8 @@
 // Decides, for each line of a log, which of the statements that fit it are the best candidates.
 import ./catalog { Catalog, Match, Place, Site, could_write }
+import ./extractor { Statement }
 import ./header
-import ./index { is_searchable }
+import ./index { is_searchable, is_word_byte }
 import ./level { Level }
 import ./neighbors { Neighbor, Neighborhood, Support }
 
@@ -76,12 +77,30 @@ fn Finding.new(line: [u8], take candidates: List<Candidate>) -> Finding {
   }
 }
 
-fn wording(found: Match) -> Int { index.wording(found.site.statement.template) }
+// A logger leaves its level to the header, so a print gets no credit for spelling one out.
+fn printed_level_size(statement: Statement) -> Int {
+  claim 0 <= result <= min(index.fixed_word_bytes(statement.template), "CRITICAL".size)
+  claim statement.is_print or result == 0
 
-// A match has less than three quarters of the other's fixed letters and digits.
+  if not statement.is_print { return 0 }
+
+  template = statement.template
+  if template.lead.bytes.any(is_word_byte) { return header.opening_level_size(template.lead) }
+
+  blank = template.blanks.first_where(each => each.after.bytes.any(is_word_byte)) else return 0
+  header.opening_level_size(blank.after)
+}
+
+fn wording(found: Match) -> Int {
+  index.wording(found.site.statement.template) - printed_level_size(found.site.statement)
+}
+
+// A match has less than three quarters of the other's fixed letters and digits, without a level
+// that either prints first.
 spec fn is_much_vaguer(found: Match, other: Match) -> Bool {
-  4 * index.fixed_word_bytes(found.site.statement.template)
-    < 3 * index.fixed_word_bytes(other.site.statement.template)
+  (own, rival) = (found.site.statement, other.site.statement)
+  4 * (index.fixed_word_bytes(own.template) - printed_level_size(own))
+    < 3 * (index.fixed_word_bytes(rival.template) - printed_level_size(rival))
 }
 
 // Says which matches are close to the best. Neighbors only choose among those, so that they can't
