@@ -328,6 +328,26 @@ test "a print that spells the level ties with the logger's call" with scenarios 
     `)
 }
 
+test "a constant is found beside a comprehension that reuses its name" with scenarios {
+  source = `
+    import logging
+    log = logging.getLogger("bank")
+    msg = "Batch closed with %d rows"
+    def close(rows):
+        kept = [msg for msg in rows]
+        log.info(msg, len(kept))
+    `
+  input = `
+    INFO Batch closed with 3 rows
+    `
+  expect_report(source, input, `
+    1 | INFO Batch closed with 3 rows
+        pay.py:6 in close
+          template  "Batch closed with {len(kept)} rows"
+          value     len(kept) = "3"
+    `)
+}
+
 test "a blank whose expression has braces isn't shown as fixed text" with scenarios {
   with_tool(() => {
     expect run_command("braces.py", input: "Held \{7}\nHeld \{acct}") == printed(`
