@@ -17,6 +17,7 @@ None.
 - It understands the syntax of the Python that it was built with.
 - A logging statement is any call named `debug`, `info`, `warn`, `warning`, `error`, `exception`, `critical`, `fatal`, `log` or `print`, on any object. Wrappers with other names and raised exceptions aren't followed.
 - A message can be built with `%`, an f-string, `.format`, `+`, `_()`, `and`, `or` or a conditional expression, in the call or in a variable or constant of the same file. A class's constant has to be named in capitals. Anything else, such as an imported constant or an entry in a table, is a blank. Text that fills a blank isn't followed.
+- A comprehension's variable hides another of the same name only inside that comprehension, as in Python.
 - A logger's arguments may fill `%` conversions, or braces as in loguru. A value is called "an argument" if an unknown part of the text before it may have taken some.
 - A message with more than 32 forms keeps only their common start, followed by a blank.
 - Each line of a message is matched by itself, with any `end` that `print` gives it. A line that several calls wrote may match nothing. If a value has a line break in it, the lines that it makes may match nothing.

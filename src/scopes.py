@@ -4,6 +4,7 @@ import ast
 import bisect
 import re
 from contextlib import contextmanager
+from itertools import chain
 from typing import NamedTuple
 
 import calls
@@ -65,6 +66,11 @@ def pairs_up(target, value):
     return not any(isinstance(item, ast.Starred) for item in value.elts)
 
 
+def variables_of(comprehension):
+    parts = (part for generator in comprehension.generators for part in ast.walk(generator.target))
+    return {part.id for part in parts if isinstance(part, ast.Name) and isinstance(part.ctx, ast.Store)}
+
+
 def scopes_of(source):
     """Returns the module's scope, and then those of its classes, and of its functions that may matter."""
     lines = [number for number, line in enumerate(source.splitlines(), 1) if WORDS_THAT_MATTER.search(line)]
@@ -99,6 +105,8 @@ class Scope(ast.NodeVisitor):
         self.conditions = []  # Those around the code that's being visited, from the outermost.
         self.graph = [[]]  # For each point in the code, the points that can come next.
         self.here = 0
+        self.comprehensions = []  # The variables of each one around the code that's being visited.
+        self.comprehensions_at = [[]]  # The same for each point.
         self.loops = []
 
     @property
@@ -108,6 +116,7 @@ class Scope(ast.NodeVisitor):
     def point_after(self, points):
         """Adds a point to the graph. With no points before it, it's one that's never reached."""
         self.graph.append([])
+        self.comprehensions_at.append(self.comprehensions)
         self.link(points, len(self.graph) - 1)
         return len(self.graph) - 1
 
@@ -172,7 +181,7 @@ class Scope(ast.NodeVisitor):
                 self.visit(target)
 
     def visit_Name(self, node):
-        if not isinstance(node.ctx, ast.Load):
+        if not isinstance(node.ctx, ast.Load) and node.id not in chain(*self.comprehensions):
             self.bind(node.id)
 
     def visit_Assign(self, node):
@@ -218,9 +227,9 @@ class Scope(ast.NodeVisitor):
     def add_function(self, name, parameters, body):
         self.visit(parameters)
         function = Scope(body, [*self.names, name], self)
-        for node in ast.walk(parameters):
-            if isinstance(node, ast.arg):
-                function.bind(node.arg)
+        own_names = [node.arg for node in ast.iter_child_nodes(parameters) if isinstance(node, ast.arg)]
+        for variable in chain(own_names, *self.comprehensions):
+            function.bind(variable)
         self.children.append(function)
 
     def visit_FunctionDef(self, node):
@@ -295,13 +304,18 @@ class Scope(ast.NodeVisitor):
     visit_AsyncFor = visit_For
 
     def visit_ListComp(self, node):
-        """Visits a comprehension as the loops that it stands for."""
+        """Visits a comprehension as the loops that it stands for, whose variables are its own."""
         items = [node.key, node.value] if isinstance(node, ast.DictComp) else [node.elt]
         for generator in reversed(node.generators):
             for test in reversed(generator.ifs):
                 items = [ast.If(test, items, [])]
             items = [ast.For(generator.target, generator.iter, items, [])]
-        self.block(items)
+        [outermost] = items
+        self.visit(outermost.iter)  # Only this is worked out in the scope around it.
+        around, self.comprehensions = self.comprehensions, [*self.comprehensions, variables_of(node)]
+        self.loop(iterates(outermost), None, [outermost.target, *outermost.body], [])
+        self.comprehensions = around
+        self.here = self.point_after([self.here])
 
     visit_SetComp = visit_DictComp = visit_GeneratorExp = visit_ListComp
 

@@ -1,6 +1,7 @@
 """Works out what a variable can hold at a point, for a message that's built before it's logged."""
 
 from functools import cached_property
+from itertools import chain
 
 from shapes import Hole, few, has_text, shapes_of
 
@@ -61,6 +62,11 @@ class Variables:
         """
         if "." in name:
             return self.class_constant(*name.split("."))
+        comprehensions = self.scope.comprehensions_at[point]
+        if name in chain(*comprehensions):
+            return [(self, None)]
+        if comprehensions and self.scope.is_class:  # A comprehension can't see its class's names.
+            return self.at_any_time(name)
         if name not in self.local_names or name in self.scope.outer_names or name in self.scope.sharers:
             return self.at_any_time(name)
 
