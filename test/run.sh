@@ -52,6 +52,25 @@ expect_exit 1 "$PROGRAM" app excerpt.log
 expect_text err 'broken.py'
 expect_text out 'pay.py:1 in <module>'
 
+# A byte of a name that isn't UTF-8 is spelled as itself, wherever the name is shown.
+cafe=$(printf 'caf\351')
+mkdir "$cafe"
+cp app/pay.py "$cafe/$cafe.py"
+echo '(' > "$cafe/old-$cafe.py"
+ln -s missing.py "$cafe/broken.py"
+ln -s ../lib "$cafe/shared"
+expect_exit 1 "$PROGRAM" "$cafe" excerpt.log
+expect_text out '    caf\xe9.py:1 in <module>'
+expect_text err 'skipped old-caf\xe9.py: line 1'
+expect_text err 'skipped caf\xe9/broken.py: no such file'
+expect_text err 'skipped caf\xe9/shared: '
+expect_exit 0 "$PROGRAM" "$cafe/$cafe.py" excerpt.log
+expect_text out '    caf\xe9/caf\xe9.py:1 in <module>'
+expect_exit 2 "$PROGRAM" "$cafe.py"
+expect_text err '"caf\xe9.py": no such file'
+expect_exit 2 "$PROGRAM" app/pay.py "$cafe.log"
+expect_text err '"caf\xe9.log": no such file'
+
 expect_exit 2 "$PROGRAM" missing
 expect_text err 'no such file or folder'
 
