@@ -36,4 +36,4 @@ None.
 - A missing message is overlooked if its level is below all that the log shows. A `with` is only taken to swallow an error if it calls `suppress`.
 - The conditions shown are the branches, loops and handlers that enclose the call in its own function, and not earlier exits or conditions that only choose the text.
 - The best three of the candidates that lost are named as less likely, and the rest are counted.
-- Lines end with LF or CR LF, and a byte-order mark is dropped. Control characters other than tabs, and bytes that aren't UTF-8, are printed as `\xNN`.
+- Lines end with LF or CR LF, and a byte-order mark is dropped. Control characters other than tabs, and bytes that aren't UTF-8, are printed as `\xNN`, in a file's name too.

@@ -2,6 +2,8 @@
 // of a control character or of broken UTF-8 is written as \xNN.
 part proofs/escapes
 
+import system
+
 // The text has no line break, and no other ASCII control character but a tab.
 pub spec fn is_printable(text: [u8]) -> Bool {
   every byte in text { byte == '\t' or (byte >= ' ' and byte != 0x7f) }
@@ -92,6 +94,9 @@ pub fn escaped(bytes: [u8], is_quoted: Bool = false) -> Text {
 
   text
 }
+
+// For text with a file's name in it, where a byte that isn't UTF-8 is held as a private character.
+pub fn escaped_with_names(text: Str) -> Text { escaped(system.raw_name_bytes(text)) }
 
 pub fn quoted(bytes: [u8]) -> Text {
   claim is_printable(result.bytes) and unquoted(result.bytes) == bytes

@@ -5,6 +5,7 @@ import cli
 import io
 import system
 import ./catalog { Catalog }
+import ./escaping { escaped_with_names }
 import ./ranking
 import ./report
 import ./sources
@@ -16,6 +17,9 @@ data Options { source: cli.File, log: cli.FileOrDash? }
 Options is cli.Cli { source as "SOURCE", log as "LOG" }
 
 type Failure = read_failed(Text) | write_failed(Text)
+
+// The error's own text would spell the path's bytes in another way than the report does.
+fn unreadable(error: io.Error) -> Failure { :read_failed("\"{error.path}\": {error.reason}") }
 
 fn read_log(log: cli.FileOrDash?) -> List<List<u8>> {
   var lines = List<List<u8>>()
@@ -44,16 +48,14 @@ fn run(options: Options) -> u8 {
   }
 
   source = options.source
-  application = sources.read_all(source.path(), source.text()) catch e {
-    fail Failure.read_failed("{e}")
-  }
+  application = sources.read_all(source.path(), source.text()) catch e { fail unreadable(e) }
 
   for problem in application.problems { Log.line(complaint("skipped {problem}")) }
   if application.files.is_empty() {
     fail Failure.read_failed("found no Python that it could read in {source.text()}")
   }
 
-  lines = read_log(options.log) catch e { fail Failure.read_failed("{e}") }
+  lines = read_log(options.log) catch e { fail unreadable(e) }
   catalog = Catalog(application.files)
   findings = ranking.explain(catalog, lines)
   report.print(findings) catch e { fail Failure.write_failed("the output is incomplete: {e}") }
@@ -61,7 +63,9 @@ fn run(options: Options) -> u8 {
   if application.problems.is_empty() { 0 } else { 1 }
 }
 
-fn complaint(message: Str) -> LogLine { "logsource: {system.unquoted_line(message)}" }
+fn complaint(message: Str) -> LogLine {
+  "logsource: {system.unquoted_line(escaped_with_names(message))}"
+}
 
 fn main() -> u8 {
   // The application and the log are only read.

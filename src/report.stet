@@ -2,7 +2,7 @@
 // said about it is indented.
 import io
 import ./catalog { Match, Site }
-import ./escaping { escaped, is_printable, quoted, unquoted }
+import ./escaping { escaped, escaped_with_names, is_printable, quoted, unquoted }
 import ./index
 import ./ranking { Candidate, Finding }
 import ./template { Template, with_values }
@@ -18,7 +18,7 @@ spec fn is_indented(text: [u8]) -> Bool {
 fn location(site: Site) -> Text {
   claim is_printable(result.bytes)
 
-  escaped("{site.file}:{site.statement.line} in {site.statement.function}")
+  escaped_with_names("{site.file}:{site.statement.line} in {site.statement.function}")
 }
 
 data ShownValue { name: Text, text: Text }

@@ -40,14 +40,14 @@ pub fn read_all(root: Path, root_name: Str) -> Sources {
     return sources
   }
 
-  entries = io.walk(root, is_searched, (_, e) => sources.problems.push("{e.unquoted()}"))
+  entries = io.walk(root, is_searched, (_, e) => sources.problems.push("{e.path}: {e.reason}"))
   sources.problems.append(link_problems(root, entries))
   for at, entry in entries {
     invariant sources.accounts_for(entries[..at])
 
     if not entry.name.ends_with(".py") or entry.stat.kind == :folder { continue }
     source = io.read(entry.path) catch e {
-      sources.problems.push("{e.unquoted()}")
+      sources.problems.push("{e.path}: {e.reason}")
       continue
     }
 

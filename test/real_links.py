@@ -4,7 +4,6 @@
 import errno
 import os
 import random
-import re
 import subprocess
 from pathlib import Path
 
@@ -68,8 +67,7 @@ for seed in range(60):
     result = run(source)
     context = (seed, {str(link): os.readlink(link) for link in links}, result)
 
-    # How a byte that isn't UTF-8 is spelled is another test's job.
-    rows = re.sub(r"\\x\{?e9\}?", "\udce9", result.stderr).splitlines()
+    rows = result.stderr.replace(r"\xe9", "\udce9").splitlines()
     named = [Path(row.removeprefix("logsource: skipped ").partition(": it's a link")[0]) for row in rows]
     expected = [source / link.relative_to(top / "app") for link in links if must_be_named(link, top / "app")]
     assert sorted(named) == expected, (named, expected, context)
