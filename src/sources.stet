@@ -29,6 +29,11 @@ pub fn read_all(root: Path, root_name: Str) -> Sources {
     every io.walk(_, _, _) returned entries { result.accounts_for(entries) }
   }
 
+  // A link that's found to lead out is never passed over.
+  claim if succeeds and result.problems.is_empty() {
+    every links.destination(_, _) returned destination { destination is not :outside }
+  }
+
   // Only a folder that was really listed can give nothing at all.
   claim if succeeds and result.files.is_empty() and result.problems.is_empty() {
     io.walk returned _
