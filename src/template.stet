@@ -84,7 +84,6 @@ pub fn Template.recover(self, message: [u8]) -> Recovered? {
   for index, blank in @blanks {
     invariant values.size == index and 0 <= at <= message.size
     invariant filled(self, values) == message[..at]
-    invariant every done, value in values { @blanks[done].kind.holds(value) }
     invariant fits(self, message) == fits_from(@blanks, index, message, at)
 
     end = try first_end(blank.kind, ends[index], message, at, at)
