@@ -29,6 +29,8 @@ pub table State | is_complete: Bool {
   refused       | false
 }
 
+pub const state_count = State.all.size
+
 pub fn Notation.next(self, state: State, byte: u8) -> State {
   claim if state == :refused { result == :refused }
 

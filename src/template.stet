@@ -2,7 +2,6 @@
 // the blanks from a message.
 part proofs/braces, proofs/fitting
 
-import arrays
 import ./number { Notation, State }
 
 // What a blank can hold. Only Python's `%` conversions promise a number, since an object can
@@ -149,7 +148,7 @@ fn mark_starts(kind: Kind, can_end: [Bool], message: [u8], edit can_start: [Bool
   }
 
   // For each State, whether a number that's in it at `at` can go on to an end. Mostly none can.
-  var is_live = arrays.map(State.all, _ => false), has_live = false
+  var is_live = [false; number.state_count], has_live = false
   for at in reverse 0..message.size + 1 {
     invariant has_live == is_live.has(true) and (at <= message.size or not has_live)
     invariant every state: State {
@@ -157,10 +156,11 @@ fn mark_starts(kind: Kind, can_end: [Bool], message: [u8], edit can_start: [Bool
     }
 
     if can_end[at] or has_live {
-      is_live = arrays.map(State.all, state => {
-        (can_end[at] and state.is_complete)
-          or (has_live and is_live[Int(notation.next(state, message[at]))])
-      })
+      is_live_next = is_live
+      for state in State.all {
+        is_live[Int(state)] = (can_end[at] and state.is_complete)
+          or (has_live and is_live_next[Int(notation.next(state, message[at]))])
+      }
 
       has_live = is_live.has(true)
     }
