@@ -11,6 +11,7 @@ None.
 6. The application is only read. None of it is run or changed, and I'm told of any file that couldn't be read.
 7. If it exits with 0, no Python in my application's folder was left out, beyond the places that README.md says are never searched.
 8. The value shown for a number's blank is one number, and no number that Python wrote there is turned away.
+9. However the same groups are interleaved, each line gets the same candidates and values.
 
 ## Other rules
 - A link counts as leading out if its path passes through anything outside the named folder, other than the real folders above it. Nothing is said of a loop of links, or of a link to a file or a missing name inside the folder, unless the link's name ends in .py.
@@ -27,12 +28,20 @@ None.
 - A number may have spaces around it, or zeros before inf or nan, only if its conversion has a width or the space flag. A value includes any padding or quotes that formatting gave it.
 - If a message can be split into values in several ways, each blank from the left takes as little as it can, and there's a caution. There's one too if the template fits under more than one guess at where the message begins.
 - A call with no level, such as a `print`, may have written the header itself. If that puts the header in a value, it ranks below the close candidates that don't.
-- The log's format is always guessed, and the message runs to the end of the line.
-- A header is looked for in a line's first 300 bytes. A statement never matches a line whose header names another level.
+- Without `--format` or `--json`, the header is guessed from a line's first 300 bytes, and the message runs to the end of the line. With either, nothing is guessed, and a line that doesn't fit is matched whole, with no level.
+- A statement never matches a line whose header names another level.
+- Only a `print` may fit the whole of a line that fits `--format`, and all before the message then counts as its header. With `--json`, only the message is matched.
+- A field's name is any text up to `)`, but not none. Its precision is ignored. If a format repeats a field, the first gives the value. A `d` or `f` field holds a number as a blank does, whatever its name.
+- A field's padding is the spaces on the side where Python puts them, or on both sides of a number. Zeros stay. A message that's wider than its field's width has no padding. A byte that isn't UTF-8 is one character wide.
+- A `levelname` that isn't known has only the letters A to Z. A default `threadName` is `Thread-`, digits, a space, and a name with no spaces in parentheses. It's only split if the line fits in no other way.
+- A time is only checked for its shape, so month 13 fits. `%a` and `%b` are in English, `%z` is a sign and four digits, and `%Z` takes all the letters there, or a sign and two or four digits. An empty `--datefmt` means the default, as in Python.
+- Each field of `--json` needs a key that isn't empty. A line may have the NaN and Infinity that Python writes, which count as null. If it repeats a key, the last value counts. Half a surrogate pair is read as U+FFFD, and a line that isn't UTF-8 doesn't fit.
+- A JSON message has several lines if it has an LF, even at its end.
 - Blanks aren't fixed text, so the level in `print(now(), "WARNING:", error)` doesn't count as wording either. In any call but a `print`, it does.
 - A candidate is close if its fixed letters and digits come to at least three quarters of the best one's, not counting a level that begins a print's fixed text. If the header names the logger of a close candidate, those known to use other loggers aren't close.
+- Then `module`, and after it `funcName`, narrow the close candidates to those that they name, if there are any. As in Python, a module is its file's name without the folder or the extension, and a function's name leaves out the classes and functions around it.
 - Close candidates are ranked by the 20 matched lines on each side that could come from the same call of their function, with the nearest counting most. Lines that fit with no message missing come first, and others count only if there are none. More fixed wording breaks a tie.
-- Lines aren't grouped by thread or request, so any line can be another's neighbor.
+- Without `--group`, any line can be another's neighbor. With it, only lines with the same value are, compared byte for byte. If the first line doesn't fit, it has no value. The warning that no line has a value doesn't change the exit code.
 - A missing message is overlooked if its level is below all that the log shows. A `with` is only taken to swallow an error if it calls `suppress`.
 - The conditions shown are the branches, loops and handlers that enclose the call in its own function, and not earlier exits or conditions that only choose the text.
 - The best three of the candidates that lost are named as less likely, and the rest are counted.
