@@ -1,4 +1,5 @@
 // All of an application's logging statements, and the search for those that fit a message.
+import ./entry { Entry, Record }
 import ./extractor { Function, Logger, Module, Statement }
 import ./flow { Order }
 import ./header { Reading }
@@ -168,7 +169,8 @@ fn first_match(site: Site, line: [u8], readings: [Reading]) -> Match? {
   none
 }
 
-// Returns every statement that could have written the line, in the order of their places.
+// Returns every statement that could have written a line whose header has to be guessed, in the
+// order of their places.
 pub fn Catalog.matches(self, line: [u8]) -> List<Match> {
   claim every site in @sites {
     every reading in header.readings(line, @loggers) {
@@ -207,6 +209,78 @@ pub fn Catalog.matches(self, line: [u8]) -> List<Match> {
 
   readings = header.readings(line, @loggers)
   @index.lookup(line).filter_map(position => first_match(@sites[position], line, readings))
+}
+
+// The statement fits the record's message, and isn't of another level.
+spec fn fits_record(statement: Statement, record: Record) -> Bool {
+  fits(statement.template, record.message)
+    and (statement.level is none or record.level is none or statement.level == record.level)
+}
+
+// A print may have written all of a line that only looks like a logger's.
+spec fn prints_whole(statement: Statement, line: [u8], record: Record) -> Bool {
+  statement.is_print and record.header_size is not none and fits(statement.template, line)
+}
+
+fn record_match(site: Site, line: [u8], record: Record) -> Match? {
+  from site, line, record
+  claim (result is not none)
+    == (fits_record(site.statement, record) or prints_whole(site.statement, line, record))
+  claim if result is some(found) {
+    found.site == site
+      and found.message
+        == if fits_record(site.statement, record) { record.message[..] } else { line }
+  }
+
+  reading = Reading { start: 0, logger: record.logger, level: record.level }
+  if is_plausible(site.statement, reading)
+      and Match.of(site, record.message, reading) is some(found) {
+    return found
+  }
+
+  if not site.statement.is_print { return none }
+  Match.of(site, line, Reading { start: 0, overlap: try record.header_size })
+}
+
+fn Catalog.record_matches(self, line: [u8], record: Record) -> List<Match> {
+  // The message is looked up by itself, since a field may run into its first or last word.
+  var positions = @index.lookup(record.message)
+  if record.header_size is not none { positions.append(@index.lookup(line)) }
+  positions.sort()
+  positions.dedup()
+  positions.filter_map(position => record_match(@sites[position], line, record))
+}
+
+pub spec fn Catalog.could_write_entry(self, statement: Statement, entry: Entry) -> Bool {
+  match entry.content {
+    :unknown => any reading in header.readings(entry.line, @loggers) {
+      could_write(statement, entry.line, reading)
+    }
+    :misfit => fits(statement.template, entry.line)
+    :record(record) => fits_record(statement, record) or prints_whole(statement, entry.line, record)
+  }
+}
+
+// Returns every statement that could have written the entry, in the order of their places.
+pub fn Catalog.entry_matches(self, entry: Entry) -> List<Match> {
+  claim every site in @sites {
+    if is_searchable(site.statement.template) and @could_write_entry(site.statement, entry) {
+      any found in result { found.site == site }
+    }
+  }
+
+  claim every found in result {
+    @sites.has(found.site) and @could_write_entry(found.site.statement, entry)
+  }
+
+  claim every found in result { entry.has_message(found.message) }
+
+  match entry.content {
+    :unknown => @matches(entry.line)
+    :misfit => @index.lookup(entry.line)
+      .filter_map(position => Match.of(@sites[position], entry.line, Reading { start: 0 }))
+    :record(record) => @record_matches(entry.line, record)
+  }
 }
 
 // Says how each statement of the same function can follow the one at this place, in a log that

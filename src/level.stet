@@ -11,3 +11,5 @@ pub table from_word(word: Str) -> Level? {
   "CRITICAL" or "FATAL" => :critical
   else                  => none
 }
+
+pub fn from_any_case(word: [u8]) -> Level? { from_word(try word.upper_ascii().utf8()) }

@@ -1,4 +1,4 @@
-// logsource SOURCE [LOG]
+// logsource [OPTIONS] SOURCE [LOG]
 //
 // Prints each line of a log with the Python statements that could have written it.
 import cli
@@ -6,17 +6,24 @@ import io
 import system
 import ./catalog { Catalog }
 import ./escaping { escaped_with_names }
+import ./layout { Layout }
 import ./ranking
 import ./report
 import ./sources
 
 // Matches log lines to the Python statements that wrote them. SOURCE is the application's folder,
 // or one file. With no LOG, it reads standard input.
-data Options { source: cli.File, log: cli.FileOrDash? }
+data Options {
+  source: cli.File,
+  log: cli.FileOrDash?,
+  json: Text?,  // each line is a JSON object with these keys, as in message=msg,levelname=level
+}
 
-Options is cli.Cli { source as "SOURCE", log as "LOG" }
+Options is cli.Cli { source as "SOURCE", log as "LOG", json as "--json KEYS" }
 
-type Failure = read_failed(Text) | write_failed(Text)
+fn Options.layout(self) -> Layout { Layout.of(@json) }
+
+type Failure = bad_option(Text) | read_failed(Text) | write_failed(Text)
 
 // The error's own text would spell the path's bytes in another way than the report does.
 fn unreadable(error: io.Error) -> Failure { :read_failed("\"{error.path}\": {error.reason}") }
@@ -33,9 +40,11 @@ fn run(options: Options) -> u8 {
   claim if succeeds {
     any sources.read_all(_, _) returned application {
       any read_log(_) returned lines {
-        findings = ranking.explain(Catalog(application.files), lines)
-        io.printed() == range_list(0, findings.size)
-          .flat_map(at => report.finding_text(at + 1, findings[at]).bytes)
+        any Options.layout(_) returned layout {
+          findings = ranking.explain(Catalog(application.files), layout.entries(lines))
+          io.printed() == range_list(0, findings.size)
+            .flat_map(at => report.finding_text(at + 1, findings[at]).bytes)
+        }
       }
     }
   }
@@ -47,6 +56,7 @@ fn run(options: Options) -> u8 {
     }
   }
 
+  layout = options.layout() catch e { fail Failure.bad_option(e.reason) }
   source = options.source
   application = sources.read_all(source.path(), source.text()) catch e { fail unreadable(e) }
 
@@ -56,8 +66,9 @@ fn run(options: Options) -> u8 {
   }
 
   lines = read_log(options.log) catch e { fail unreadable(e) }
+  entries = layout.entries(lines)
   catalog = Catalog(application.files)
-  findings = ranking.explain(catalog, lines)
+  findings = ranking.explain(catalog, entries)
   report.print(findings) catch e { fail Failure.write_failed("the output is incomplete: {e}") }
 
   if application.problems.is_empty() { 0 } else { 1 }
@@ -84,7 +95,7 @@ fn main() -> u8 {
   options = cli.read<Options>("logsource") catch e { return cli.report(e) }
   run(options) catch failure {
     match failure {
-      :read_failed(message) => io.report(2, complaint(message))
+      :bad_option(message) | :read_failed(message) => io.report(2, complaint(message))
       :write_failed(message) => io.report(3, complaint(message))
     }
   }

@@ -39,8 +39,12 @@ fn printed(lines: Str) -> CommandResult { CommandResult { stdout: lines + "\n" }
 
 // Runs it on an application whose one file is pay.py.
 fn expect_report(source: Str, input: Str, expected: Str) {
-  scenarios.run(main, autostart: false, files: [("app/pay.py", source)], scene: () => {
-    expect run_command("app", input: input + "\n") == printed(expected)
+  expect_report_with("app", [("app/pay.py", source)], input, expected)
+}
+
+fn expect_report_with(arguments: Str, files: [(Str, Str)], input: Str, expected: Str) {
+  scenarios.run(main, autostart: false, files: files.map(x => (x.0, x.1.bytes)), scene: () => {
+    expect run_command(arguments, input: input + "\n") == printed(expected)
   })
 }
 
@@ -443,5 +447,68 @@ test "every line is printed once, in order" (lines: List<Line>) with scenarios {
     for at, line in lines { expected.push("{at + 1} | {line.text}") }
     expect output.lines().filter(line => not line.starts_with(" ")).map(line => copy line)
       == expected
+  })
+}
+
+test "a JSON line's message is matched decoded" with scenarios {
+  pay = `
+    import logging
+    log = logging.getLogger("bank")
+    def refuse(ref, reason):
+        log.error("Refused %s: %s", ref, reason)
+    `
+  input = `
+    {"level": "error", "msg": "Refused W-1: no payee \"Ren\u00e9\"", "extra": {"msg": "other"}}
+    {"level": "info", "msg": "Refused W-2: no funds"}
+    {"msg": "Refused W-3: timed out\nTraceback (most recent call last):"}
+    {"level": "error", "msg": "Refused W-4: cut sh
+    {"level": "error", "msg": 5}
+    Refused W-6: no funds
+    `
+  arguments = "--json message=msg,levelname=level app"
+  expect_report_with(arguments, [("app/pay.py", pay)], input, `
+    1 | {"level": "error", "msg": "Refused W-1: no payee \"Ren\u00e9\"", "extra": {"msg": "other"}}
+        pay.py:4 in refuse
+          template  "Refused {ref}: {reason}"
+          value     ref = "W-1"
+          value     reason = "no payee \"René\""
+    2 | {"level": "info", "msg": "Refused W-2: no funds"}
+        no match
+    3 | {"msg": "Refused W-3: timed out\nTraceback (most recent call last):"}
+        only the message's first line is matched
+        pay.py:4 in refuse
+          template  "Refused {ref}: {reason}"
+          value     ref = "W-3"
+          value     reason = "timed out"
+    4 | {"level": "error", "msg": "Refused W-4: cut sh
+        doesn't fit the format
+        no match
+    5 | {"level": "error", "msg": 5}
+        doesn't fit the format
+        no match
+    6 | Refused W-6: no funds
+        doesn't fit the format
+        pay.py:4 in refuse
+          template  "Refused {ref}: {reason}"
+          value     ref = "W-6"
+          value     reason = "no funds"
+    `)
+}
+
+fn expect_refusal(options: Str, reason: Str) {
+  expect run_command("{options} app excerpt.log")
+    == CommandResult { exit_code: 2, stderr: "logsource: {reason}\n" }
+}
+
+test "a wrong --json is refused" with scenarios {
+  with_tool(() => {
+    expect_refusal("--json levelname=level", "--json needs message=KEY")
+    expect_refusal("--json message", "--json needs a key, as in message=KEY")
+    expect_refusal("--json message=a,name=", "--json needs a key, as in name=KEY")
+    expect_refusal("--json message=a,message=a", "--json has message twice")
+    expect_refusal(
+      "--json message=a,level=b",
+      `--json has "level", which isn't one of message, levelname, name`,
+    )
   })
 }

@@ -1,5 +1,6 @@
 // Decides, for each line of a log, which of the statements that fit it are the best candidates.
-import ./catalog { Catalog, Match, Place, Site, could_write }
+import ./catalog { Catalog, Match, Place, Site }
+import ./entry { Entry }
 import ./extractor { Statement }
 import ./header
 import ./index { is_searchable, is_word_byte }
@@ -22,7 +23,7 @@ pub data Candidate { found: Match, rank: Rank, neighbors: List<Int> }
 
 // What's known about one line of the log.
 pub type Finding {
-  pub readonly line: [u8],
+  pub readonly entry: read Entry,
   pub readonly best: List<Candidate>,
   pub readonly others: List<Candidate>,
 }
@@ -32,8 +33,8 @@ pub type Finding {
     every other in @others { other.rank < shown.rank }
   }
   claim every shown in @best { shown.rank == @best[0].rank }
-  // Each candidate's values reproduce the end of this line.
-  claim every candidate in @best + @others { @line.ends_with(candidate.found.message) }
+  // Each candidate's values reproduce this line's message.
+  claim every candidate in @best + @others { @entry.has_message(candidate.found.message) }
 
 // The statement is among the best, or else it lost to them by its rank.
 pub spec fn Finding.has_candidate(self, site: Site) -> Bool {
@@ -54,9 +55,9 @@ spec fn Finding.has_vague_winner(self) -> Bool {
   }
 }
 
-fn Finding.new(line: [u8], take candidates: List<Candidate>) -> Finding {
-  proved require every candidate in candidates { line.ends_with(candidate.found.message) }
-  claim result.line == line
+fn Finding.new(entry: Entry, take candidates: List<Candidate>) -> Finding {
+  proved require every candidate in candidates { entry.has_message(candidate.found.message) }
+  claim result.entry == entry
 
   // Equally good candidates are all shown, and none is lost or made up.
   claim every candidate in old candidates {
@@ -68,10 +69,10 @@ fn Finding.new(line: [u8], take candidates: List<Candidate>) -> Finding {
   claim every candidate in result.best + result.others { (old candidates).has(candidate) }
 
   top = candidates.max_by(candidate => candidate.rank)
-    else return Finding { line, best: [], others: [] }
+    else return Finding { entry, best: [], others: [] }
 
   Finding {
-    line,
+    entry,
     best: candidates.filter(candidate => candidate.rank == top.rank),
     others: candidates.filter(candidate => candidate.rank != top.rank),
   }
@@ -178,32 +179,32 @@ fn ranked(take fitting: List<Match>, line_number: Int, around: Neighborhood) -> 
   candidates
 }
 
-pub fn explain(catalog: Catalog, lines: [List<u8>]) -> List<Finding> {
+pub fn explain(catalog: Catalog, entries: [Entry]) -> List<Finding> {
   // Every line appears once, in its original order.
-  claim result.size == lines.size and every at in 0..lines.size { result[at].line == lines[at] }
+  claim result.size == entries.size
+    and every at in 0..entries.size { result[at].entry == entries[at] }
 
   // Every statement that could have written a line is one of its candidates.
-  claim every at, line in lines {
+  claim every at, entry in entries {
     every site in catalog.sites {
-      every reading in header.readings(line, catalog.loggers) {
-        if is_searchable(site.statement.template) and could_write(site.statement, line, reading) {
-          result[at].has_candidate(site)
-        }
+      if is_searchable(site.statement.template)
+          and catalog.could_write_entry(site.statement, entry) {
+        result[at].has_candidate(site)
       }
     }
   }
 
   // Every candidate is one of the matches for its own line.
-  claim every at, line in lines {
+  claim every at, entry in entries {
     every candidate in result[at].best + result[at].others {
-      catalog.matches(line).has(candidate.found)
+      catalog.entry_matches(entry).has(candidate.found)
     }
   }
 
   // Whatever the neighbors say, the best candidates spell out nearly as much as any other does.
   claim every finding in result { not finding.has_vague_winner() }
 
-  matches = lines.map(line => catalog.matches(line))
+  matches = entries.map(entry => catalog.entry_matches(entry))
   around = Neighborhood(catalog, neighbors_of(matches), quietest_level(matches))
   spec all_matches = matches
   var findings = List<Finding>()
@@ -211,10 +212,10 @@ pub fn explain(catalog: Catalog, lines: [List<u8>]) -> List<Finding> {
     invariant findings.size == at
     invariant every finding in findings { not finding.has_vague_winner() }
     invariant every done in 0..at {
-      findings[done].line == lines[done] and findings[done].weighs(all_matches[done])
+      findings[done].entry == entries[done] and findings[done].weighs(all_matches[done])
     }
 
-    findings.push(Finding(lines[at], ranked(fitting, at + 1, around)))
+    findings.push(Finding(entries[at], ranked(fitting, at + 1, around)))
   }
 
   findings

@@ -1,10 +1,12 @@
 import ./helpers { catalog_of, lines_of }
+import ./layout { Layout }
 
 // For each line of the log, the source lines of its best candidates.
-fn chosen(source: Str, log: [Str]) -> List<List<Int>> {
+fn chosen(source: Str, log: [Str], layout: Layout = :unknown) -> List<List<Int>> {
   catalog = catalog_of(source)
   lines = lines_of(log)
-  explain(catalog, lines).map(finding => finding.best.map(each => each.found.site.statement.line))
+  entries = layout.entries(lines)
+  explain(catalog, entries).map(finding => finding.best.map(each => each.found.site.statement.line))
 }
 
 test "the statement with the most fixed wording wins" {
@@ -219,4 +221,20 @@ test "a line that needs a message to be missing counts only if no neighbor fits 
     `
   expect chosen(source, ["Step", "End"])[0] == [1]
   expect chosen(source, ["Begin", "Step", "End"])[1] == [1, 2]
+}
+
+test "a logger that a field names outweighs neighbors" {
+  source = `
+    def a(): logging.getLogger("bank").info("Begin"); logging.getLogger("bank").info("End")
+    def b(): logging.getLogger("audit").info("End")
+    def c(log): log.info("End")
+    `
+  layout = Layout.of(json: "message=m,name=n")
+  expect chosen(source, [`{"m": "Begin"}`, `{"m": "End", "n": "audit"}`], layout) == [[1], [2, 3]]
+  expect chosen(source, [`{"m": "End", "n": "other"}`], layout) == [[1, 2, 3]]
+}
+
+test "no header is guessed in a message, or in a line that doesn't fit" {
+  log: List<Str> = [`{"m": "INFO End"}`, "INFO End", "End"]
+  expect chosen(`log.info("End")`, log, Layout.of(json: "message=m")) == [[], [], [1]]
 }

@@ -2,6 +2,7 @@
 // said about it is indented.
 import io
 import ./catalog { Match, Site }
+import ./entry { Content }
 import ./escaping { escaped, escaped_with_names, is_printable, quoted, unquoted }
 import ./index
 import ./ranking { Candidate, Finding }
@@ -148,7 +149,18 @@ fn others_text(finding: Finding) -> Text {
   text
 }
 
-// All that's said about a line.
+// Says so if what was matched isn't the message that the format gives.
+fn content_text(content: Content) -> Text {
+  claim is_indented(result.bytes)
+
+  match content {
+    :misfit => "    doesn't fit the format\n"
+    :record(record) if record.has_more_lines => "    only the message's first line is matched\n"
+    :record(_) | :unknown => ""
+  }
+}
+
+// All that's said about a line's candidates.
 fn notes_text(finding: Finding) -> Text {
   claim is_indented(result.bytes)
 
@@ -195,8 +207,9 @@ pub fn print(findings: [Finding]) {
 pub fn finding_text(line_number: Int, finding: Finding) -> Text {
   // The first row is the line, and the rest are its notes.
   claim result.bytes.cut('\n') is (first, some(rest))
-    and first == "{line_number} | {escaped(finding.line)}".bytes
-    and rest == notes_text(finding).bytes
+    and first == "{line_number} | {escaped(finding.entry.line)}".bytes
+    and rest == content_text(finding.entry.content).bytes + notes_text(finding).bytes
 
-  "{line_number} | {escaped(finding.line)}\n{notes_text(finding)}"
+  entry = finding.entry
+  "{line_number} | {escaped(entry.line)}\n{content_text(entry.content)}{notes_text(finding)}"
 }

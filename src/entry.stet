@@ -1,0 +1,25 @@
+// A line of the log, with what the log's format says about it.
+import ./level { Level }
+
+// What a line that fits the format holds. A name that it doesn't give is empty.
+pub data Record {
+  message: List<u8>,
+  has_more_lines: Bool = false,  // `message` is only the first.
+  header_size: Int? = none,      // Where the message begins in the line, unless it was decoded.
+  level: Level? = none,
+  logger: List<u8> = [],
+}
+
+// It's `unknown` if no format was given, and then the header has to be guessed.
+pub type Content = unknown | misfit | record(Record)
+
+pub data Entry { line: [u8], content: Content = :unknown }
+
+// The text is one that a statement may be said to have written.
+pub spec fn Entry.has_message(self, text: [u8]) -> Bool {
+  match @content {
+    :unknown => @line.ends_with(text)
+    :misfit => text == @line
+    :record(record) => text == record.message or (record.header_size is not none and text == @line)
+  }
+}
