@@ -15,6 +15,17 @@ pub data Place { function: Size, statement: Size }
 // A statement, and where it is.
 pub data Site { file: Text, place: Place, logger: Text?, statement: Statement }
 
+// What logging calls `module`, which is the file's name without its folder or its extension.
+pub fn Site.is_in_module(self, module: [u8]) -> Bool {
+  (folder, name) = @file.cut_last('/')
+  (name else folder).cut_last('.').0.bytes == module
+}
+
+// What logging calls `funcName`, which leaves out the classes and functions around it.
+pub fn Site.is_in_function(self, function: [u8]) -> Bool {
+  header.last_part(@statement.function) == function
+}
+
 pub type Catalog {
   functions: List<Function>,
   pub readonly sites: List<Site>,

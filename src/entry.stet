@@ -8,6 +8,8 @@ pub data Record {
   header_size: Int? = none,      // Where the message begins in the line, unless it was decoded.
   level: Level? = none,
   logger: List<u8> = [],
+  module: List<u8> = [],
+  function: List<u8> = [],
 }
 
 // It's `unknown` if no format was given, and then the header has to be guessed.

@@ -4,7 +4,7 @@ import ./entry { Record }
 import ./layout { BadOption }
 import ./level
 
-const field_names: List<Text> = ["message", "levelname", "name"]
+const field_names: List<Text> = ["message", "levelname", "name", "module", "funcName"]
 
 // The top-level key that holds each of logging's fields.
 pub type Keys { by_field: Map<Text, Text> }
@@ -42,6 +42,8 @@ pub fn Keys.record(self, line: [u8]) -> Record? {
     has_more_lines: rest is not none,
     level: level.from_any_case(@text(object, "levelname") else ""),
     logger: (@text(object, "name") else "").bytes,
+    module: (@text(object, "module") else "").bytes,
+    function: (@text(object, "funcName") else "").bytes,
   }
 }
 

@@ -508,7 +508,7 @@ test "a wrong --json is refused" with scenarios {
     expect_refusal("--json message=a,message=a", "--json has message twice")
     expect_refusal(
       "--json message=a,level=b",
-      `--json has "level", which isn't one of message, levelname, name`,
+      `--json has "level", which isn't one of message, levelname, name, module, funcName`,
     )
   })
 }

@@ -1,6 +1,6 @@
 // Decides, for each line of a log, which of the statements that fit it are the best candidates.
 import ./catalog { Catalog, Match, Place, Site }
-import ./entry { Entry }
+import ./entry { Content, Entry }
 import ./extractor { Statement }
 import ./header
 import ./index { is_searchable, is_word_byte }
@@ -106,8 +106,8 @@ spec fn is_much_vaguer(found: Match, other: Match) -> Bool {
 
 // Says which matches are close to the best. Neighbors only choose among those, so that they can't
 // make "Failed {reason}" win over a template that spells out the whole line, or overrule a header
-// that names the logger.
-fn closeness(matches: [Match]) -> List<Bool> {
+// that names the logger, the module or the function.
+fn closeness(matches: [Match], content: Content) -> List<Bool> {
   claim result.size == matches.size and (matches.is_empty() or result.has(true))
   claim every at, found in matches {
     every other in matches { not (result[at] and is_much_vaguer(found, other)) }
@@ -116,10 +116,27 @@ fn closeness(matches: [Match]) -> List<Bool> {
   best = matches.map(wording).max() else return []
   least = (best * 3).ceil_div(4)
   has_named = matches.any(found => found.is_logger_named and wording(found) >= least)
-  matches.map(found => {
+  var close = matches.map(found => {
     is_other_logger = has_named and found.site.logger is not none and not found.is_logger_named
     wording(found) >= least and not is_other_logger
   })
+
+  :record(record) = content else return close
+  if not record.module.is_empty() {
+    close = narrowed(close, matches.map(found => found.site.is_in_module(record.module)))
+  }
+
+  if not record.function.is_empty() {
+    close = narrowed(close, matches.map(found => found.site.is_in_function(record.function)))
+  }
+
+  close
+}
+
+// Keeps only the close matches that are named, if there are any.
+fn narrowed(close: [Bool], named: [Bool]) -> List<Bool> {
+  both = List.filled_by(close.size, at => close[at] and named[at])
+  if both.has(true) { both } else { copy close }
 }
 
 // The quietest level that the log surely shows. A quieter statement's absence means nothing.
@@ -135,11 +152,11 @@ fn quietest_level(matches: [List<Match>]) -> Level {
   quietest
 }
 
-fn neighbors_of(matches: [List<Match>]) -> List<Neighbor> {
+fn neighbors_of(matches: [List<Match>], entries: [Entry]) -> List<Neighbor> {
   var found = List<Neighbor>()
   for at, fitting in matches {
     var places = List<Place>()
-    for position, is_close in closeness(fitting) {
+    for position, is_close in closeness(fitting, entries[at].content) {
       if is_close { places.push(fitting[position].site.place) }
     }
 
@@ -149,7 +166,12 @@ fn neighbors_of(matches: [List<Match>]) -> List<Neighbor> {
   found
 }
 
-fn ranked(take fitting: List<Match>, line_number: Int, around: Neighborhood) -> List<Candidate> {
+fn ranked(
+  take fitting: List<Match>,
+  entry: Entry,
+  line_number: Int,
+  around: Neighborhood,
+) -> List<Candidate> {
   from fitting
   claim result.size == (old fitting).size
   claim every at in 0..result.size { result[at].found == (old fitting)[at] }
@@ -160,7 +182,7 @@ fn ranked(take fitting: List<Match>, line_number: Int, around: Neighborhood) -> 
     }
   }
 
-  close = closeness(fitting)
+  close = closeness(fitting, entry.content)
   has_choice = close.count(is_close => is_close) > 1
   var candidates = List<Candidate>()
   for at, found in take fitting {
@@ -205,7 +227,7 @@ pub fn explain(catalog: Catalog, entries: [Entry]) -> List<Finding> {
   claim every finding in result { not finding.has_vague_winner() }
 
   matches = entries.map(entry => catalog.entry_matches(entry))
-  around = Neighborhood(catalog, neighbors_of(matches), quietest_level(matches))
+  around = Neighborhood(catalog, neighbors_of(matches, entries), quietest_level(matches))
   spec all_matches = matches
   var findings = List<Finding>()
   for at, fitting in take matches {
@@ -215,7 +237,7 @@ pub fn explain(catalog: Catalog, entries: [Entry]) -> List<Finding> {
       findings[done].entry == entries[done] and findings[done].weighs(all_matches[done])
     }
 
-    findings.push(Finding(entries[at], ranked(fitting, at + 1, around)))
+    findings.push(Finding(entries[at], ranked(fitting, entries[at], at + 1, around)))
   }
 
   findings

@@ -1,3 +1,5 @@
+import ./catalog { SourceFile }
+import ./extractor { Extractor }
 import ./helpers { catalog_of, lines_of }
 import ./layout { Layout }
 
@@ -237,4 +239,52 @@ test "a logger that a field names outweighs neighbors" {
 test "no header is guessed in a message, or in a line that doesn't fit" {
   log: List<Str> = [`{"m": "INFO End"}`, "INFO End", "End"]
   expect chosen(`log.info("End")`, log, Layout.of(json: "message=m")) == [[], [], [1]]
+}
+
+const wires = `
+  log = logging.getLogger("bank")
+  class Wire:
+      def send(self): log.info("Begin"); log.info("Settled %s", ref)
+  def retry(): log.info("Settled %s", ref)
+  log.info("Settled %s", ref)
+  `
+
+const cards = `
+  def send(): logging.getLogger("audit").info("Settled %s", ref)
+  def charge(): log.info("Begin"); log.info("Settled %s", ref)
+  def vague(): log.info("Set%s", rest)
+  `
+
+// The functions of the last line's best candidates. Each line is the members of a JSON object.
+fn chosen_functions(log: [Str]) -> List<Text> {
+  catalog = Catalog([
+    SourceFile { name: "v1.2/wires.py", module: Extractor.extract(wires) },
+    SourceFile { name: "cards/__init__.py", module: Extractor.extract(cards) },
+  ])
+  lines = log.map(members => concat(["\{{members}}"]))
+  entries = Layout.of(json: "message=m,name=n,module=mod,funcName=f").entries(lines)
+  explain(catalog, entries)[log.size - 1].best.map(each => copy each.found.site.statement.function)
+}
+
+test "the logger, the module and then the function narrow the close candidates" {
+  (fields, expected) = each(
+    (`"mod": "wires"`, "<module> Wire.send retry"),
+    (`"mod": "__init__"`, "charge send"),
+    (`"mod": "cards"`, "<module> Wire.send charge retry send"),
+    (`"f": "send"`, "Wire.send send"),
+    (`"f": "<module>"`, "<module>"),
+    (`"f": "vague"`, "<module> Wire.send charge retry send"),
+    (`"mod": "wires", "f": "send"`, "Wire.send"),
+    (`"mod": "wires", "f": "charge"`, "<module> Wire.send retry"),
+    (`"mod": "other", "f": "charge"`, "charge"),
+    (`"n": "audit", "mod": "wires"`, "charge send"),
+  )
+
+  expect chosen_functions([`"m": "Settled 7", ` + fields]).sorted().join(" ") == expected
+}
+
+test "a function that's named outweighs neighbors, and guides them" {
+  begin = `"m": "Begin", "f": "charge"`
+  expect chosen_functions([begin, `"m": "Settled 7", "f": "retry"`]) == ["retry"]
+  expect chosen_functions([begin, `"m": "Settled 7"`]) == ["charge"]
 }
