@@ -1,19 +1,26 @@
 // What the command line says about the log's lines, and reading them in that way.
 import ./entry { Content, Entry }
 import ./json_line { Keys }
+import ./log_format { Format }
 
 // The reason names the option.
 pub data BadOption { reason: Text }
 
-pub type Layout = unknown | json(Keys)
+pub type Layout = unknown | format(Format) | json(Keys)
 
-pub fn Layout.of(json: Str?) -> Layout {
-  if json is some(list) { :json(Keys.parse(list)) } else { :unknown }
+pub fn Layout.of(format: Str? = none, json: Str? = none) -> Layout {
+  match (format, json) {
+    (some(_), some(_)) => fail BadOption { reason: "--format can't be used with --json" }
+    (some(text), none) => :format(Format.parse(text))
+    (none, some(list)) => :json(Keys.parse(list))
+    (none, none) => :unknown
+  }
 }
 
 fn Layout.content(self, line: [u8]) -> Content {
   found = match self {
     :unknown => return :unknown
+    :format(format) => format.record(line)
     :json(keys) => keys.record(line)
   }
 

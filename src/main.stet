@@ -16,12 +16,15 @@ import ./sources
 data Options {
   source: cli.File,
   log: cli.FileOrDash?,
+  format: cli.AnyText?,  // the application's logging format, as in '%(levelname)s %(message)s'
   json: Text?,  // each line is a JSON object with these keys, as in message=msg,levelname=level
 }
 
-Options is cli.Cli { source as "SOURCE", log as "LOG", json as "--json KEYS" }
+Options is cli.Cli {
+  source as "SOURCE", log as "LOG", format as "--format FORMAT", json as "--json KEYS"
+}
 
-fn Options.layout(self) -> Layout { Layout.of(@json) }
+fn Options.layout(self) -> Layout { Layout.of(@format?.text(), @json) }
 
 type Failure = bad_option(Text) | read_failed(Text) | write_failed(Text)
 

@@ -512,3 +512,46 @@ test "a wrong --json is refused" with scenarios {
     )
   })
 }
+
+test "a line is read by the format that's given" with scenarios {
+  input = `
+    INFO req-7 A-1 is settled [eu]
+    ERROR req-7 A-1 is settled [eu]
+    A-2 is settled
+    `
+  arguments = "--format '%(levelname)s %(request)s %(message)s [%(region)s]' app"
+  expect_report_with(arguments, [("app/pay.py", `log.info("%s is settled", acct)`)], input, `
+    1 | INFO req-7 A-1 is settled [eu]
+        pay.py:1 in <module>
+          template  "{acct} is settled"
+          value     acct = "A-1"
+    2 | ERROR req-7 A-1 is settled [eu]
+        no match
+    3 | A-2 is settled
+        doesn't fit the format
+        pay.py:1 in <module>
+          template  "{acct} is settled"
+          value     acct = "A-2"
+    `)
+}
+
+test "a wrong --format is refused" with scenarios {
+  with_tool(() => {
+    expect_refusal("--format '%(message)s' --json message=m", "--format can't be used with --json")
+    for format in [
+      "", "%%(message)s", "%(message)d", "%(message)s%(message)s", "%(message)s%(message)d",
+    ] {
+      expect_refusal("--format '{format}'", "--format needs exactly one %(message)s")
+    }
+
+    for bad in [
+      "%", "%s", "%(a", "%(a)", "%()s", "%(a)r", "%(a)*s", "%(a)5-s", "%(a)é",
+      "%(a)99999999999999999999s",
+    ] {
+      expect_refusal(
+        "--format '-%(message)s {bad}'",
+        "--format needs %% or a field such as %(name)s, %(name)d or %(name)f at \"{bad}\"",
+      )
+    }
+  })
+}

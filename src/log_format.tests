@@ -1,0 +1,61 @@
+// The fields' values, with a bar between them.
+fn values(text: Str, line: [u8]) -> Text {
+  format = Format.parse(text)
+  spans = format.split(line) else return "misfit"
+  format.fields.map(each => format.value(each.name, line, spans).utf8_lossy()).join("|")
+}
+
+test "the format has to fit the whole line" {
+  expect values("<%(message)s> 5%%", "<Paid> 5%") == "Paid"
+  expect values("<%(message)s> 5%%", each(" <Paid> 5%", "<Paid> 5% ", "<Paid> 5%%", "")) == "misfit"
+  expect values("%%(a)s %(message)s", "%(a)s ") == ""
+}
+
+test "from the left, the message takes as much as it can, and other fields as little" {
+  expect values("%(a)s %(message)s %(b)s %(c.d)s", "1 2 3 4 5 6") == "1|2 3 4|5|6"
+  expect values("%(a)s %(b)d %(message)s", "x y 3 4 z") == "x y|3|4 z"
+}
+
+test "a level is a known one in any case, or another word in capitals" {
+  for word in ["INFO", "info", "Warn", "WARNing", "critical", "NOTICE", "E", "SECURITYAUDIT"] {
+    expect values("%(levelname)s: %(message)s", "{word}: Paid") == "{word}|Paid"
+  }
+
+  for word in ["", "Notice", "infos", "A B", "40", "INFO "] {
+    expect values("%(levelname)s: %(message)s", "{word}: Paid") == "misfit"
+  }
+}
+
+test "a d or f field holds one number" {
+  expect values("%(a)d %(b).1f %(c) d %(message)s", "-7 2.5  3 Paid") == "-7|2.5|3|Paid"
+  expect values("%(a)d:%(message)s", each("2.5:", ":", "x:", " 7:", "1-2:")) == "misfit"
+  expect values("%(a)6f:%(message)s", "000inf:") == "000inf|"
+  expect values("%(a)6f:%(message)s", each("001inf:", "1.2.30:", "  1  2:")) == "misfit"
+}
+
+test "a width is counted in characters, and padding isn't part of the value" {
+  format = "%(levelname)-8s %(name)5s %(n)-3d %(message)s"
+  expect values(format, "info       a b 7     Paid") == "info|a b|7|  Paid"
+  expect values(format, "CRITICAL ledgers 1234 Paid") == "CRITICAL|ledgers|1234|Paid"
+  expect values(format, "INFO ledgers 1234 Paid") == "misfit"
+  expect values("[%(a)3s] %(message)s", "[éé] Paid") == "misfit"
+  expect values("%(message)s%(a)2s", "Paid€€") == "Paid|€€"
+  expect values("%(a)2s%(message)s", concat([[0x80, 0xff], "Paid"])).ends_with("|Paid")
+}
+
+test "a message keeps the spaces that can't be padding" {
+  expect values("%(message)-8s.", "  Paid  .") == "  Paid"
+  expect values("%(message)8s.", "  Paid  .") == "Paid  "
+  expect values("%(message)-7s.", "  Paid  .") == "  Paid  "
+}
+
+test "a default thread's name stays whole, if the line can fit in that way" {
+  format = "%(threadName)s %(message)s"
+  expect values(format, "Thread-12 (<lambda>) (a) Paid") == "Thread-12 (<lambda>)|(a) Paid"
+  expect values(format, "Thread-1 (see above) Paid") == "Thread-1|(see above) Paid"
+  expect values(format, "MainThread (a) Paid") == "MainThread|(a) Paid"
+  expect values("%(threadName)-8s %(message)s", "Thread-1 (a) Paid") == "Thread-1 (a)|Paid"
+  expect values("%(threadName)-14s %(message)s", "Thread-1 (a)   Paid") == "Thread-1 (a)|Paid"
+  expect values("%(threadName)s (%(id)s) %(message)s", "Thread-1 (7) Paid (a) b")
+    == "Thread-1|7|Paid (a) b"
+}
