@@ -34,7 +34,7 @@ None.
 - A field's name is any text up to `)`, but not none. Its precision is ignored. If a format repeats a field, the first gives the value. A `d` or `f` field holds a number as a blank does, whatever its name.
 - A field's padding is the spaces on the side where Python puts them, or on both sides of a number. Zeros stay. A message that's wider than its field's width has no padding. A byte that isn't UTF-8 is one character wide.
 - A `levelname` that isn't known has only the letters A to Z. A default `threadName` is `Thread-`, digits, a space, and a name with no spaces in parentheses. It's only split if the line fits in no other way.
-- A time is only checked for its shape, so month 13 fits. `%a` and `%b` are in English, `%z` is a sign and four digits, and `%Z` takes all the letters there, or a sign and two or four digits. An empty `--datefmt` means the default, as in Python.
+- A time is only checked for its shape, so month 13 fits. `%a` and `%b` are in English, `%z` is a sign and four digits, and `%Z` is three to six letters, or a sign and two or four digits. An empty `--datefmt` means the default, as in Python.
 - Each field of `--json` needs a key that isn't empty. A line may have the NaN and Infinity that Python writes, which count as null. If it repeats a key, the last value counts. Half a surrogate pair is read as U+FFFD, and a line that isn't UTF-8 doesn't fit.
 - A JSON message has several lines if it has an LF, even at its end.
 - Blanks aren't fixed text, so the level in `print(now(), "WARNING:", error)` doesn't count as wording either. In any call but a `print`, it does.

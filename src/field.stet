@@ -2,8 +2,9 @@
 import ./level
 import ./number { Notation, State }
 import ./runs { Line }
+import ./time_format { TimeFormat }
 
-pub type Kind = message | text | level | thread | number(Notation)
+pub type Kind = message | text | level | thread | time(TimeFormat) | number(Notation)
 
 // The side on which Python puts spaces to fill a width.
 type Padding = unpadded | left | right
@@ -19,7 +20,7 @@ const flag_bytes = ascii_set("#0- +")
 const digits = ascii_set("0123456789")
 
 // Reads the field that the text begins with, if any, and returns the rest of the text too.
-pub fn Field.parse(text: Str) -> (Field, Str)? {
+pub fn Field.parse(text: Str, time: TimeFormat) -> (Field, Str)? {
   (name, some(after)) = (try text.strip_prefix("%(")).cut(')') else return none
   if name.is_empty() { return none }
 
@@ -30,7 +31,7 @@ pub fn Field.parse(text: Str) -> (Field, Str)? {
 
   is_padded = width > 0 or flags.has(' ')
   kind: Kind = match try after.get(at) {
-    's' => text_kind(name)
+    's' => text_kind(name, time)
     'd' => :number(Notation { is_padded })
     'f' => :number(Notation { is_float: true, is_padded })
     else => return none
@@ -40,11 +41,14 @@ pub fn Field.parse(text: Str) -> (Field, Str)? {
   (Field { name, kind, width, padding }, after[at + 1..])
 }
 
-table text_kind(name: Str) -> Kind {
-  "message"    => :message
-  "levelname"  => :level
-  "threadName" => :thread
-  else         => :text
+fn text_kind(name: Str, time: TimeFormat) -> Kind {
+  match name {
+    "message" => :message
+    "levelname" => :level
+    "threadName" => :thread
+    "asctime" => :time(time)
+    else => :text
+  }
 }
 
 // Takes the padding off the text that the field took.
@@ -88,6 +92,9 @@ pub fn Field.end(self, line: Line, start: Int, ends: [Int]) -> Int? {
     :level => @level_end(line, value_start, wide_enough)
     :thread =>
       @padded_end(line, default_thread_end(line, value_start), wide_enough) else wide_enough.first()
+    :time(time) => time.ends(line.bytes, value_start)
+      .filter_map(end => @padded_end(line, end, wide_enough))
+      .first()
     :number(notation) => number_end(notation, line, start, wide_enough)
   }
 }

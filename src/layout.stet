@@ -8,10 +8,14 @@ pub data BadOption { reason: Text }
 
 pub type Layout = unknown | format(Format) | json(Keys)
 
-pub fn Layout.of(format: Str? = none, json: Str? = none) -> Layout {
+pub fn Layout.of(format: Str? = none, datefmt: Str? = none, json: Str? = none) -> Layout {
+  if datefmt is not none and format is none {
+    fail BadOption { reason: "--datefmt needs --format" }
+  }
+
   match (format, json) {
     (some(_), some(_)) => fail BadOption { reason: "--format can't be used with --json" }
-    (some(text), none) => :format(Format.parse(text))
+    (some(text), none) => :format(Format.parse(text, datefmt else ""))
     (none, some(list)) => :json(Keys.parse(list))
     (none, none) => :unknown
   }

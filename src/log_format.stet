@@ -5,11 +5,13 @@ import ./field { Field, after_chars }
 import ./layout { BadOption }
 import ./level
 import ./runs { Line }
+import ./time_format { TimeFormat }
 
 // `fixed` has the text before each field, and then the text after the last.
 pub type Format { fields: List<Field>, fixed: List<List<u8>> }
 
-pub fn Format.parse(text: Str) -> Format {
+pub fn Format.parse(text: Str, datefmt: Str) -> Format {
+  time = TimeFormat.parse(datefmt)
   var fields = List<Field>(), fixed: List<Text> = [""], rest = text
   while rest.find('%') is some(at) {
     fixed[fields.size].add(rest[..at])
@@ -19,7 +21,7 @@ pub fn Format.parse(text: Str) -> Format {
       continue
     }
 
-    (found, after) = Field.parse(rest[at..]) else fail BadOption {
+    (found, after) = Field.parse(rest[at..], time) else fail BadOption {
       reason: "--format needs %% or a field such as %(name)s, %(name)d or %(name)f at \"{rest[at..]}\"",
     }
 

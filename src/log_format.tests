@@ -1,6 +1,6 @@
 // The fields' values, with a bar between them.
-fn values(text: Str, line: [u8]) -> Text {
-  format = Format.parse(text)
+fn values(text: Str, line: [u8], datefmt: Str = "") -> Text {
+  format = Format.parse(text, datefmt)
   spans = format.split(line) else return "misfit"
   format.fields.map(each => format.value(each.name, line, spans).utf8_lossy()).join("|")
 }
@@ -58,4 +58,29 @@ test "a default thread's name stays whole, if the line can fit in that way" {
   expect values("%(threadName)-14s %(message)s", "Thread-1 (a)   Paid") == "Thread-1 (a)|Paid"
   expect values("%(threadName)s (%(id)s) %(message)s", "Thread-1 (7) Paid (a) b")
     == "Thread-1|7|Paid (a) b"
+}
+
+test "a time has the default shape" {
+  format = "%(asctime)s %(message)s"
+  expect values(format, "2027-01-08 03:00:01,004 Paid") == "2027-01-08 03:00:01,004|Paid"
+  for time in ["2027-01-08 03:00:01", "2027-01-08 3:00:01,004", "2027-01-08 03:00:01,0045", "a b"] {
+    expect values(format, "{time} Paid") == "misfit"
+  }
+}
+
+test "a time has the shape that --datefmt gives" {
+  (datefmt, good, bad) = each(
+    ("%y%m%d", "270108", "20270108"),
+    ("%a %b %d", "Fri Jan 08", "Jan Fri 08"),
+    ("%H:%M%z", "03:00-0500", "03:00-05"),
+    ("%S %Z", "01 CEST", "01 "),
+    ("%Z", "+03", "+3"),
+    ("%Z%z", "+0545+0545", "UTC"),
+    ("%Y年 %%d", "2027年 %d", "2027年 08"),
+  )
+
+  expect values("[%(asctime)s] %(message)s", "[{good}] Paid", datefmt) == "{good}|Paid"
+  expect values("[%(asctime)s] %(message)s", "[{bad}] Paid", datefmt) == "misfit"
+  expect values("%(asctime)12s%(message)s", good.pad_start(12) + "Paid", datefmt) == "{good}|Paid"
+  expect values("%(asctime)-12s%(message)s", good.pad_end(12) + "Paid", datefmt) == "{good}|Paid"
 }

@@ -17,14 +17,19 @@ data Options {
   source: cli.File,
   log: cli.FileOrDash?,
   format: cli.AnyText?,  // the application's logging format, as in '%(levelname)s %(message)s'
+  datefmt: cli.AnyText?,  // how that format's asctime is written, as in '%d/%b/%Y %H:%M:%S'
   json: Text?,  // each line is a JSON object with these keys, as in message=msg,levelname=level
 }
 
 Options is cli.Cli {
-  source as "SOURCE", log as "LOG", format as "--format FORMAT", json as "--json KEYS"
+  source as "SOURCE"
+  log as "LOG"
+  format as "--format FORMAT"
+  datefmt as "--datefmt FORMAT"
+  json as "--json KEYS"
 }
 
-fn Options.layout(self) -> Layout { Layout.of(@format?.text(), @json) }
+fn Options.layout(self) -> Layout { Layout.of(@format?.text(), @datefmt?.text(), @json) }
 
 type Failure = bad_option(Text) | read_failed(Text) | write_failed(Text)
 

@@ -555,3 +555,122 @@ test "a wrong --format is refused" with scenarios {
     }
   })
 }
+
+test "a request's id is kept out of the values, and the level counts" with scenarios {
+  pay = `
+    import logging
+    log = logging.getLogger("bank")
+    def settle(acct):
+        log.info("%s is now settled", acct)
+    `
+  input = `
+    2027-01-08 03:00:01,004 INFO     req-8f3a A-1 is now settled
+    2027-01-08 03:00:01,004 info     req-8f3b [EU] 17:30 batch is now settled
+    2027-01-08 03:00:01,004 ERROR    req-8f3c A-2 is now settled
+    2027-01-08 03:00:01,004 NOTICE   req-8f3d A-3 is now settled
+    `
+  arguments = "--format '%(asctime)s %(levelname)-8s %(request)s %(message)s' app"
+  expect_report_with(arguments, [("app/pay.py", pay)], input, `
+    1 | 2027-01-08 03:00:01,004 INFO     req-8f3a A-1 is now settled
+        pay.py:4 in settle
+          template  "{acct} is now settled"
+          value     acct = "A-1"
+    2 | 2027-01-08 03:00:01,004 info     req-8f3b [EU] 17:30 batch is now settled
+        pay.py:4 in settle
+          template  "{acct} is now settled"
+          value     acct = "[EU] 17:30 batch"
+    3 | 2027-01-08 03:00:01,004 ERROR    req-8f3c A-2 is now settled
+        no match
+    4 | 2027-01-08 03:00:01,004 NOTICE   req-8f3d A-3 is now settled
+        pay.py:4 in settle
+          template  "{acct} is now settled"
+          value     acct = "A-3"
+    `)
+}
+
+test "a time follows --datefmt, and a field may follow the message" with scenarios {
+  pay = `
+    import logging
+    log = logging.getLogger("bank")
+    def refuse(ref, reason):
+        log.error("Refused %s: %s", ref, reason)
+    def start(day):
+        print("Starting the batch for", day)
+    `
+  input = `
+    Starting the batch for Friday
+    08/Jan/2027 03:00:01.004 ERROR Refused W-1: no funds [req=8f3a]
+    Traceback (most recent call last):
+    08/Jan/2027 03:00:02.120 ERROR Refused W-2: repeats [req=8f3a] [req=8f3b]
+    `
+  arguments = "--format '%(asctime)s.%(msecs)03d %(levelname)s %(message)s [req=%(request)s]' --datefmt '%d/%b/%Y %H:%M:%S' app"
+  expect_report_with(arguments, [("app/pay.py", pay)], input, `
+    1 | Starting the batch for Friday
+        doesn't fit the format
+        pay.py:6 in start
+          template  "Starting the batch for {day}"
+          value     day = "Friday"
+    2 | 08/Jan/2027 03:00:01.004 ERROR Refused W-1: no funds [req=8f3a]
+        pay.py:4 in refuse
+          template  "Refused {ref}: {reason}"
+          value     ref = "W-1"
+          value     reason = "no funds"
+    3 | Traceback (most recent call last):
+        doesn't fit the format
+        no match
+    4 | 08/Jan/2027 03:00:02.120 ERROR Refused W-2: repeats [req=8f3a] [req=8f3b]
+        pay.py:4 in refuse
+          template  "Refused {ref}: {reason}"
+          value     ref = "W-2"
+          value     reason = "repeats [req=8f3a]"
+    `)
+}
+
+test "a format's module chooses between statements" with scenarios {
+  card_source = `
+    import logging
+    log = logging.getLogger("bank")
+    def charge(ref):
+        log.info("Settled %s", ref)
+    `
+  wire_source = `
+    import logging
+    log = logging.getLogger("bank")
+    def send(ref):
+        log.info("Settled %s", ref)
+    `
+  input = `
+    [2027-01-08 03:00:01,004] INFO in wires: Settled W-1
+    [2027-01-08 03:00:01,004] INFO in other: Settled R-2
+    `
+  arguments = "--format '[%(asctime)s] %(levelname)s in %(module)s: %(message)s' app"
+  files: List<(Str, Str)> = [("app/cards.py", card_source), ("app/wires.py", wire_source)]
+  expect_report_with(arguments, files, input, `
+    1 | [2027-01-08 03:00:01,004] INFO in wires: Settled W-1
+        wires.py:4 in send
+          template  "Settled {ref}"
+          value     ref = "W-1"
+        less likely: cards.py:4 in charge
+    2 | [2027-01-08 03:00:01,004] INFO in other: Settled R-2
+        2 equally good candidates:
+        cards.py:4 in charge
+          template  "Settled {ref}"
+          value     ref = "R-2"
+        wires.py:4 in send
+          template  "Settled {ref}"
+          value     ref = "R-2"
+    `)
+}
+
+test "a wrong --datefmt is refused" with scenarios {
+  with_tool(() => {
+    expect_refusal("--datefmt %H", "--datefmt needs --format")
+    expect_refusal("--datefmt %H --json message=m", "--datefmt needs --format")
+    for bad in ["%S.%f", "%H%", "%-d", "%%%"] {
+      expect_refusal(
+        "--format '%(message)s' --datefmt {bad}",
+        "--datefmt has a % that isn't one of %Y %y %m %d %H %M %S %a %b %z %Z %%",
+      )
+    }
+  })
+}
