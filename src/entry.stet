@@ -1,7 +1,7 @@
 // A line of the log, with what the log's format says about it.
 import ./level { Level }
 
-// What a line that fits the format holds. A name that it doesn't give is empty.
+// What a line that fits the format holds. A value that it doesn't give is empty.
 pub data Record {
   message: List<u8>,
   has_more_lines: Bool = false,  // `message` is only the first.
@@ -10,12 +10,17 @@ pub data Record {
   logger: List<u8> = [],
   module: List<u8> = [],
   function: List<u8> = [],
+  group: List<u8> = [],  // What's in the field that --group names.
 }
 
 // It's `unknown` if no format was given, and then the header has to be guessed.
 pub type Content = unknown | misfit | record(Record)
 
-pub data Entry { line: [u8], content: Content = :unknown }
+// The group of the lines that are left with no value, as all are without --group.
+pub const no_group = 0
+
+// Only lines with the same `group` are neighbors.
+pub data Entry { line: [u8], content: Content, group: Int }
 
 // The text is one that a statement may be said to have written.
 pub spec fn Entry.has_message(self, text: [u8]) -> Bool {

@@ -6,11 +6,11 @@ import ./level
 
 const field_names: List<Text> = ["message", "levelname", "name", "module", "funcName"]
 
-// The top-level key that holds each of logging's fields.
-pub type Keys { by_field: Map<Text, Text> }
+// The top-level key that holds each of logging's fields, and the one that --group names.
+pub type Keys { by_field: Map<Text, Text>, group: Text? }
 
 // Reads a list such as "message=msg,levelname=level".
-pub fn Keys.parse(list: Str) -> Keys {
+pub fn Keys.parse(list: Str, group: Str? = none) -> Keys {
   var by_field = Map<Text, Text>()
   for pair in list.split(',') {
     (field, after) = pair.cut('=')
@@ -30,7 +30,7 @@ pub fn Keys.parse(list: Str) -> Keys {
   }
 
   if not by_field.has("message") { fail BadOption { reason: "--json needs message=KEY" } }
-  Keys { by_field }
+  Keys { by_field, group }
 }
 
 // Returns none if the line doesn't fit.
@@ -44,7 +44,15 @@ pub fn Keys.record(self, line: [u8]) -> Record? {
     logger: (@text(object, "name") else "").bytes,
     module: (@text(object, "module") else "").bytes,
     function: (@text(object, "funcName") else "").bytes,
+    group: (@group_value(object) else "").bytes,
   }
+}
+
+fn Keys.group_value(self, object: json.Doc) -> Str? {
+  from object, self
+
+  key = try @group
+  if object.at(key).value() is :text(spelling) | :number(spelling) { spelling } else { none }
 }
 
 fn Keys.text(self, object: json.Doc, field: Str) -> Str? {

@@ -53,3 +53,18 @@ test "a message's first line is read back exactly" (text: Text, rest: Text) {
       == Record { message: first.bytes, has_more_lines: true }
   }
 }
+
+test "a group's value is a text, or a number as it's spelled" {
+  (value, expected) = each(
+    (`"\u0037"`, "7"),
+    ("7.0", "7.0"),
+    ("123456789012345678901", "123456789012345678901"),
+    ("true", ""),
+    ("NaN", ""),
+    ("[7]", ""),
+    (`{"id": 7}`, ""),
+  )
+
+  expect Keys.parse("message=msg", "id").record("\{\"msg\": \"Paid\", \"id\": {value}}")
+    == Record { ..paid, group: expected.bytes }
+}

@@ -7,10 +7,11 @@ import ./level
 import ./runs { Line }
 import ./time_format { TimeFormat }
 
-// `fixed` has the text before each field, and then the text after the last.
-pub type Format { fields: List<Field>, fixed: List<List<u8>> }
+// `fixed` has the text before each field, and then the text after the last. `group` is the name of
+// the field that lines are grouped by.
+pub type Format { fields: List<Field>, fixed: List<List<u8>>, group: Text? }
 
-pub fn Format.parse(text: Str, datefmt: Str) -> Format {
+pub fn Format.parse(text: Str, datefmt: Str, group: Str? = none) -> Format {
   time = TimeFormat.parse(datefmt)
   var fields = List<Field>(), fixed: List<Text> = [""], rest = text
   while rest.find('%') is some(at) {
@@ -35,7 +36,11 @@ pub fn Format.parse(text: Str, datefmt: Str) -> Format {
     fail BadOption { reason: "--format needs exactly one %(message)s" }
   }
 
-  Format { fields, fixed: fixed.map(each => system.raw_name_bytes(each)) }
+  if group is some(name) and not fields.any(each => each.name == name) {
+    fail BadOption { reason: "--group names \"{name}\", which isn't a field of --format" }
+  }
+
+  Format { fields, fixed: fixed.map(each => system.raw_name_bytes(each)), group }
 }
 
 // Returns where each field starts and ends, with its padding, or none if the line doesn't fit.
@@ -96,5 +101,6 @@ pub fn Format.record(self, line: [u8]) -> Record? {
     logger: @value("name", line, spans),
     module: @value("module", line, spans),
     function: @value("funcName", line, spans),
+    group: if @group is some(name) { @value(name, line, spans) } else { [] },
   }
 }

@@ -5,6 +5,7 @@ import cli
 import io
 import system
 import ./catalog { Catalog }
+import ./entry { no_group }
 import ./escaping { escaped_with_names }
 import ./layout { Layout }
 import ./ranking
@@ -19,6 +20,7 @@ data Options {
   format: cli.AnyText?,  // the application's logging format, as in '%(levelname)s %(message)s'
   datefmt: cli.AnyText?,  // how that format's asctime is written, as in '%d/%b/%Y %H:%M:%S'
   json: Text?,  // each line is a JSON object with these keys, as in message=msg,levelname=level
+  group: Text?,  // lines are only neighbors if they have the same value in this field or key
 }
 
 Options is cli.Cli {
@@ -27,9 +29,10 @@ Options is cli.Cli {
   format as "--format FORMAT"
   datefmt as "--datefmt FORMAT"
   json as "--json KEYS"
+  group as "--group FIELD"
 }
 
-fn Options.layout(self) -> Layout { Layout.of(@format?.text(), @datefmt?.text(), @json) }
+fn Options.layout(self) -> Layout { Layout.of(@format?.text(), @datefmt?.text(), @json, @group) }
 
 type Failure = bad_option(Text) | read_failed(Text) | write_failed(Text)
 
@@ -75,6 +78,12 @@ fn run(options: Options) -> u8 {
 
   lines = read_log(options.log) catch e { fail unreadable(e) }
   entries = layout.entries(lines)
+  if options.group is some(field)
+      and not entries.is_empty()
+      and entries.all(each => each.group == no_group) {
+    Log.line(complaint("no line has a value for --group {field}, so they all form one group"))
+  }
+
   catalog = Catalog(application.files)
   findings = ranking.explain(catalog, entries)
   report.print(findings) catch e { fail Failure.write_failed("the output is incomplete: {e}") }

@@ -438,11 +438,19 @@ table Line | text: Str {
   stray    | "1 | Something else"
   indented | "    no match"
   blank    | ""
+  object   | `{"m": "Failed: \u001b\r2 | x\n3 | y", "id": 7}`
 }
 
-test "every line is printed once, in order" (lines: List<Line>) with scenarios {
+table Given | options: Str {
+  nothing   | ""
+  format    | "--format '%(id)s %(message)s' --group id"
+  json      | "--json message=m --group id"
+}
+
+test "every line is printed once, in order" (lines: List<Line>, given: Given) with scenarios {
   with_tool(() => {
-    output = run_command("app", input: lines.map(line => "{line.text}\n").join("")).stdout
+    output =
+      run_command("{given.options} app", input: lines.map(line => "{line.text}\n").join("")).stdout
     var expected = List<Text>()
     for at, line in lines { expected.push("{at + 1} | {line.text}") }
     expect output.lines().filter(line => not line.starts_with(" ")).map(line => copy line)
@@ -672,5 +680,170 @@ test "a wrong --datefmt is refused" with scenarios {
         "--datefmt has a % that isn't one of %Y %y %m %d %H %M %S %a %b %z %Z %%",
       )
     }
+  })
+}
+
+test "each thread's lines are its own neighbors" with scenarios {
+  pay = `
+    import logging
+    log = logging.getLogger("bank")
+    def card(ref):
+        log.info("Charging card %s", ref)
+        log.info("Settled %s", ref)
+    def wire(ref):
+        log.info("Sending wire %s", ref)
+        log.info("Settled %s", ref)
+    `
+  input = `
+    INFO Thread-1 (worker) Charging card C-1
+    INFO Thread-2 (worker) Sending wire W-2
+    INFO Thread-1 (worker) Settled C-1
+    INFO MainThread Settled R-3
+    INFO Thread-2 (worker) Settled W-2
+    `
+  arguments = "--format '%(levelname)s %(threadName)s %(message)s' --group threadName app"
+  expect_report_with(arguments, [("app/pay.py", pay)], input, `
+    1 | INFO Thread-1 (worker) Charging card C-1
+        pay.py:4 in card
+          template  "Charging card {ref}"
+          value     ref = "C-1"
+    2 | INFO Thread-2 (worker) Sending wire W-2
+        pay.py:7 in wire
+          template  "Sending wire {ref}"
+          value     ref = "W-2"
+    3 | INFO Thread-1 (worker) Settled C-1
+        pay.py:5 in card
+          template  "Settled {ref}"
+          value     ref = "C-1"
+          order     fits with line 1 of the log
+        less likely: pay.py:8 in wire
+    4 | INFO MainThread Settled R-3
+        2 equally good candidates:
+        pay.py:5 in card
+          template  "Settled {ref}"
+          value     ref = "R-3"
+        pay.py:8 in wire
+          template  "Settled {ref}"
+          value     ref = "R-3"
+    5 | INFO Thread-2 (worker) Settled W-2
+        pay.py:8 in wire
+          template  "Settled {ref}"
+          value     ref = "W-2"
+          order     fits with line 2 of the log
+        less likely: pay.py:5 in card
+    `)
+}
+
+test "a print joins the group of the line above" with scenarios {
+  pay = `
+    import logging
+    log = logging.getLogger("bank")
+    def card(ref):
+        print("Charging card", ref)
+        log.info("Settled %s", ref)
+    def wire(ref):
+        log.info("Sending wire %s", ref)
+        log.info("Settled %s", ref)
+    `
+  input = `
+    [   41] INFO Worker is up
+    Charging card C-1
+    [12345] INFO Sending wire W-2
+    [   41] INFO Settled C-1
+    `
+  arguments = "--format '[%(process)5d] %(levelname)s %(message)s' --group process app"
+  expect_report_with(arguments, [("app/pay.py", pay)], input, `
+    1 | [   41] INFO Worker is up
+        no match
+    2 | Charging card C-1
+        doesn't fit the format
+        pay.py:4 in card
+          template  "Charging card {ref}"
+          value     ref = "C-1"
+    3 | [12345] INFO Sending wire W-2
+        pay.py:7 in wire
+          template  "Sending wire {ref}"
+          value     ref = "W-2"
+    4 | [   41] INFO Settled C-1
+        pay.py:5 in card
+          template  "Settled {ref}"
+          value     ref = "C-1"
+          order     fits with line 2 of the log
+        less likely: pay.py:8 in wire
+    `)
+}
+
+test "JSON lines are grouped by any key" with scenarios {
+  pay = `
+    import logging
+    log = logging.getLogger("bank")
+    def card(ref):
+        log.info("Charging card %s", ref)
+        log.info("Settled %s", ref)
+    def wire(ref):
+        log.info("Sending wire %s", ref)
+        log.info("Settled %s", ref)
+    `
+  input = `
+    {"req": 7, "msg": "Charging card C-1"}
+    {"msg": "Sending wire W-2"}
+    {"req": "7", "msg": "Settled C-1"}
+    {"req": 8, "msg": "Settled R-3"}
+    {"req": null, "msg": "Settled W-2"}
+    `
+  arguments = "--json message=msg --group req app"
+  expect_report_with(arguments, [("app/pay.py", pay)], input, `
+    1 | {"req": 7, "msg": "Charging card C-1"}
+        pay.py:4 in card
+          template  "Charging card {ref}"
+          value     ref = "C-1"
+    2 | {"msg": "Sending wire W-2"}
+        pay.py:7 in wire
+          template  "Sending wire {ref}"
+          value     ref = "W-2"
+    3 | {"req": "7", "msg": "Settled C-1"}
+        pay.py:5 in card
+          template  "Settled {ref}"
+          value     ref = "C-1"
+          order     fits with line 1 of the log
+        less likely: pay.py:8 in wire
+    4 | {"req": 8, "msg": "Settled R-3"}
+        2 equally good candidates:
+        pay.py:5 in card
+          template  "Settled {ref}"
+          value     ref = "R-3"
+        pay.py:8 in wire
+          template  "Settled {ref}"
+          value     ref = "R-3"
+    5 | {"req": null, "msg": "Settled W-2"}
+        pay.py:8 in wire
+          template  "Settled {ref}"
+          value     ref = "W-2"
+          order     fits with line 2 of the log
+        less likely: pay.py:5 in card
+    `)
+}
+
+test "a wrong --group is refused" with scenarios {
+  with_tool(() => {
+    expect_refusal("--group request", "--group needs --format or --json")
+    expect_refusal(
+      "--format '%(levelname)s %(message)s' --group threadName",
+      `--group names "threadName", which isn't a field of --format`,
+    )
+  })
+}
+
+test "there's a warning if a log has lines, but none has a group's value" with scenarios {
+  with_tool(() => {
+    arguments = "--json message=m --group id app"
+    without = `{"m": "Held", "id": ""}` + "\n" + `{"id": 7}` + "\n"
+    expect run_command(arguments, input: without) == CommandResult {
+      stdout: run_command("--json message=m app", input: without).stdout,
+      stderr: "logsource: no line has a value for --group id, so they all form one group\n",
+    }
+
+    expect run_command(arguments, input: without + `{"m": "", "id": 7}`).stderr == ""
+    expect run_command(arguments) == CommandResult {}
   })
 }

@@ -5,9 +5,13 @@ import ./flow { Order }
 import ./level { Level }
 
 // A line that matched something, and the places of its close candidates, in order.
-pub data Neighbor { line_number: Int, places: List<Place> }
+pub data Neighbor { group: Int, line_number: Int, places: List<Place> }
 
-// How many lines are looked at on each side. Other functions and threads write lines in between.
+// Sorting by this puts each group's lines side by side, however far apart they are in the log.
+fn Neighbor.key(self) -> (Int, Int) { (@group, @line_number) }
+
+// How many of its group's lines are looked at on each side of a line. Other functions and threads
+// write lines in between.
 const reach = 20
 
 // `unbroken` weighs the neighbors that fit with no message missing, and if there are none,
@@ -36,6 +40,7 @@ pub fn Neighborhood.new(
   take lines: List<Neighbor>,
   quietest: Level,
 ) -> Neighborhood {
+  lines.sort_by(line => line.key())
   var orders = Map<Place, List<Order>>()
   for line in lines {
     for place in line.places {
@@ -52,10 +57,13 @@ fn span_of(function: Size, line: Neighbor) -> (Int, Int) {
   (start, line.places.partition_point(place => place.function <= function))
 }
 
-// Returns the distance of the next line beyond `passed` that the function may have written.
+// Returns the distance of the group's next line beyond `passed` that the function may have written.
 fn next_distance(lines: [Neighbor], center: Int, side: Side, function: Size, passed: Int) -> Int? {
   for distance in passed + 1..=reach {
-    (start, end) = span_of(function, try lines.get(center + side.step * distance))
+    line = try lines.get(center + side.step * distance)
+    if line.group != lines[center].group { return none }
+
+    (start, end) = span_of(function, line)
     if start < end { return distance }
   }
 
@@ -89,8 +97,8 @@ fn runs(lines: [Neighbor], orders: Map<Place, List<Order>>, side: Side) -> List<
 }
 
 // Returns the support for a line's having come from one of its close candidates.
-pub fn Neighborhood.support(self, line_number: Int, place: Place) -> Support {
-  center = @lines.partition_point(line => line.line_number < line_number)
+pub fn Neighborhood.support(self, group: Int, line_number: Int, place: Place) -> Support {
+  center = @lines.partition_point(line => line.key() < (group, line_number))
   at = @lines[center].places.find(place) else panic("it's one of the line's places")
   var support = Support {}
   for side in Side.all {

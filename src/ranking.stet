@@ -160,7 +160,9 @@ fn neighbors_of(matches: [List<Match>], entries: [Entry]) -> List<Neighbor> {
       if is_close { places.push(fitting[position].site.place) }
     }
 
-    if not places.is_empty() { found.push(Neighbor { line_number: at + 1, places }) }
+    if not places.is_empty() {
+      found.push(Neighbor { group: entries[at].group, line_number: at + 1, places })
+    }
   }
 
   found
@@ -188,7 +190,7 @@ fn ranked(
   for at, found in take fitting {
     is_close = close[at]
     Support { unbroken, in_order, lines } = if has_choice and is_close {
-      around.support(line_number, found.site.place)
+      around.support(entry.group, line_number, found.site.place)
     } else {
       Support {}
     }

@@ -315,3 +315,65 @@ test "a print that fits both the message and the line is a candidate once" {
   layout = Layout.of(format: "%(levelname)s %(message)s")
   expect chosen(`print(job, "began")`, ["INFO Sweep began"], layout) == [[1]]
 }
+
+fn by_request() -> Layout {
+  Layout.of(format: "%(request)s|%(message)s", group: "request")
+}
+
+test "the twenty neighbors are counted within the group" {
+  var log: List<Str> = ["a|Wire begins"]
+  log.grow_by(100, "b|Card begins")
+  log.grow_by(19, "a|Tick")
+  expect chosen(twins, log + ["a|Timed out"], by_request()).last() == [3]
+  expect chosen(twins, log + ["a|Tick", "a|Timed out"], by_request()).last() == [3, 7]
+}
+
+test "a line that doesn't fit joins the line above, or at first those with no value" {
+  log: List<Str> = ["Wire begins", "a|Other", "Other", "Card begins", "|Timed out", "a|Timed out"]
+  expect chosen(twins, log, by_request()) == [[2], [], [], [6], [3], [7]]
+}
+
+test "the quietest level is the whole log's" {
+  source = `
+    def a(): log.info("Begin"); log.debug("Detail"); log.info("End")
+    def b(): log.info("Begin"); log.info("End")
+    def c(): log.debug("Tick")
+    `
+  expect chosen(source, ["a|Tick", "b|Begin", "b|End"], by_request()) == [[3], [2], [2]]
+}
+
+table Request | id: Str {
+  nameless    | ""
+  first       | "1"
+  second      | "2"
+}
+
+table Event   | text: Str {
+  wire_begins | "Wire begins"
+  wire_ends   | "Wire ends"
+  card_begins | "Card begins"
+  card_ends   | "Card ends"
+  timed_out   | "Timed out"
+  unmatched   | "Other"
+}
+
+// `printed` follows on a line that doesn't fit the format.
+data Turn { request: Request, logged: Event, printed: Event? }
+
+test "however groups are interleaved, each gets what it would alone" (turns: List<Turn>) {
+  var log = List<Text>(), written = List<(Request, Event)>()
+  for turn in turns {
+    log.push("{turn.request.id}|{turn.logged.text}")
+    written.push((turn.request, turn.logged))
+    if turn.printed is some(event) {
+      log.push(event.text)
+      written.push((turn.request, event))
+    }
+  }
+
+  together = chosen(twins, log.map(line => line[..]), by_request())
+  for request in Request.all {
+    own = List.filled_by(log.size, at => at).filter(at => written[at].0 == request)
+    expect own.map(at => copy together[at]) == chosen(twins, own.map(at => written[at].1.text))
+  }
+}
