@@ -1,3 +1,6 @@
+import random
+import ./number { Notation, State }
+
 // The fields' values, with a bar between them.
 fn values(text: Str, line: [u8], datefmt: Str = "") -> Text {
   format = Format.parse(text, datefmt)
@@ -83,4 +86,101 @@ test "a time has the shape that --datefmt gives" {
   expect values("[%(asctime)s] %(message)s", "[{bad}] Paid", datefmt) == "misfit"
   expect values("%(asctime)12s%(message)s", good.pad_start(12) + "Paid", datefmt) == "{good}|Paid"
   expect values("%(asctime)-12s%(message)s", good.pad_end(12) + "Paid", datefmt) == "{good}|Paid"
+}
+
+// A slow model, which tries every way to split a line. Its times are just two digits.
+data ModelField { name: Text, conversion: Text, width: Int, pads_right: Bool, after: Text }
+
+fn ModelField.spelling(self) -> Text {
+  flag = if @pads_right { "-" } else { "" }
+  width = if @width > 0 { "{@width}" } else { "" }
+  "%({@name}){flag}{width}{@conversion}{@after}"
+}
+
+fn ModelField.unpadded(self, text: Str) -> Text {
+  var value = text
+  while @width > 0 {
+    value = (if @pads_right { value.strip_suffix(" ") } else { value.strip_prefix(" ") }) else break
+  }
+
+  value
+}
+
+fn ModelField.holds(self, text: Str) -> Bool {
+  if text.char_count() < @width { return false }
+  if @conversion != "s" {
+    notation = Notation { is_float: @conversion == "f", is_padded: @width > 0 }
+    var state = State.start
+    for byte in text.bytes { state = notation.next(state, byte) }
+    return state.is_complete
+  }
+
+  value = @unpadded(text)
+  match @name {
+    "levelname" => value.lower_ascii() is "warn" | "warning"
+      or (value != "" and value.bytes.all(byte => byte is 'A'..='Z'))
+    "asctime" => value.size == 2 and value.bytes.all(byte => byte.is_digit())
+    else => true
+  }
+}
+
+fn model_split(fields: [ModelField], line: Str) -> List<Text>? {
+  first = fields.first() else return if line.is_empty() { some([]) } else { none }
+  var texts = List.filled_by(line.size + 1, size => copy line.first_bytes(size))
+  if first.name == "message" { texts.reverse() }
+  if first.name == "threadName" {
+    texts.sort_by(text => first.unpadded(text) != "Thread-1 (a)")
+  }
+
+  for text in texts {
+    if not first.holds(text) { continue }
+    rest = line[text.size..].strip_prefix(first.after) else continue
+    if model_split(fields[1..], rest) is some(others) { return [text] + others }
+  }
+
+  none
+}
+
+const samples: List<(Text, Text, List<Text>)> = [
+  ("a", "s", ["", "é", "a b", "7"]),
+  ("levelname", "s", ["Warn", "WARNing", "AUDIT", "E"]),
+  ("threadName", "s", ["Thread-1 (a)", "Thread-1"]),
+  ("asctime", "s", ["03"]),
+  ("n", "d", ["0", "-12", "00120"]),
+  ("x", "f", ["1.25", "00inf", "11e+22"]),
+]
+
+const strays: List<Text> = ["", "", "", "", "", " ", "   ", ":", "0", "A", "é"]
+
+fn pick(edit rng: random.Rng, texts: [Text]) -> Text { texts[rng.below(texts.size)] }
+
+test "a line is split as the model splits it" {
+  var rng = random.new(1), fitted = 0
+  for _ in 0..5000 {
+    var fields = List<ModelField>(), line = ""
+    message_at = rng.below(3)
+    for at in 0..3 {
+      (name, conversion, texts) =
+        samples[if at == message_at { 0 } else { rng.below(samples.size) }]
+      after = pick(edit rng, ["", " ", ":"])
+      fields.push(ModelField {
+        name: if at == message_at { "message" } else { name },
+        conversion,
+        width: rng.below(2) * rng.below(7),
+        pads_right: rng.below(2) == 0,
+        after,
+      })
+
+      line.add(pick(edit rng, strays) + pick(edit rng, texts) + pick(edit rng, strays) + after)
+    }
+
+    format = fields.map(each => each.spelling()).join("")
+    found = Format.parse(format, "%H")
+      .split(line)
+      .map(spans => spans.map(((start, end)) => copy line[start..end]))
+    expect (format, line, found) == (format, line, model_split(fields, line))
+    if found is not none { fitted += 1 }
+  }
+
+  expect 1000 < fitted < 4000
 }
