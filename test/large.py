@@ -1,14 +1,19 @@
 #!/usr/bin/env python3
 """Runs $PROGRAM on an application with 20,000 logging calls and a log of 200,000 lines, and on awkward input."""
 
+import json
 import os
 import re
 import subprocess
 
 
-def run(source, log):
-    command = [os.environ["PROGRAM"], source]
+def run(source, log, *options):
+    command = [os.environ["PROGRAM"], *options, source]
     return subprocess.run(command, input=log, stdout=subprocess.PIPE, text=True, check=True, timeout=300).stdout
+
+
+def locations(report):
+    return re.findall(r"^    (\S+\.py:\d+) in", report, re.MULTILINE)
 
 
 os.mkdir("app")
@@ -24,7 +29,17 @@ for turn in range(100_000):
     lines.append(f"2027-01-08 03:00:01,123 INFO Job m{module}f{function} began for W-{turn}")
     lines.append(f"2027-01-08 03:00:01,124 ERROR Queue q{module} timed out after 30 s")
     expected += [f"m{module}.py:{function * 4 + 2}", f"m{module}.py:{function * 4 + 4}"]
-assert re.findall(r"^    (\S+\.py:\d+) in", run("app", "\n".join(lines)), re.MULTILINE) == expected
+assert locations(run("app", "\n".join(lines))) == expected
+
+# The same as 100,000 requests, which all begin before any ends.
+order = [*range(0, len(lines), 2), *range(1, len(lines), 2)]
+text_log = "\n".join(f"{lines[at]} [{at // 2}]" for at in order)
+json_log = "\n".join(json.dumps({"msg": lines[at].split(" ", 3)[3], "request": at // 2}) for at in order)
+for log, *options in [
+    (text_log, "--format", "%(asctime)s %(levelname)s %(message)s [%(request)s]"),
+    (json_log, "--json", "message=msg"),
+]:
+    assert locations(run("app", log, *options, "--group", "request")) == [expected[at] for at in order]
 
 # One function with many optional statements that are all alike, and a line of ten million bytes.
 with open("wide.py", "w") as file:
@@ -38,6 +53,12 @@ assert 'c = "3"' in run("long.py", "1 at " * 2_000_000 + "2 of 3")
 with open("digits.py", "w") as file:
     file.write("log.info('Paid %s%9f%d.', a, b, c)")
 assert 'b = "0"' in run("digits.py", "Paid " + "0" * 1_000_000 + "x07.")
+
+# Long lines that don't fit, though their fields could start nearly anywhere.
+awkward = "".join(f"{piece * (500_000 // len(piece))}!1.\n" for piece in [" ", "0", "10", "A", "Thread-1 (", "1 A "])
+for fields in [";%(a)s %(threadName)9s %(b)s.", "%(levelname)-8s%(b)9f.", "%(b)9f%(c)d.", "%(asctime)9s."]:
+    report = run("digits.py", awkward, "--format", f"%(message)s{fields}", "--datefmt", "%Z")
+    assert report.count("doesn't fit the format") == 6
 
 # A long script, in which each call's logger is looked for back at the top.
 with open("script.py", "w") as file:

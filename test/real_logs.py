@@ -4,6 +4,7 @@
 Each record knows its own line, message and arguments, so nothing here shares the program's ideas.
 """
 
+import json
 import logging
 import random
 import re
@@ -19,6 +20,13 @@ CALLS = [
 ]
 WORDS = ["Debit", "Credit", "Hold", "Release", "Retry", "Refund", "Audit", "Überweisung"]
 VALUES = ["W-17", "Ann Lee", 'say "no"', "a\\b", "£5 {x} %s"]
+
+# Formats that can't be guessed, each with its datefmt.
+GIVEN_FORMATS = [
+    ("%(asctime)s %(levelname)-8s %(threadName)s %(message)s", ""),
+    ("%(asctime)s.%(msecs)03d %(levelname)8s %(message)-30s [%(threadName)20s]", "%a %d/%b/%y %H:%M:%S"),
+    ("%(created)f %(lineno)+-5d%(levelname).1s %(threadName)-12s %(message)s 100%% %(asctime)s", "%Y%m%d %Z %z"),
+]
 
 
 def write_block(rng, source, conditions, around):
@@ -51,8 +59,11 @@ def run_application(rng):
     logging.basicConfig(level=logging.INFO, handlers=[handler], force=True)
     names = {"__name__": "app", "value": lambda: rng.choice(VALUES), "chance": lambda _: rng.random() < 0.5}
     exec("\n".join(source), names)
-    for _ in range(60):
+    for call in range(60):
+        first = len(records)
         names[f"job{rng.randrange(8)}"]()
+        for record in records[first:]:
+            record.call = call
     return "\n".join(source), records, conditions
 
 
@@ -80,3 +91,46 @@ for seed in range(20):
 # The applications use the same few messages everywhere, so some lines can't be told apart by anyone.
 print(f"Of {total} lines, the true statement was among the best for {among_best}, and alone for {alone}.")
 assert among_best >= 0.98 * total and alone >= 0.94 * total
+
+
+def dealt_to_threads(records):
+    """Deals the calls out to eight threads, and returns each one's records."""
+    threads = [[] for _ in range(8)]
+    for record in records:
+        record.threadName = f"Thread-{record.call % 8} (worker)"
+        threads[record.call % 8].append(record)
+    return threads
+
+
+def interleaved(rng, threads):
+    turns = [thread for thread in map(list, threads) for _ in thread]
+    rng.shuffle(turns)
+    return [thread.pop(0) for thread in turns]
+
+
+def explain_by_thread(source, records, given):
+    """Writes the log by one of GIVEN_FORMATS, or with None as JSON."""
+    if given:
+        lines, options = map(logging.Formatter(*given).format, records), ["--format", given[0], "--datefmt", given[1]]
+    else:
+        lines = (json.dumps({**vars(record), "msg": record.getMessage()}) for record in records)
+        options = ["--json", "message=msg,levelname=levelname,name=name"]
+    return explain(source, list(lines), *options, "--group", "threadName")
+
+
+for seed in range(8):
+    rng = random.Random(seed)
+    source, records, conditions = run_application(rng)
+    threads = dealt_to_threads(records)
+
+    # However they're mixed, each thread's lines get what they get by themselves, with no options.
+    by_themselves = {}
+    for thread in threads:
+        lines = [logging.Formatter(logging.BASIC_FORMAT).format(record) for record in thread]
+        by_themselves.update(zip(thread, explain(source, lines)))
+    for given in [*GIVEN_FORMATS, None]:
+        mixed = interleaved(rng, threads)
+        for record, report in zip(mixed, explain_by_thread(source, mixed, given)):
+            assert "doesn't fit" not in report.text, report
+            assert report.best == by_themselves[record].best, report
+            check_line(record, report, conditions)

@@ -45,12 +45,13 @@ def read_candidate(line, function, details):
     return Candidate(int(line), function, template, values, re.findall(r"when      (.*)", details))
 
 
-def explain(source, lines):
+def explain(source, lines, *options):
     """Returns a Report for each line of a log, given the source of app.py."""
     with open("app.py", "w", encoding="utf-8") as file:
         file.write(source)
     log = "".join(f"{line}\n" for line in lines)
-    run = subprocess.run([os.environ["PROGRAM"], "app.py"], input=log, stdout=subprocess.PIPE, encoding="utf-8", check=True)
+    command = [os.environ["PROGRAM"], *options, "app.py"]
+    run = subprocess.run(command, input=log, stdout=subprocess.PIPE, encoding="utf-8", check=True)
 
     found = re.findall(r"^(\d+) \| (.*)\n((?: .*\n)+)", run.stdout, re.MULTILINE)
     assert [(int(number), line) for number, line, _ in found] == list(enumerate(lines, 1))
