@@ -253,13 +253,21 @@ fn record_match(site: Site, line: [u8], record: Record) -> Match? {
   Match.of(site, line, Reading { start: 0, overlap: try record.header_size })
 }
 
-fn Catalog.record_matches(self, line: [u8], record: Record) -> List<Match> {
+// Returns, in order, the positions of the sites that may fit the record's message or its line.
+fn Catalog.record_positions(self, line: [u8], record: Record) -> List<Size> {
+  claim every position, site in @sites {
+    if is_searchable(site.statement.template)
+        and (fits_record(site.statement, record) or prints_whole(site.statement, line, record)) {
+      result.has(position)
+    }
+  }
+
   // The message is looked up by itself, since a field may run into its first or last word.
   var positions = @index.lookup(record.message)
   if record.header_size is not none { positions.append(@index.lookup(line)) }
   positions.sort()
   positions.dedup()
-  positions.filter_map(position => record_match(@sites[position], line, record))
+  positions
 }
 
 pub spec fn Catalog.could_write_entry(self, statement: Statement, entry: Entry) -> Bool {
@@ -290,7 +298,8 @@ pub fn Catalog.entry_matches(self, entry: Entry) -> List<Match> {
     :unknown => @matches(entry.line)
     :misfit => @index.lookup(entry.line)
       .filter_map(position => Match.of(@sites[position], entry.line, Reading { start: 0 }))
-    :record(record) => @record_matches(entry.line, record)
+    :record(record) => @record_positions(entry.line, record)
+      .filter_map(position => record_match(@sites[position], entry.line, record))
   }
 }
 

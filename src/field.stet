@@ -54,6 +54,7 @@ fn text_kind(name: Str, time: TimeFormat) -> Kind {
 // Takes the padding off the text that the field took.
 pub fn Field.value(self, text: [u8]) -> [u8] {
   from text
+  claim text.contains(result)
 
   if @kind is :number(_) { return text.trim_chars(" ") }
 

@@ -14,6 +14,8 @@ pub fn Layout.of(
   json: Str? = none,
   group: Str? = none,
 ) -> Layout {
+  claim if succeeds { (result is :unknown) == (format is none and json is none) }
+
   if datefmt is not none and format is none {
     fail BadOption { reason: "--datefmt needs --format" }
   }
@@ -48,9 +50,45 @@ pub fn Layout.entries(self, lines: [List<u8>]) -> List<Entry> {
   // A header is guessed just when no format was given.
   claim every entry in result { (entry.content is :unknown) == (self is :unknown) }
 
+  // Lines that fit share a group just when they have the same value.
+  claim every one in result {
+    every other in result {
+      if one.content is :record(own) and other.content is :record(theirs) {
+        (one.group == other.group) == (own.group == theirs.group)
+      }
+    }
+  }
+
+  // Those with no value form one group, and a line that doesn't fit joins the one above.
+  claim every at, entry in result {
+    if entry.content is :record(record) {
+      (entry.group == no_group) == record.group.is_empty()
+    } else {
+      entry.group == if at == 0 { no_group } else { result[at - 1].group }
+    }
+  }
+
   var entries = List<Entry>(), groups = Map<List<u8>, Int>(), group = no_group
   groups[[]] = no_group
   for at, line in lines {
+    invariant entries.size == at and group == if at == 0 { no_group } else { entries[at - 1].group }
+    invariant groups.get([]) == no_group
+    invariant every value, number in groups {
+      if number == no_group {
+        value.is_empty()
+      } else {
+        0 < number <= at and entries[number - 1].content is :record(first) and first.group == value
+      }
+    }
+
+    invariant every done, entry in entries {
+      if entry.content is :record(record) {
+        groups.get(record.group) == entry.group
+      } else {
+        entry.group == if done == 0 { no_group } else { entries[done - 1].group }
+      }
+    }
+
     content = @content(line)
 
     // A group goes by the number of its first line.

@@ -84,6 +84,7 @@ fn Format.possible_ends(self, line: Line) -> List<List<Int>> {
 // The value of the first field with this name. It's empty if there's none.
 fn Format.value(self, name: Str, line: [u8], spans: [(Int, Int)]) -> [u8] {
   from line
+  claim line.contains(result)
 
   index = @fields.find_where(each => each.name == name) else return line[..0]
   (start, end) = spans[index]
@@ -92,6 +93,10 @@ fn Format.value(self, name: Str, line: [u8], spans: [(Int, Int)]) -> [u8] {
 
 // Returns none if the line doesn't fit.
 pub fn Format.record(self, line: [u8]) -> Record? {
+  claim if result is some(record) {
+    line.contains(record.message) and record.header_size is not none
+  }
+
   spans = try @split(line)
   message = @fields.find_where(each => each.kind is :message) else panic("a format has a message")
   Record {

@@ -51,10 +51,11 @@ fn run(options: Options) -> u8 {
   claim if succeeds {
     any sources.read_all(_, _) returned application {
       any read_log(_) returned lines {
-        any Options.layout(_) returned layout {
+        any Options.layout(given) returned layout {
           findings = ranking.explain(Catalog(application.files), layout.entries(lines))
-          io.printed() == range_list(0, findings.size)
-            .flat_map(at => report.finding_text(at + 1, findings[at]).bytes)
+          given == options
+            and io.printed() == range_list(0, findings.size)
+              .flat_map(at => report.finding_text(at + 1, findings[at]).bytes)
         }
       }
     }

@@ -59,6 +59,11 @@ fn span_of(function: Size, line: Neighbor) -> (Int, Int) {
 
 // Returns the distance of the group's next line beyond `passed` that the function may have written.
 fn next_distance(lines: [Neighbor], center: Int, side: Side, function: Size, passed: Int) -> Int? {
+  // No line of another group is ever taken for a neighbor.
+  claim if result is some(distance) {
+    lines[center + side.step * distance].group == lines[center].group
+  }
+
   for distance in passed + 1..=reach {
     line = try lines.get(center + side.step * distance)
     if line.group != lines[center].group { return none }
