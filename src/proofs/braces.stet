@@ -33,6 +33,8 @@ proof fn replacing_starts_at_first_byte(first: u8, rest: [u8], byte: u8, by: [u8
 
   spec text = [first] + rest
   finding_one_byte(text, byte)
+
+  // Past another byte, the first match is the rest's.
   if first != byte and rest.find(byte) is some(at) { prove text.find(byte) == at + 1 }
 }
 
@@ -50,6 +52,8 @@ proof fn doubled_braces_read_back(text: [u8]) {
     replacing_starts_at_first_byte(first, rest, '{', ['{', '{'])
     replacing_starts_at_first_byte(first, opened, '}', ['}', '}'])
     replacing_starts_at_first_byte(first, [first] + opened, '}', ['}', '}'])
+
+    // The first byte is doubled, and read back, apart from the rest.
     spec start: [u8] = if first is '{' | '}' { [first, first] } else { [first] }
     prove doubled(text) == start + doubled(rest)
     readings_join(start, [], doubled(rest), [])

@@ -56,6 +56,7 @@ proof fn word_is_a_run(text: [u8], word: [u8]) {
   if has_word(text[cut..], word) {
     word_is_a_run(text[cut..], word)
   } else {
+    // A word that isn't in the rest is the first run.
     prove is_word_at(text, word, 0)
     prove every at in 0..word.size { text[at] == word[at] and is_word_byte(text[at]) }
     prove word == text[..cut]
