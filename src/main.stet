@@ -21,6 +21,7 @@ data Options {
   datefmt: cli.AnyText?,  // how that format's asctime is written, as in '%d/%b/%Y %H:%M:%S'
   json: Text?,  // each line is a JSON object with these keys, as in message=msg,levelname=level
   group: Text?,  // lines are only neighbors if they have the same value in this field or key
+  brief: Bool,  // print one row for each line, with its number, where it came from and the line
 }
 
 Options is cli.Cli {
@@ -30,6 +31,7 @@ Options is cli.Cli {
   datefmt as "--datefmt FORMAT"
   json as "--json KEYS"
   group as "--group FIELD"
+  brief as "--brief"
 }
 
 fn Options.layout(self) -> Layout { Layout.of(@format?.text(), @datefmt?.text(), @json, @group) }
@@ -55,7 +57,7 @@ fn run(options: Options) -> u8 {
           findings = ranking.explain(Catalog(application.files), layout.entries(lines))
           given == options
             and io.printed() == range_list(0, findings.size)
-              .flat_map(at => report.finding_text(at + 1, findings[at]).bytes)
+              .flat_map(at => report.finding_text(at + 1, findings[at], options.brief).bytes)
         }
       }
     }
@@ -87,7 +89,9 @@ fn run(options: Options) -> u8 {
 
   catalog = Catalog(application.files)
   findings = ranking.explain(catalog, entries)
-  report.print(findings) catch e { fail Failure.write_failed("the output is incomplete: {e}") }
+  report.print(findings, options.brief) catch e {
+    fail Failure.write_failed("the output is incomplete: {e}")
+  }
 
   if application.problems.is_empty() { 0 } else { 1 }
 }

@@ -1,5 +1,5 @@
 // Words what was found for the operator. Each line of the log starts at the margin, and all that's
-// said about it is indented.
+// said about it is indented, or in a brief report is on the same row.
 import io
 import ./catalog { Match, Site }
 import ./entry { Content }
@@ -194,17 +194,49 @@ fn add_rows(edit text: Text, rows: Str) {
   text.add(rows)
 }
 
-// Prints each line with its number, and then its notes.
-pub fn print(findings: [Finding]) {
-  claim if succeeds {
-    io.printed()
-      == range_list(0, findings.size).flat_map(at => finding_text(at + 1, findings[at]).bytes)
+// The best candidates' locations, each with whether a template there may fit by chance.
+fn best_places(finding: Finding) -> Map<Text, Bool> {
+  var places = Map<Text, Bool>()
+  for candidate in finding.best {
+    site = candidate.found.site
+    edit is_doubtful = places.get_or_insert(location(site), false)
+    if is_vague(site.statement.template) { is_doubtful = true }
   }
 
-  io.with_stdout(add => for at, finding in findings { add(finding_text(at + 1, finding)) })
+  places
 }
 
-pub fn finding_text(line_number: Int, finding: Finding) -> Text {
+// Where a line came from, in a brief report. A tie names every place, since any may be the true
+// one.
+fn origin_text(finding: Finding) -> Text {
+  if finding.best.is_empty() { return "no match" }
+
+  best_places(finding)
+    .map((place, is_doubtful) => if is_doubtful { "{place} ?" } else { place })
+    .join(" or ")
+}
+
+// Prints each line with its number, and what was found for it.
+pub fn print(findings: [Finding], is_brief: Bool) {
+  claim if succeeds {
+    io.printed() == range_list(0, findings.size)
+      .flat_map(at => finding_text(at + 1, findings[at], is_brief).bytes)
+  }
+
+  io.with_stdout(
+    add => for at, finding in findings { add(finding_text(at + 1, finding, is_brief)) }
+  )
+}
+
+pub fn finding_text(line_number: Int, finding: Finding, is_brief: Bool) -> Text {
+  if is_brief { brief_text(line_number, finding) } else { full_text(line_number, finding) }
+}
+
+fn brief_text(line_number: Int, finding: Finding) -> Text {
+  "{line_number} | {origin_text(finding)} | {escaped(finding.entry.line)}\n"
+}
+
+fn full_text(line_number: Int, finding: Finding) -> Text {
   // The first row is the line, and the rest are its notes.
   claim result.bytes.cut('\n') is (first, some(rest))
     and first == "{line_number} | {escaped(finding.entry.line)}".bytes
