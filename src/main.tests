@@ -458,6 +458,21 @@ test "every line is printed once, in order" (lines: List<Line>, given: Given) wi
   })
 }
 
+test "every line has one brief row, in order" (lines: List<Line>, given: Given) with scenarios {
+  with_tool(() => {
+    input = lines.map(line => "{line.text}\n").join("")
+    full = run_command("{given.options} app", input: input)
+    brief = run_command("--brief {given.options} app", input: input)
+    expect brief.exit_code == full.exit_code and brief.stderr == full.stderr
+
+    rows = brief.stdout.lines()
+    expect rows.size == lines.size
+    for at, line in lines {
+      expect rows[at].starts_with("{at + 1} | ") and rows[at].ends_with(" | {line.text}")
+    }
+  })
+}
+
 test "a JSON line's message is matched decoded" with scenarios {
   pay = `
     import logging

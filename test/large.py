@@ -30,6 +30,7 @@ for turn in range(100_000):
     lines.append(f"2027-01-08 03:00:01,124 ERROR Queue q{module} timed out after 30 s")
     expected += [f"m{module}.py:{function * 4 + 2}", f"m{module}.py:{function * 4 + 4}"]
 assert locations(run("app", "\n".join(lines))) == expected
+assert re.findall(r"^\d+ \| (\S+) in f\d+ \| ", run("app", "\n".join(lines), "--brief"), re.MULTILINE) == expected
 
 # The same as 100,000 requests, which all begin before any ends.
 order = [*range(0, len(lines), 2), *range(1, len(lines), 2)]
@@ -45,9 +46,13 @@ for log, *options in [
 with open("wide.py", "w") as file:
     file.write("def f():\n" + "    if x(): log.info('Checked %s at %s of %d', a, b, c)\n" * 300)
 assert run("wide.py", "Checked 1 at 2 of 3\n" * 100).count(" | Checked") == 100
+everywhere = " or ".join(f"wide.py:{line} in f" for line in range(2, 302))
+assert run("wide.py", "Checked 1 at 2 of 3", "--brief") == f"1 | {everywhere} | Checked 1 at 2 of 3\n"
 with open("long.py", "w") as file:
     file.write("log.info('%s at %s of %d', a, b, c)")
-assert 'c = "3"' in run("long.py", "1 at " * 2_000_000 + "2 of 3")
+long_line = "1 at " * 2_000_000 + "2 of 3"
+assert 'c = "3"' in run("long.py", long_line)
+assert run("long.py", long_line, "--brief") == f"1 | long.py:1 in <module> ? | {long_line}\n"
 
 # A long run of digits, in which a number can start and end anywhere.
 with open("digits.py", "w") as file:

@@ -45,8 +45,18 @@ def read_candidate(line, function, details):
     return Candidate(int(line), function, template, values, re.findall(r"when      (.*)", details))
 
 
+def origin(notes):
+    """Works out what --brief should say of a line, from its notes in the full report."""
+    marks = {}
+    for place, details in re.findall(r"^    (\S.*)\n((?:      .*\n)+)", notes, re.MULTILINE):
+        marks.setdefault(place, "")
+        if re.search(r"^      caution .* by chance$", details, re.MULTILINE):
+            marks[place] = " ?"
+    return " or ".join(place + mark for place, mark in marks.items()) or "no match"
+
+
 def explain(source, lines, *options):
-    """Returns a Report for each line of a log, given the source of app.py."""
+    """Returns a Report for each line of a log, given the source of app.py, and checks that --brief agrees."""
     with open("app.py", "w", encoding="utf-8") as file:
         file.write(source)
     log = "".join(f"{line}\n" for line in lines)
@@ -55,5 +65,8 @@ def explain(source, lines, *options):
 
     found = re.findall(r"^(\d+) \| (.*)\n((?: .*\n)+)", run.stdout, re.MULTILINE)
     assert [(int(number), line) for number, line, _ in found] == list(enumerate(lines, 1))
+    brief = subprocess.run([*command, "--brief"], input=log, stdout=subprocess.PIPE, encoding="utf-8", check=True)
+    assert brief.stdout == "".join(f"{number} | {origin(notes)} | {line}\n" for number, line, notes in found)
+
     candidates = re.compile(r"^    app\.py:(\d+) in (\S+)\n((?:      .*\n)+)", re.MULTILINE)
     return [Report([read_candidate(*parts) for parts in candidates.findall(text)], text) for _, _, text in found]

@@ -34,6 +34,8 @@ test ! -e ran
 if [ -w /dev/full ]; then
   expect_exit 3 sh -c '"$PROGRAM" app excerpt.log > /dev/full'
   expect_text err 'the output is incomplete'
+  expect_exit 3 sh -c '"$PROGRAM" --brief app excerpt.log > /dev/full'
+  expect_text err 'the output is incomplete'
 fi
 
 # A link out of the folder isn't followed, and the operator is told just that.
@@ -66,6 +68,8 @@ expect_text err 'skipped caf\xe9/broken.py: no such file'
 expect_text err 'skipped caf\xe9/shared: '
 expect_exit 0 "$PROGRAM" "$cafe/$cafe.py" excerpt.log
 expect_text out '    caf\xe9/caf\xe9.py:1 in <module>'
+expect_exit 0 "$PROGRAM" --brief "$cafe/$cafe.py" excerpt.log
+expect_text out '1 | caf\xe9/caf\xe9.py:1 in <module> | Paid 5'
 expect_exit 2 "$PROGRAM" "$cafe.py"
 expect_text err '"caf\xe9.py": no such file'
 expect_exit 2 "$PROGRAM" app/pay.py "$cafe.log"
