@@ -196,6 +196,17 @@ fn add_rows(edit text: Text, rows: Str) {
 
 // The best candidates' locations, each with whether a template there may fit by chance.
 fn best_places(finding: Finding) -> Map<Text, Bool> {
+  claim every candidate in finding.best { result.has(location(candidate.found.site)) }
+  claim every place, _ in result {
+    any candidate in finding.best { location(candidate.found.site) == place }
+  }
+
+  claim every place, is_doubtful in result {
+    is_doubtful == any candidate in finding.best {
+      location(candidate.found.site) == place and is_vague(candidate.found.site.statement.template)
+    }
+  }
+
   var places = Map<Text, Bool>()
   for candidate in finding.best {
     site = candidate.found.site
@@ -206,14 +217,33 @@ fn best_places(finding: Finding) -> Map<Text, Bool> {
   places
 }
 
-// Where a line came from, in a brief report. A tie names every place, since any may be the true
-// one.
-fn origin_text(finding: Finding) -> Text {
-  if finding.best.is_empty() { return "no match" }
+// A tie names every place, since any of them may be the true one.
+fn places_text(places: Map<Text, Bool>) -> Text {
+  claim if (every place, _ in places { is_printable(place.bytes) }) { is_printable(result.bytes) }
+  claim every place, _ in places { result.bytes.contains(place.bytes) }
 
-  best_places(finding)
-    .map((place, is_doubtful) => if is_doubtful { "{place} ?" } else { place })
-    .join(" or ")
+  var text = ""
+  for place, is_doubtful in places {
+    if not text.is_empty() { text.add(" or ") }
+    text.add(place)
+    if is_doubtful { text.add(" ?") }
+  }
+
+  text
+}
+
+// Where a line came from, in a brief report.
+fn origin_text(finding: Finding) -> Text {
+  claim is_printable(result.bytes)
+
+  // Equally good candidates are all shown.
+  claim every candidate in finding.best {
+    result.bytes.contains(location(candidate.found.site).bytes)
+  }
+
+  claim if finding.best.is_empty() { result == "no match" }
+
+  if finding.best.is_empty() { "no match" } else { places_text(best_places(finding)) }
 }
 
 // Prints each line with its number, and what was found for it.
@@ -229,10 +259,18 @@ pub fn print(findings: [Finding], is_brief: Bool) {
 }
 
 pub fn finding_text(line_number: Int, finding: Finding, is_brief: Bool) -> Text {
+  claim result
+    == if is_brief { brief_text(line_number, finding) } else { full_text(line_number, finding) }
+
   if is_brief { brief_text(line_number, finding) } else { full_text(line_number, finding) }
 }
 
 fn brief_text(line_number: Int, finding: Finding) -> Text {
+  // It's one row, so nothing in a log or an application can pass for another line.
+  claim result.bytes.cut('\n') is (row, some(rest))
+    and row == "{line_number} | {origin_text(finding)} | {escaped(finding.entry.line)}".bytes
+    and rest.is_empty()
+
   "{line_number} | {origin_text(finding)} | {escaped(finding.entry.line)}\n"
 }
 
