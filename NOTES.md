@@ -1,6 +1,6 @@
 # Notes
 ## Open questions
-- How should `--brief` show a tie? Its ticket gives a row one location, but rule 2 says that equally good candidates are all shown. So the row has them all, joined by ` or `.
+None.
 
 ## Rules that must always hold
 1. If I put the values that I'm shown into the template that I'm shown, I get the message exactly.
@@ -45,5 +45,5 @@
 - A missing message is overlooked if its level is below all that the log shows. A `with` is only taken to swallow an error if it calls `suppress`.
 - The conditions shown are the branches, loops and handlers that enclose the call in its own function, and not earlier exits or conditions that only choose the text.
 - The best three of the candidates that lost are named as less likely, and the rest are counted.
-- With `--brief`, a tie's locations are in the full report's order. One that several best candidates share is named once, with a `?` if any of them may fit by chance.
+- With `--brief`, a tied row names every location, joined by ` or `, in the full report's order. One that several best candidates share is named once, with a `?` if any of them may fit by chance.
 - Lines end with LF or CR LF, and a byte-order mark is dropped. Control characters other than tabs, and bytes that aren't UTF-8, are printed as `\xNN`, in a file's name too.
