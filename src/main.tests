@@ -1005,3 +1005,57 @@ test "each location in a tie is named once, and has its own mark" with scenarios
     .join(" or ")
   expect_brief("", source, "ok ok", "1 | {origin} | ok ok")
 }
+
+test "a logger that's spelled out is only named by its whole name" with scenarios {
+  fees_py = `
+    import logging
+    log = logging.getLogger("audit")
+    def waive(x):
+        log.error("Refused %s", x)
+    def close(x):
+        log.info("Closed %s", x)
+    `
+  cards_py = `
+    import logging
+    log = logging.getLogger("cards.audit")
+    def charge(x):
+        log.error("Refused C-%d", x)
+    def close(x):
+        log.info("Closed %s", x)
+    `
+  files = [("app/fees.py", fees_py), ("app/cards.py", cards_py)]
+  input = `
+    ERROR:audit:Refused C-1
+    ERROR:cards.audit:Refused C-2
+    INFO:audit:Closed A-1
+    INFO:cards.audit:Closed A-2
+    `
+  expect_report_with("--brief app", files, input, `
+    1 | fees.py:4 in waive | ERROR:audit:Refused C-1
+    2 | cards.py:4 in charge | ERROR:cards.audit:Refused C-2
+    3 | fees.py:6 in close | INFO:audit:Closed A-1
+    4 | cards.py:6 in close | INFO:cards.audit:Closed A-2
+    `)
+}
+
+test "a line names the __name__ logger whose path is most like it" with scenarios {
+  db_py = `
+    import logging
+    log = logging.getLogger(__name__)
+    def save(x):
+        log.error("Refused %s", x)
+    `
+  files = [("app/db.py", db_py), ("app/cards/db.py", db_py)]
+  input = `
+    ERROR db Refused 1
+    ERROR cards.db Refused 2
+    ERROR bank.db Refused 3
+    ERROR bank.cards.db Refused 4
+    `
+  expect_report_with("--brief --format '%(levelname)s %(name)s %(message)s' app", files, input, `
+    1 | db.py:4 in save | ERROR db Refused 1
+    2 | cards/db.py:4 in save | ERROR cards.db Refused 2
+    3 | db.py:4 in save | ERROR bank.db Refused 3
+    4 | cards/db.py:4 in save | ERROR bank.cards.db Refused 4
+    `)
+}
