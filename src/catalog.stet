@@ -53,6 +53,11 @@ fn Match.of(site: Site, line: [u8], reading: Reading) -> Match? {
     found.site == site and found.message == line[reading.start..]
   }
 
+  // A name that the source spells out is named by that whole name, and no other.
+  claim if result is some(found) and site.statement.logger is :named(own) {
+    found.is_logger_named == (reading.logger is some(named) and named == own.bytes)
+  }
+
   message = line[reading.start..]
   recovered = try site.statement.template.recover(message)
   is_logger_named = site.logger is some(own)

@@ -55,6 +55,16 @@ spec fn Finding.has_vague_winner(self) -> Bool {
   }
 }
 
+// A statement whose logger is spelled otherwise beat a close one whose logger is spelled just as
+// the line names it.
+spec fn Finding.has_wrong_logger(self) -> Bool {
+  candidates = @best + @others
+  (any shown in @best { is_spelled_otherwise(shown.found) }) and any right in candidates {
+    is_spelled_as_named(right.found)
+      and every other in candidates { not is_much_vaguer(right.found, other.found) }
+  }
+}
+
 fn Finding.new(entry: Entry, take candidates: List<Candidate>) -> Finding {
   proved require every candidate in candidates { entry.has_message(candidate.found.message) }
   claim result.entry == entry
@@ -102,6 +112,14 @@ spec fn is_much_vaguer(found: Match, other: Match) -> Bool {
   (own, rival) = (found.site.statement, other.site.statement)
   4 * (index.fixed_word_bytes(own.template) - printed_level_size(own))
     < 3 * (index.fixed_word_bytes(rival.template) - printed_level_size(rival))
+}
+
+spec fn is_spelled_as_named(found: Match) -> Bool {
+  found.site.statement.logger is :named(_) and found.is_logger_named
+}
+
+spec fn is_spelled_otherwise(found: Match) -> Bool {
+  found.site.statement.logger is :named(_) and not found.is_logger_named
 }
 
 // Says which matches are close to the best. Neighbors only choose among those, so that they can't
@@ -228,6 +246,9 @@ pub fn explain(catalog: Catalog, entries: [Entry]) -> List<Finding> {
   // Whatever the neighbors say, the best candidates spell out nearly as much as any other does.
   claim every finding in result { not finding.has_vague_winner() }
 
+  // Nor can they, or more wording, give a logger's line to one that's spelled otherwise.
+  claim every finding in result { not finding.has_wrong_logger() }
+
   matches = entries.map(entry => catalog.entry_matches(entry))
   around = Neighborhood(catalog, neighbors_of(matches, entries), quietest_level(matches))
   spec all_matches = matches
@@ -235,6 +256,7 @@ pub fn explain(catalog: Catalog, entries: [Entry]) -> List<Finding> {
   for at, fitting in take matches {
     invariant findings.size == at
     invariant every finding in findings { not finding.has_vague_winner() }
+    invariant every finding in findings { not finding.has_wrong_logger() }
     invariant every done in 0..at {
       findings[done].entry == entries[done] and findings[done].weighs(all_matches[done])
     }

@@ -5,7 +5,10 @@ import ./layout { Layout }
 
 // For each line of the log, the source lines of its best candidates.
 fn chosen(source: Str, log: [Str], layout: Layout = :unknown) -> List<List<Int>> {
-  catalog = catalog_of(source)
+  chosen_in(catalog_of(source), log, layout)
+}
+
+fn chosen_in(catalog: Catalog, log: [Str], layout: Layout) -> List<List<Int>> {
   lines = lines_of(log)
   entries = layout.entries(lines)
   explain(catalog, entries).map(finding => finding.best.map(each => each.found.site.statement.line))
@@ -375,5 +378,92 @@ test "however groups are interleaved, each gets what it would alone" (turns: Lis
   for request in Request.all {
     own = List.filled_by(log.size, at => at).filter(at => written[at].0 == request)
     expect own.map(at => copy together[at]) == chosen(twins, own.map(at => written[at].1.text))
+  }
+}
+
+table Name      | dotted: Str {
+  db            | "db"
+  cards_db      | "cards.db"
+  wires_db      | "wires.db"
+  bank_db       | "bank.db"
+  bank_cards_db | "bank.cards.db"
+  old_cards_db  | "old.cards.db"
+  mydb          | "mydb"
+  cards         | "cards"
+}
+
+// How a file gets its logger. With `__name__`, the Name is the path of the module or the package.
+type Source = spelled(Name) | module(Name) | package(Name) | imported
+
+// The first two are close to each other, and the last is close to neither.
+table Refusal | text: Str      | letters: Int {
+  detailed    | "Refused C-%d" | 8
+  plain       | "Refused %s"   | 7
+  vague       | "Ref%s"        | 3
+}
+
+data Rival { source: Source, refusal: Refusal }
+type Rivals = List<Rival> where 1 <= it.size <= 6
+
+// The file's one call is on the line with this number.
+fn Rival.file(self, line: Int) -> SourceFile {
+  (name, logger): (Text, Text) = match @source {
+    :spelled(own) => ("other.py", "getLogger('{own.dotted}')")
+    :module(path) => ("{path.dotted.replace(".", "/")}.py", "getLogger(__name__)")
+    :package(path) => ("{path.dotted.replace(".", "/")}/__init__.py", "getLogger(__name__)")
+    :imported => ("other.py", "log")
+  }
+
+  source = "{"\n".repeat(line - 1)}{logger}.error('{@refusal.text}', x)"
+  SourceFile { name, module: Extractor.extract(source) }
+}
+
+fn Rival.path(self) -> Name? {
+  if @source is :module(path) | :package(path) { path } else { none }
+}
+
+// How many parts two names share, if one is the end of the other, and else 0.
+fn parts_shared(one: Name, other: Name) -> Int {
+  (left, right) = (one.dotted.split('.').list(), other.dotted.split('.').list())
+  size = min(left.size, right.size)
+  if left.last_items(size) == right.last_items(size) { size } else { 0 }
+}
+
+// A plain model of whether a line names the logger of one of the close candidates.
+fn is_named(rival: Rival, name: Name, close: [Rival]) -> Bool {
+  path = rival.path() else return rival.source == :spelled(name)
+  paths = close.filter_map(each => each.path())
+  if paths.has(name) { return path == name }
+
+  parts = parts_shared(path, name)
+  parts > 0 and paths.all(other => parts_shared(other, name) <= parts)
+}
+
+test "a line goes to the close candidates whose logger it names" (rivals: Rivals) {
+  // The last file only lets each name be recognized when the header is guessed.
+  loggers = Name.all.map(name => "getLogger('{name.dotted}')").join("\n")
+  catalog = Catalog(
+    List.filled_by(rivals.size, at => rivals[at].file(at + 1))
+      + [SourceFile { name: "logs.py", module: Extractor.extract(loggers) }]
+  )
+
+  close =
+    rivals.filter(own => rivals.all(other => 4 * own.refusal.letters >= 3 * other.refusal.letters))
+  for name in Name.all {
+    has_named = close.any(rival => is_named(rival, name, close))
+    kept = close.filter(
+      rival => not has_named or rival.source == :imported or is_named(rival, name, close)
+    )
+    best = kept.filter(own => kept.all(other => own.refusal.letters >= other.refusal.letters))
+    expected = List.filled_by(rivals.size, at => at + 1).filter(line => best.has(rivals[line - 1]))
+
+    text: Text = "ERROR:{name.dotted}:Refused C-1"
+    for (line, layout) in [
+      (text, Layout.unknown),
+      (text, Layout.of(format: "%(levelname)s:%(name)s:%(message)s")),
+      ("\{\"n\": \"{name.dotted}\", \"m\": \"Refused C-1\"}", Layout.of(json: "message=m,name=n")),
+    ] {
+      expect (line, chosen_in(catalog, [line], layout)[0]) == (line, expected)
+    }
   }
 }
