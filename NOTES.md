@@ -1,6 +1,6 @@
 # Notes
 ## Open questions
-None.
+- Should a logger that's spelled just as a line names it beat a `__name__` logger whose path only ends that way, as with `getLogger("audit")` and `cards/audit.py`? The second may really be called `audit`, and its name isn't spelled, so rule 10 isn't taken to cover it. Both stay close.
 
 ## Rules that must always hold
 1. If I put the values that I'm shown into the template that I'm shown, I get the message exactly.
@@ -12,6 +12,7 @@ None.
 7. If it exits with 0, no Python in my application's folder was left out, beyond the places that README.md says are never searched.
 8. The value shown for a number's blank is one number, and no number that Python wrote there is turned away.
 9. However the same groups are interleaved, each line gets the same candidates and values.
+10. A close candidate whose logger is spelled exactly as the line names it never loses to one whose logger is spelled otherwise.
 
 ## Other rules
 - A link counts as leading out if its path passes through anything outside the named folder, other than the real folders above it. Nothing is said of a loop of links, or of a link to a file or a missing name inside the folder, unless the link's name ends in .py.

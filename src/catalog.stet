@@ -26,6 +26,22 @@ pub fn Site.is_in_function(self, function: [u8]) -> Bool {
   header.last_part(@statement.function) == function
 }
 
+// Whether a line's header names a statement's logger. It's `unknown` if the source doesn't say
+// which that is. The full name of a `__name__` logger can't be known, so a header's name can only
+// be like its path. The number is greater the more parts they share, and greatest if they're equal.
+pub type Naming = unknown | other | named | like_path(Int)
+
+fn Site.naming(self, name: [u8]?) -> Naming {
+  match @statement.logger {
+    :unknown => :unknown
+    :named(own) => if name is some(given) and given == own.bytes { :named } else { :other }
+    :of_module => {
+      path = @logger else return :unknown
+      path_naming(path, name else return :other)
+    }
+  }
+}
+
 pub type Catalog {
   functions: List<Function>,
   pub readonly sites: List<Site>,
@@ -39,12 +55,13 @@ pub type Match {
   pub readonly site: read Site,
   pub readonly message: [u8],
   pub readonly recovered: Recovered,
-  pub readonly is_logger_named: Bool,          // The line's header names the statement's logger.
+  pub readonly naming: Naming,
   pub readonly has_header_in_value: Bool,      // Only a call with no level can.
   pub readonly has_other_start: Bool = false,  // It also fits under a less likely reading.
 }
   // Putting the recovered values into the template reproduces the message exactly.
   claim reproduces(@site.statement.template, @recovered.values, @message)
+  claim if @site.statement.logger is :named(_) { @naming is :named | :other }
 
 fn Match.of(site: Site, line: [u8], reading: Reading) -> Match? {
   from site, line
@@ -55,20 +72,24 @@ fn Match.of(site: Site, line: [u8], reading: Reading) -> Match? {
 
   // A name that the source spells out is named by that whole name, and no other.
   claim if result is some(found) and site.statement.logger is :named(own) {
-    found.is_logger_named == (reading.logger is some(named) and named == own.bytes)
+    (found.naming is :named) == (reading.logger is some(named) and named == own.bytes)
   }
 
   message = line[reading.start..]
   recovered = try site.statement.template.recover(message)
-  is_logger_named = site.logger is some(own)
-    and reading.logger is some(named)
-    and (is_tail(own, named) or is_tail(named, own))
   has_header_in_value = swallows_header(site.statement.template, reading)
-  Match { site, message, recovered, is_logger_named, has_header_in_value }
+  Match { site, message, recovered, naming: site.naming(reading.logger), has_header_in_value }
 }
 
 // The folder that was given may be above or below the one that Python imports from, so a module's
-// name may have more leading parts than the log shows, or fewer.
+// name may have more leading parts than its path, or fewer.
+fn path_naming(path: [u8], name: [u8]) -> Naming {
+  if not is_tail(path, name) and not is_tail(name, path) { return :other }
+
+  shared_parts = min(path.split('.').count(), name.split('.').count())
+  :like_path(if path == name { shared_parts + 1 } else { shared_parts })
+}
+
 fn is_tail(part: [u8], name: [u8]) -> Bool {
   name.strip_suffix(part) is some(head) and (head.is_empty() or head.ends_with("."))
 }

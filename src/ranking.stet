@@ -55,16 +55,6 @@ spec fn Finding.has_vague_winner(self) -> Bool {
   }
 }
 
-// A statement whose logger is spelled otherwise beat a close one whose logger is spelled just as
-// the line names it.
-spec fn Finding.has_wrong_logger(self) -> Bool {
-  candidates = @best + @others
-  (any shown in @best { is_spelled_otherwise(shown.found) }) and any right in candidates {
-    is_spelled_as_named(right.found)
-      and every other in candidates { not is_much_vaguer(right.found, other.found) }
-  }
-}
-
 fn Finding.new(entry: Entry, take candidates: List<Candidate>) -> Finding {
   proved require every candidate in candidates { entry.has_message(candidate.found.message) }
   claim result.entry == entry
@@ -114,12 +104,14 @@ spec fn is_much_vaguer(found: Match, other: Match) -> Bool {
     < 3 * (index.fixed_word_bytes(rival.template) - printed_level_size(rival))
 }
 
-spec fn is_spelled_as_named(found: Match) -> Bool {
-  found.site.statement.logger is :named(_) and found.is_logger_named
-}
-
-spec fn is_spelled_otherwise(found: Match) -> Bool {
-  found.site.statement.logger is :named(_) and not found.is_logger_named
+// The match's logger is spelled otherwise than the line names it, and a close match's is spelled
+// just so.
+spec fn has_wrong_logger(found: Match, matches: [Match]) -> Bool {
+  found.site.statement.logger is :named(_) and found.naming is not :named and any right in matches {
+    right.site.statement.logger is :named(_)
+      and right.naming is :named
+      and every other in matches { not is_much_vaguer(right, other) }
+  }
 }
 
 // Says which matches are close to the best. Neighbors only choose among those, so that they can't
@@ -131,14 +123,11 @@ fn closeness(matches: [Match], content: Content) -> List<Bool> {
     every other in matches { not (result[at] and is_much_vaguer(found, other)) }
   }
 
+  claim every at, found in matches { not (result[at] and has_wrong_logger(found, matches)) }
+
   best = matches.map(wording).max() else return []
   least = (best * 3).ceil_div(4)
-  has_named = matches.any(found => found.is_logger_named and wording(found) >= least)
-  var close = matches.map(found => {
-    is_other_logger = has_named and found.site.logger is not none and not found.is_logger_named
-    wording(found) >= least and not is_other_logger
-  })
-
+  var close = narrowed_by_logger(matches.map(found => wording(found) >= least), matches)
   :record(record) = content else return close
   if not record.module.is_empty() {
     close = narrowed(close, matches.map(found => found.site.is_in_module(record.module)))
@@ -149,6 +138,21 @@ fn closeness(matches: [Match], content: Content) -> List<Bool> {
   }
 
   close
+}
+
+// If the header names a close match's logger, drops those that are known to use others. Of the
+// `__name__` loggers, it names those whose paths are most like its name.
+fn narrowed_by_logger(close: [Bool], matches: [Match]) -> List<Bool> {
+  var likest = 0
+  for at, found in matches {
+    if close[at] and found.naming is :like_path(likeness) { likest = max(likest, likeness) }
+  }
+
+  named = matches.map(found => found.naming is :named or found.naming == :like_path(likest))
+  has_named = List.filled_by(close.size, at => close[at] and named[at]).has(true)
+  List.filled_by(close.size, at => {
+    close[at] and (not has_named or named[at] or matches[at].naming is :unknown)
+  })
 }
 
 // Keeps only the close matches that are named, if there are any.
@@ -202,6 +206,10 @@ fn ranked(
     }
   }
 
+  claim every candidate in result {
+    not (candidate.rank.is_close and has_wrong_logger(candidate.found, old fitting))
+  }
+
   close = closeness(fitting, entry.content)
   has_choice = close.count(is_close => is_close) > 1
   var candidates = List<Candidate>()
@@ -247,7 +255,11 @@ pub fn explain(catalog: Catalog, entries: [Entry]) -> List<Finding> {
   claim every finding in result { not finding.has_vague_winner() }
 
   // Nor can they, or more wording, give a logger's line to one that's spelled otherwise.
-  claim every finding in result { not finding.has_wrong_logger() }
+  claim every at, entry in entries {
+    every shown in result[at].best {
+      not has_wrong_logger(shown.found, catalog.entry_matches(entry))
+    }
+  }
 
   matches = entries.map(entry => catalog.entry_matches(entry))
   around = Neighborhood(catalog, neighbors_of(matches, entries), quietest_level(matches))
@@ -256,7 +268,10 @@ pub fn explain(catalog: Catalog, entries: [Entry]) -> List<Finding> {
   for at, fitting in take matches {
     invariant findings.size == at
     invariant every finding in findings { not finding.has_vague_winner() }
-    invariant every finding in findings { not finding.has_wrong_logger() }
+    invariant every done in 0..at {
+      every shown in findings[done].best { not has_wrong_logger(shown.found, all_matches[done]) }
+    }
+
     invariant every done in 0..at {
       findings[done].entry == entries[done] and findings[done].weighs(all_matches[done])
     }
