@@ -1059,3 +1059,38 @@ test "a line names the __name__ logger whose path is most like it" with scenario
     4 | cards/db.py:4 in save | ERROR bank.cards.db Refused 4
     `)
 }
+
+test "__main__ names every __name__ logger alike" with scenarios {
+  nightly_py = `
+    import logging
+    log = logging.getLogger(__name__)
+    log.warning("Starting the run")
+    `
+  batch_py = `
+    import logging
+    log = logging.getLogger("batch")
+    log.warning("Starting the run")
+    `
+  files = [
+    ("app/nightly.py", nightly_py),
+    ("app/bank/__main__.py", nightly_py),
+    ("app/bank/batch.py", batch_py),
+  ]
+  input = `
+    WARNING:__main__:Starting the run
+    WARNING:batch:Starting the run
+    `
+  expect_report_with("--brief app", files, input, `
+    1 | bank/__main__.py:3 in <module> or nightly.py:3 in <module> | WARNING:__main__:Starting the run
+    2 | bank/batch.py:3 in <module> | WARNING:batch:Starting the run
+    `)
+
+  records = `
+    {"logger": "__main__", "module": "nightly", "msg": "Starting the run"}
+    {"logger": "__main__", "module": "__main__", "msg": "Starting the run"}
+    `
+  expect_report_with("--brief --json message=msg,name=logger,module=module app", files, records, `
+    1 | nightly.py:3 in <module> | {"logger": "__main__", "module": "nightly", "msg": "Starting the run"}
+    2 | bank/__main__.py:3 in <module> | {"logger": "__main__", "module": "__main__", "msg": "Starting the run"}
+    `)
+}
