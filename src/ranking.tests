@@ -390,10 +390,13 @@ table Name      | dotted: Str {
   old_cards_db  | "old.cards.db"
   mydb          | "mydb"
   cards         | "cards"
+  script        | "__main__"
+  bank_main     | "bank.__main__"
 }
 
-// How a file gets its logger. With `__name__`, the Name is the path of the module or the package.
-type Source = spelled(Name) | module(Name) | package(Name) | imported
+// How a file gets its logger. With `__name__`, the Name is the path of the module or the package,
+// and `top_package` is the folder itself, whose name isn't known.
+type Source = spelled(Name) | module(Name) | package(Name) | top_package | imported
 
 // The first two are close to each other, and the last is close to neither.
 table Refusal | text: Str      | letters: Int {
@@ -411,6 +414,7 @@ fn Rival.file(self, line: Int) -> SourceFile {
     :spelled(own) => ("other.py", "getLogger('{own.dotted}')")
     :module(path) => ("{path.dotted.replace(".", "/")}.py", "getLogger(__name__)")
     :package(path) => ("{path.dotted.replace(".", "/")}/__init__.py", "getLogger(__name__)")
+    :top_package => ("__init__.py", "getLogger(__name__)")
     :imported => ("other.py", "log")
   }
 
@@ -431,6 +435,9 @@ fn parts_shared(one: Name, other: Name) -> Int {
 
 // A plain model of whether a line names the logger of one of the close candidates.
 fn is_named(rival: Rival, name: Name, close: [Rival]) -> Bool {
+  // Any file can be run as a script.
+  if name == :script and rival.source is :module(_) | :package(_) | :top_package { return true }
+
   path = rival.path() else return rival.source == :spelled(name)
   paths = close.filter_map(each => each.path())
   if paths.has(name) { return path == name }
@@ -452,7 +459,9 @@ test "a line goes to the close candidates whose logger it names" (rivals: Rivals
   for name in Name.all {
     has_named = close.any(rival => is_named(rival, name, close))
     kept = close.filter(
-      rival => not has_named or rival.source == :imported or is_named(rival, name, close)
+      rival => not has_named
+        or rival.source is :imported | :top_package
+        or is_named(rival, name, close)
     )
     best = kept.filter(own => kept.all(other => own.refusal.letters >= other.refusal.letters))
     expected = List.filled_by(rivals.size, at => at + 1).filter(line => best.has(rivals[line - 1]))
