@@ -35,6 +35,8 @@ fn Site.naming(self, name: [u8]?) -> Naming {
   match @statement.logger {
     :unknown => :unknown
     :named(own) => if name is some(given) and given == own.bytes { :named } else { :other }
+    // It may be a script.
+    :of_module if name is some(given) and given == "__main__".bytes => :named
     :of_module => {
       path = @logger else return :unknown
       path_naming(path, name else return :other)
