@@ -1094,3 +1094,58 @@ test "__main__ names every __name__ logger alike" with scenarios {
     2 | bank/__main__.py:3 in <module> | {"logger": "__main__", "module": "__main__", "msg": "Starting the run"}
     `)
 }
+
+const lookups = `
+  import logging
+  log = logging.getLogger("bank")
+  def card():
+      log.info("Starting")
+      log.debug("Card read")
+      log.info("Done")
+  def wire():
+      log.info("Starting")
+      log.info("Done")
+  def find(key, table):
+      log.debug("%s in %s", key, table)
+  def e(table):
+      try: table[1]
+      except KeyError: log.exception("Lookup broke")
+  `
+
+test "a traceback's line doesn't make the log seem to show DEBUG" with scenarios {
+  input = `
+    INFO Starting
+    INFO Done
+    ERROR Lookup broke
+    Traceback (most recent call last):
+      File "pay.py", line 13, in e
+    KeyError: 1
+    `
+  expect_brief("--format '%(levelname)s %(message)s'", lookups, input, `
+    1 | pay.py:4 in card or pay.py:8 in wire | INFO Starting
+    2 | pay.py:6 in card or pay.py:9 in wire | INFO Done
+    3 | pay.py:14 in e | ERROR Lookup broke
+    4 | no match | Traceback (most recent call last):
+    5 | pay.py:11 in find ? |   File "pay.py", line 13, in e
+    6 | no match | KeyError: 1
+    `)
+}
+
+test "a traceback's line doesn't count in a log that names no levels" with scenarios {
+  input = `
+    2027-01-08 03:00:01,004 Starting
+    2027-01-08 03:00:01,004 Done
+    2027-01-08 03:00:02,120 Lookup broke
+    Traceback (most recent call last):
+      File "pay.py", line 13, in e
+    KeyError: 1
+    `
+  expect_brief("", lookups, input, `
+    1 | pay.py:4 in card or pay.py:8 in wire | 2027-01-08 03:00:01,004 Starting
+    2 | pay.py:6 in card or pay.py:9 in wire | 2027-01-08 03:00:01,004 Done
+    3 | pay.py:14 in e | 2027-01-08 03:00:02,120 Lookup broke
+    4 | no match | Traceback (most recent call last):
+    5 | pay.py:11 in find ? |   File "pay.py", line 13, in e
+    6 | no match | KeyError: 1
+    `)
+}
