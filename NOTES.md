@@ -43,7 +43,9 @@
 - Then `module`, and after it `funcName`, narrow the close candidates to those that they name, if there are any. As in Python, a module is its file's name without the folder or the extension, and a function's name leaves out the classes and functions around it.
 - Close candidates are ranked by the 20 matched lines on each side that could come from the same call of their function, with the nearest counting most. Lines that fit with no message missing come first, and others count only if there are none. More fixed wording breaks a tie.
 - Without `--group`, any line can be another's neighbor. With it, only lines with the same value are, compared byte for byte. If the first line doesn't fit, it has no value. The warning that no line has a value doesn't change the exit code.
-- A missing message is overlooked if its level is below all that the log shows. A `with` is only taken to swallow an error if it calls `suppress`.
+- A missing message is overlooked if its level is below all that the log shows. A line shows the loudest level among the calls that it matches, and none if it matches nothing, or any call with no level.
+- If any line names the level of a call that it matches, lines that name no level show none. Otherwise templates that may fit by chance are left out in judging what a line shows. A level that's part of the message isn't taken to be named.
+- A `with` is only taken to swallow an error if it calls `suppress`.
 - The conditions shown are the branches, loops and handlers that enclose the call in its own function, and not earlier exits or conditions that only choose the text.
 - The best three of the candidates that lost are named as less likely, and the rest are counted.
 - With `--brief`, a tied row names every location, joined by ` or `, in the full report's order. One that several best candidates share is named once, with a `?` if any of them may fit by chance.

@@ -58,6 +58,7 @@ pub type Match {
   pub readonly message: [u8],
   pub readonly recovered: Recovered,
   pub readonly naming: Naming,
+  pub readonly is_level_named: Bool,           // The line's header names the statement's level.
   pub readonly has_header_in_value: Bool,      // Only a call with no level can.
   pub readonly has_other_start: Bool = false,  // It also fits under a less likely reading.
 }
@@ -80,7 +81,9 @@ fn Match.of(site: Site, line: [u8], reading: Reading) -> Match? {
   message = line[reading.start..]
   recovered = try site.statement.template.recover(message)
   has_header_in_value = swallows_header(site.statement.template, reading)
-  Match { site, message, recovered, naming: site.naming(reading.logger), has_header_in_value }
+  is_level_named = reading.level is not none and reading.level == site.statement.level
+  naming = site.naming(reading.logger)
+  Match { site, message, recovered, naming, is_level_named, has_header_in_value }
 }
 
 // The folder that was given may be above or below the one that Python imports from, so a module's

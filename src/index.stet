@@ -68,6 +68,11 @@ pub fn is_searchable(template: Template) -> Bool {
     or (template.blanks.is_empty() and not template.lead.is_blank())
 }
 
+// A template such as "{a} in {b}" fits many lines that it didn't write.
+pub fn is_vague(template: Template) -> Bool {
+  template.lead.is_blank() and wording(template) < 5 and not template.blanks.is_empty()
+}
+
 // The words that every message from this template has. That leaves out one that touches a blank,
 // since "{n}ms" makes the word "15ms".
 fn whole_words(template: Template) -> List<[u8]> {

@@ -3,7 +3,7 @@ import ./catalog { Catalog, Match, Place, Site }
 import ./entry { Content, Entry }
 import ./extractor { Statement }
 import ./header
-import ./index { is_searchable, is_word_byte }
+import ./index { is_searchable, is_vague, is_word_byte }
 import ./level { Level }
 import ./neighbors { Neighbor, Neighborhood, Support }
 
@@ -162,10 +162,23 @@ fn narrowed(close: [Bool], named: [Bool]) -> List<Bool> {
 }
 
 // The quietest level that the log surely shows. A quieter statement's absence means nothing.
+// A traceback's line may happen to fit a quieter call, so this goes by the lines that name their
+// levels, or if there are none, by the templates that are unlikely to fit by chance.
 fn quietest_level(matches: [List<Match>]) -> Level {
+  has_levels = matches.any(fitting => fitting.any(found => found.is_level_named))
   var quietest = Level.critical
   for fitting in matches {
-    levels = fitting.map(found => found.site.statement.level else Level.critical)
+    if has_levels and not fitting.any(found => found.is_level_named) { continue }
+
+    levels = fitting.filter_map(found => {
+      statement = found.site.statement
+      if has_levels or not is_vague(statement.template) {
+        statement.level else Level.critical
+      } else {
+        none
+      }
+    })
+
     if levels.max_by(level => Int(level)) is some(loudest) and Int(loudest) < Int(quietest) {
       quietest = loudest
     }

@@ -4,9 +4,9 @@ import io
 import ./catalog { Match, Site }
 import ./entry { Content }
 import ./escaping { escaped, escaped_with_names, is_printable, quoted, unquoted }
-import ./index
+import ./index { is_vague }
 import ./ranking { Candidate, Finding }
-import ./template { Template, with_values }
+import ./template { with_values }
 
 // The text is whole rows, and none starts at the margin, where it would pass for a line of the log.
 spec fn is_indented(text: [u8]) -> Bool {
@@ -84,11 +84,6 @@ fn match_text(found: Match) -> Text {
   }
 
   text
-}
-
-// A template such as "{a} in {b}" fits many lines that it didn't write.
-fn is_vague(template: Template) -> Bool {
-  template.lead.is_blank() and index.wording(template) < 5 and not template.blanks.is_empty()
 }
 
 fn remarks_text(candidate: Candidate) -> Text {
