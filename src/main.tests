@@ -1149,3 +1149,28 @@ test "a traceback's line doesn't count in a log that names no levels" with scena
     6 | no match | KeyError: 1
     `)
 }
+
+test "the later lines of a JSON message aren't missing" with scenarios {
+  pay_py = `
+    import logging
+    log = logging.getLogger("bank")
+    def settle(n):
+        log.info("Summary\nTotal: %d", n)
+        log.info("Done")
+    def main(verbose):
+        log.info("Begin")
+        settle(3)
+        if verbose:
+            log.info("Done")
+    `
+  input = `
+    {"msg": "Begin"}
+    {"msg": "Summary\nTotal: 3"}
+    {"msg": "Done"}
+    `
+  expect_brief("--json message=msg", pay_py, input, `
+    1 | pay.py:7 in main | {"msg": "Begin"}
+    2 | pay.py:4 in settle | {"msg": "Summary\nTotal: 3"}
+    3 | pay.py:5 in settle | {"msg": "Done"}
+    `)
+}
