@@ -522,3 +522,40 @@ test "a debug message is only missed if the log surely shows DEBUG" (asides: Lis
     expect best[..2].all(found => found == if shows_debug { [2][..] } else { [1, 2][..] })
   }
 }
+
+// Each is spelled alike in Python and in JSON.
+table Notice | text: Str          | first_line: Str {
+  begin      | `Begin`            | "Begin"
+  done       | `Done`             | "Done"
+  summary    | `Summary\nTotal`   | "Summary"
+  report     | `Report\r\nA\n\nB` | "Report"
+  untitled   | `\nNotes\nThe end` | ""
+}
+
+// Each function has a line of the source, and logs its messages one after another.
+fn chosen_for_json(functions: [List<Str>], messages: [Str]) -> List<List<Int>> {
+  bodies = functions.map(body => body.map(text => "info('{text}'); ").join(""))
+  source = bodies.map(body => "def f(): {body}pass").join("\n")
+  lines = messages.map(text => "\{\"m\": \"{text}\"}")
+  chosen(source, lines.map(line => line[..]), Layout.of(json: "message=m"))
+}
+
+type Titled = Notice where it != :untitled
+
+test "a JSON log is ranked as if each message were only its first line" (
+  one: List<Titled>,
+  other: List<Titled>,
+  log: List<Titled>,
+) {
+  whole = [one, other, log].map(notices => notices.map(notice => notice.text))
+  cut = [one, other, log].map(notices => notices.map(notice => notice.first_line))
+  expect chosen_for_json(whole[..2], whole[2]) == chosen_for_json(cut[..2], cut[2])
+}
+
+test "no function loses its own JSON lines to one whose messages are shorter" (body: List<Notice>) {
+  whole = body.map(notice => notice.text)
+  shorter = body.filter(notice => notice != :untitled).map(notice => notice.first_line)
+  for at, best in chosen_for_json([whole, shorter], whole) {
+    expect best.has(1) == (body[at] != :untitled)
+  }
+}
