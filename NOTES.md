@@ -37,7 +37,7 @@
 - A `levelname` that isn't known has only the letters A to Z. A default `threadName` is `Thread-`, digits, a space, and a name with no spaces in parentheses. It's only split if the line fits in no other way.
 - A time is only checked for its shape, so month 13 fits. `%a` and `%b` are in English, `%z` is a sign and four digits, and `%Z` is three to six letters, or a sign and two or four digits. An empty `--datefmt` means the default, as in Python.
 - Each field of `--json` needs a key that isn't empty. A line may have the NaN and Infinity that Python writes, which count as null. If it repeats a key, the last value counts. Half a surrogate pair is read as U+FFFD, and a line that isn't UTF-8 doesn't fit.
-- A JSON message has several lines if it has an LF, even at its end.
+- A JSON message has several lines if it has an LF, even at its end. Unless the later ones are blank, its call's later lines aren't missing, and aren't taken for the next line of the log. Between two lines of a group that have such a message between them, no call's later lines are missing, since its first line may match nothing.
 - Blanks aren't fixed text, so the level in `print(now(), "WARNING:", error)` doesn't count as wording either. In any call but a `print`, it does.
 - A candidate is close if its fixed letters and digits come to at least three quarters of the best one's, not counting a level that begins a print's fixed text. If the header names the logger of a close candidate, those known to use other loggers aren't close.
 - Then `module`, and after it `funcName`, narrow the close candidates to those that they name, if there are any. As in Python, a module is its file's name without the folder or the extension, and a function's name leaves out the classes and functions around it.

@@ -1,7 +1,7 @@
 // All of an application's logging statements, and the search for those that fit a message.
 import ./entry { Entry, Record }
 import ./extractor { Function, Logger, Module, Statement }
-import ./flow { Order }
+import ./flow { Folded, Order }
 import ./header { Reading }
 import ./index { Index, is_searchable, is_word_byte }
 import ./level { Level }
@@ -336,12 +336,12 @@ pub fn Catalog.entry_matches(self, entry: Entry) -> List<Match> {
 
 // Says how each statement of the same function can follow the one at this place, in a log that
 // shows nothing below the `quietest` level.
-pub fn Catalog.orders_after(self, place: Place, quietest: Level) -> List<Order> {
+pub fn Catalog.orders_after(self, place: Place, quietest: Level, folded: Folded) -> List<Order> {
   function = @functions[place.function]
   is_silent = function.statements.map(statement => {
     is_off = statement.level is some(level) and Int(level) < Int(quietest)
     is_off or not is_searchable(statement.template)
   })
 
-  flow.orders_after(function.steps, place.statement, is_silent)
+  flow.orders_after(function.steps, place.statement, is_silent, folded)
 }

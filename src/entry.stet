@@ -5,6 +5,7 @@ import ./level { Level }
 pub data Record {
   message: List<u8>,
   has_more_lines: Bool = false,  // `message` is only the first.
+  has_more_text: Bool = false,   // The later ones aren't all blank.
   header_size: Int? = none,      // Where the message begins in the line, unless it was decoded.
   level: Level? = none,
   logger: List<u8> = [],
@@ -21,6 +22,9 @@ pub const no_group = 0
 
 // Only lines with the same `group` are neighbors.
 pub data Entry { line: [u8], content: Content, group: Int }
+
+// The line holds text that a plain log would have on later lines.
+pub fn Entry.is_folded(self) -> Bool { @content is :record(record) and record.has_more_text }
 
 // The text is one that a statement may be said to have written.
 pub spec fn Entry.has_message(self, text: [u8]) -> Bool {

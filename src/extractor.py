@@ -33,7 +33,7 @@ def extract(source):
 
 
 def function_of(scope):
-    statements, steps = [], [Step(list(following), None) for following in scope.graph]
+    statements, steps = [], [Step(list(following), None, False) for following in scope.graph]
     for call, conditions, before, after in scope.calls:
         # Each form of the message is a path through the call, with a step for each of its lines.
         level, logger = calls.level_of(call), calls.logger_of(call, partial(scope.variables.only_value, point=before))
@@ -49,7 +49,7 @@ def function_of(scope):
                 else:
                     widen(statements[at].template, template)
                 steps[previous].next.append(len(steps))
-                previous = len(steps)
-                steps.append(Step([], at))
+                steps.append(Step([], at, previous != before))
+                previous = len(steps) - 1
             steps[previous].next.append(after)
     return Function(statements, steps)

@@ -40,6 +40,7 @@ pub fn Keys.record(self, line: [u8]) -> Record? {
   Record {
     message: if rest is none { first.bytes } else { first.trim_suffix("\r").bytes },
     has_more_lines: rest is not none,
+    has_more_text: rest is some(later) and not later.is_blank(),
     level: level.from_any_case(@text(object, "levelname") else ""),
     logger: (@text(object, "name") else "").bytes,
     module: (@text(object, "module") else "").bytes,

@@ -50,7 +50,7 @@ test "a message's first line is read back exactly" (text: Text, rest: Text) {
     == Record { message: "{first}\r".bytes }
   for ending in ["\n", "\r\n"] {
     expect record_of(json.object().put("msg", first + ending + rest).finish())
-      == Record { message: first.bytes, has_more_lines: true }
+      == Record { message: first.bytes, has_more_lines: true, has_more_text: not rest.is_blank() }
   }
 }
 

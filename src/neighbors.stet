@@ -1,11 +1,22 @@
 // Weighs a candidate by whether the lines around it could have come from the same call of its
 // function.
 import ./catalog { Catalog, Place }
-import ./flow { Order }
+import ./flow { Folded, Order }
 import ./level { Level }
 
 // A line that matched something, and the places of its close candidates, in order.
-pub data Neighbor { group: Int, line_number: Int, places: List<Place> }
+pub data Neighbor {
+  group: Int,
+  line_number: Int,
+  places: List<Place>,
+  is_folded: Bool,    // It holds its message's later lines too.
+  last_folded: Int?,  // The number of the group's last such line above it, matched or not.
+}
+
+fn folded_from(first: Neighbor, second: Neighbor) -> Folded {
+  between = second.last_folded is some(number) and number > first.line_number
+  Folded { own: first.is_folded, between }
+}
 
 // Sorting by this puts each group's lines side by side, however far apart they are in the log.
 fn Neighbor.key(self) -> (Int, Int) { (@group, @line_number) }
@@ -31,6 +42,19 @@ table Side | step: Int {
 // after another. The first that doesn't fit belongs to another call, and so may all beyond it.
 data Run { unbroken: Int = 0, in_order: Int = 0 }
 
+// Remembers how the statements of a function can follow each place.
+type Orders {
+  catalog: read Catalog,
+  quietest: Level,
+  known: Map<(Place, Folded), List<Order>> = Map(),
+}
+
+fn Orders.of(edit self, first: Place, second: Place, folded: Folded) -> Order {
+  orders =
+    @known.get_or_insert_by((first, folded), () => @catalog.orders_after(first, @quietest, folded))
+  orders[second.statement]
+}
+
 // `earlier` and `later` have a Run for each place of each line.
 pub type Neighborhood { lines: List<Neighbor>, earlier: List<List<Run>>, later: List<List<Run>> }
 
@@ -41,14 +65,10 @@ pub fn Neighborhood.new(
   quietest: Level,
 ) -> Neighborhood {
   lines.sort_by(line => line.key())
-  var orders = Map<Place, List<Order>>()
-  for line in lines {
-    for place in line.places {
-      if not orders.has(place) { orders[place] = catalog.orders_after(place, quietest) }
-    }
-  }
-
-  Neighborhood { earlier: runs(lines, orders, :earlier), later: runs(lines, orders, :later), lines }
+  var orders = Orders { catalog, quietest }
+  earlier = runs(lines, edit orders, :earlier)
+  later = runs(lines, edit orders, :later)
+  Neighborhood { earlier, later, lines }
 }
 
 // Returns where a function's places start and end among a line's.
@@ -76,7 +96,7 @@ fn next_distance(lines: [Neighbor], center: Int, side: Side, function: Size, pas
 }
 
 // Each run is one longer than a run of the next line on that side, so this starts at that end.
-fn runs(lines: [Neighbor], orders: Map<Place, List<Order>>, side: Side) -> List<List<Run>> {
+fn runs(lines: [Neighbor], edit orders: Orders, side: Side) -> List<List<Run>> {
   var found = List.filled(lines.size, List<Run>())
   for done in 0..lines.size {
     center = if side == :earlier { done } else { lines.size - 1 - done }
@@ -84,11 +104,12 @@ fn runs(lines: [Neighbor], orders: Map<Place, List<Order>>, side: Side) -> List<
       var run = Run {}
       distance = next_distance(lines, center, side, near.function, 0) else return run
       beyond = center + side.step * distance
+      folded = folded_from(lines[min(center, beyond)], lines[max(center, beyond)])
       (start, end) = span_of(near.function, lines[beyond])
       for at in start..end {
         far = lines[beyond].places[at]
         (first, second) = if side == :earlier { (far, near) } else { (near, far) }
-        order = (orders.get(first) else panic("every place has its orders"))[second.statement]
+        order = orders.of(first, second, folded)
         rest = found[beyond][at]
         if order != :never_after { run.in_order = max(run.in_order, rest.in_order + 1) }
         if order == :next { run.unbroken = max(run.unbroken, rest.unbroken + 1) }

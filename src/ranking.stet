@@ -188,16 +188,25 @@ fn quietest_level(matches: [List<Match>]) -> Level {
 }
 
 fn neighbors_of(matches: [List<Match>], entries: [Entry]) -> List<Neighbor> {
-  var found = List<Neighbor>()
+  var found = List<Neighbor>(), last_folded = Map<Int, Int>()
   for at, fitting in matches {
+    (group, is_folded) = (entries[at].group, entries[at].is_folded())
     var places = List<Place>()
     for position, is_close in closeness(fitting, entries[at].content) {
       if is_close { places.push(fitting[position].site.place) }
     }
 
     if not places.is_empty() {
-      found.push(Neighbor { group: entries[at].group, line_number: at + 1, places })
+      found.push(Neighbor {
+        group,
+        line_number: at + 1,
+        places,
+        is_folded,
+        last_folded: last_folded.get(group),
+      })
     }
+
+    if is_folded { last_folded[group] = at + 1 }
   }
 
   found

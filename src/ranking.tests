@@ -559,3 +559,35 @@ test "no function loses its own JSON lines to one whose messages are shorter" (b
     expect best.has(1) == (body[at] != :untitled)
   }
 }
+
+test "a message's later line isn't taken for the JSON line after it" {
+  body: List<Str> = [`Summary\nTotal`, "Total"]
+  expect chosen_for_json([body], body) == [[1], [1]]
+}
+
+test "later lines are still missed if no JSON line holds them" {
+  expect chosen_for_json([[`Summary\nTotal`, "Done"], ["Summary", "Done"]], ["Summary", "Done"])
+    == [[2], [2]]
+
+  rivals: List<List<Str>> = [["Begin", `\nNotes`, "Done"], ["Begin", "Done"]]
+  expect chosen_for_json(rivals, [`\nNotes`, "Begin", "Done", `\nNotes`]) == [[], [2], [2], []]
+}
+
+test "another group's message doesn't stand for one that's missing" {
+  source = `
+    def a(): info("Begin"); info("\nNotes"); info("Done")
+    def b(): info("Begin"); info("Done")
+    `
+  log: List<Str> = [`{"m": "Begin"}`, `{"m": "\nNotes", "id": 7}`, `{"m": "Done"}`]
+  expect chosen(source, log, Layout.of(json: "message=m", group: "id")) == [[2], [], [2]]
+}
+
+test "a message that's written a line at a time is followed so in a JSON log too" {
+  source = `
+    def a(): info("Begin\nnow"); print("Summary\nTotal")
+    def b(): print("Total")
+    `
+  layout = Layout.of(json: "message=m")
+  expect chosen(source, [`{"m": "Begin\nnow"}`, "Summary", "Total"], layout) == [[1], [1], [1]]
+  expect chosen(source, [`{"m": "Summary\n"}`, `{"m": "Total\n"}`], layout) == [[1], [1]]
+}
