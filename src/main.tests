@@ -1174,3 +1174,38 @@ test "the later lines of a JSON message aren't missing" with scenarios {
     3 | pay.py:5 in settle | {"msg": "Done"}
     `)
 }
+
+test "a class's constant isn't put down to an unrelated class" with scenarios {
+  pay_py = `
+    import logging
+    log = logging.getLogger("bank")
+    class Job:
+        DONE = "Job finished"
+    class Card(Job):
+        DONE = "Card charged"
+        def run(self):
+            log.info("Starting")
+            Wire().run()
+            log.info(self.DONE)
+    class Wire(Job):
+        DONE = "Wire sent"
+        def run(self):
+            log.info(self.DONE)
+    class Abroad:
+        DONE = "Sent abroad"
+    class Foreign(Abroad, Wire):
+        pass
+    `
+  input = `
+    INFO Starting
+    INFO Wire sent
+    INFO Card charged
+    INFO Sent abroad
+    `
+  expect_brief("", pay_py, input, `
+    1 | pay.py:8 in Card.run | INFO Starting
+    2 | pay.py:14 in Wire.run | INFO Wire sent
+    3 | pay.py:10 in Card.run | INFO Card charged
+    4 | pay.py:14 in Wire.run | INFO Sent abroad
+    `)
+}
