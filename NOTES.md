@@ -19,6 +19,7 @@
 - It understands the syntax of the Python that it was built with.
 - A logging statement is any call named `debug`, `info`, `warn`, `warning`, `error`, `exception`, `critical`, `fatal`, `log` or `print`, on any object. Wrappers with other names and raised exceptions aren't followed.
 - A message can be built with `%`, an f-string, `.format`, `+`, `_()`, `and`, `or` or a conditional expression, in the call or in a variable or constant of the same file. A class's constant has to be named in capitals. Anything else, such as an imported constant or an entry in a table, is a blank. Text that fills a blank isn't followed.
+- In a method, `self.DONE` or `cls.DONE` takes, for its class and each subclass in the file, the text that Python would find first. If a base may be one of several classes, any ancestor's text that the class itself doesn't override counts. A `self` or `cls` that isn't the method's own, as in a plain function or `for cls in kinds`, takes any class's text.
 - A comprehension's variable hides another of the same name only inside that comprehension, as in Python.
 - A logger's arguments may fill `%` conversions, or braces as in loguru. A value is called "an argument" if an unknown part of the text before it may have taken some.
 - A message with more than 32 forms keeps only their common start, followed by a blank.

@@ -306,6 +306,49 @@ test "a message can be a class's constant, or follow an or" {
   expect templates(source).has("Held")
 }
 
+// The fixed texts that a source's calls can write.
+fn constants(source: Str) -> Text {
+  statements(source).map(statement => copy statement.template.lead).join("")
+}
+
+const jobs = `
+  class Job: DONE = 'j'
+  class Card(Job): DONE = 'c'
+  class Wire(Job): DONE = 'w'
+  `
+
+test "self takes its own class's constants only where it's the method's" {
+  (code, texts) = each(
+    ("class A(Card):\n def f(self):\n  def g(): info(self.DONE)", "c"),
+    ("class A(Card):\n def __new__(cls): self = super().__new__(cls); info(self.DONE)", "c"),
+    ("class A(Card):\n def f(self):\n  class B(Wire):\n   def g(self): info(self.DONE)", "w"),
+    ("class A(Card):\n def f(self):\n  class B(Wire):\n   def g(b): info(self.DONE)", "c"),
+    ("class A(Card):\n def f(self):\n  for cls in kinds: info(cls.DONE)", "jcw"),
+    ("class A(Card):\n def f(self):\n  def g(self): info(self.DONE)", "jcw"),
+    ("def f(self): info(self.DONE)", "jcw"),
+  )
+
+  expect constants("{jobs}\n{code}") == texts
+}
+
+test "a constant is inherited from whichever of the file's classes may give it" {
+  (code, texts) = each(
+    ("class A(other.Card, Wire):\n RUN", "w"),
+    ("class A(Base[Card]):\n RUN", ""),
+    ("class A(Card):\n if x: DONE = 'a'\n RUN", "ca"),
+    ("class Card(Card):\n RUN", "c"),
+    ("class A:\n class Card(Card):\n  RUN", "c"),
+    ("class A:\n RUN\ndef make():\n class B(Wire, A): pass", "w"),
+    // Where the order isn't certain, any ancestor's text may be the one.
+    ("if x: Card = Wire\nclass A(Card):\n RUN", "jcw"),
+    ("class A(Job, Card):\n RUN", "jc"),
+    ("for x in xs:\n class A(A, Card):\n  RUN", "jc"),
+    ("while x: A, B = B, A\nclass C(A, Card):\n RUN", "c"),
+  )
+
+  expect constants("{jobs}\n{code.replace("RUN", "def run(self): info(self.DONE)")}") == texts
+}
+
 test "a module's own call sees what a function gave its variable" {
   expect templates("S = 'a'\ndef g(): global S; S = h()\ng()\nlog.info('In ' + S)").has(`In {S}`)
 }

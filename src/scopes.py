@@ -8,11 +8,12 @@ from itertools import chain
 from typing import NamedTuple
 
 import calls
+from inheritance import Class
 from shapes import spelled
 from variables import Variables
 
-# A function that has none of these words neither logs nor changes another scope's variables.
-WORDS_THAT_MATTER = re.compile("|".join([*calls.LEVELS, "log", "print", "getLogger", "global", "nonlocal"]).encode())
+# A function that has none of these words doesn't log, change another scope's variables or make a subclass.
+WORDS_THAT_MATTER = re.compile("|".join([*calls.LEVELS, "log", "print", "getLogger", "global", "nonlocal", r"class\s[^:]*\("]).encode())
 
 
 class LoggingCall(NamedTuple):
@@ -97,6 +98,8 @@ class Scope(ast.NodeVisitor):
         self.parent = parent
         self.is_class = is_class
         self.bindings = {}  # By their points.
+        self.classes = {}  # Those that it defines, by the points that bind their names.
+        self.receiver = None  # In a method, the point that binds its first parameter.
         self.outer_names = set()  # Those that it declares global or nonlocal.
         self.sharers = {}  # For each name, the inner scopes that declare it so.
         self.children = []
@@ -230,6 +233,8 @@ class Scope(ast.NodeVisitor):
         own_names = [node.arg for node in ast.iter_child_nodes(parameters) if isinstance(node, ast.arg)]
         for variable in chain(own_names, *self.comprehensions):
             function.bind(variable)
+        if self.is_class and (parameters.posonlyargs or parameters.args):
+            function.receiver = min(function.bindings)
         self.children.append(function)
 
     def visit_FunctionDef(self, node):
@@ -240,7 +245,10 @@ class Scope(ast.NodeVisitor):
 
     def visit_ClassDef(self, node):
         self.block(node.decorator_list)
-        self.children.append(Scope(node.body, [*self.names, node.name], self, is_class=True))
+        body, before = Scope(node.body, [*self.names, node.name], self, is_class=True), self.here
+        self.children.append(body)
+        self.bind(node.name)
+        self.classes[self.here] = Class(body, node.bases, before)
 
     def visit_Lambda(self, node):
         self.add_function("<lambda>", node.args, [node.body])

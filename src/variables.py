@@ -1,9 +1,13 @@
 """Works out what a variable can hold at a point, for a message that's built before it's logged."""
 
+import re
 from functools import cached_property
 from itertools import chain
 
-from shapes import Hole, few, has_text, shapes_of
+from shapes import Hole, few, has_text, shapes_of, spelled
+
+# How a method gets one of `self` and `cls` from the other.
+OWN_CLASS_OR_INSTANCE = re.compile(r"type\(self\)|self\.__class__|cls\(.*\)|.*\.__new__\(cls\b.*\)")
 
 
 class Variables:
@@ -13,9 +17,8 @@ class Variables:
         self.scope = scope
         self.outer = outer
         self.local_names = {binding.name for binding in scope.bindings.values()}
-        self.classes = outer.classes if outer else []  # The Variables of each class in the module.
-        if scope.is_class:
-            self.classes.append(self)
+        self.classes = outer.classes if outer else []  # Each Class in the module.
+        self.classes.extend(scope.classes.values())
         self.known = {}  # The shapes of each assignment that has been worked out, by its point.
         self.searched = {}  # What `assignments` has found, so that a later search can stop there.
 
@@ -61,7 +64,7 @@ class Variables:
         The point is None for a value that comes from somewhere else.
         """
         if "." in name:
-            return self.class_constant(*name.split("."))
+            return self.class_constant(*name.split("."), point)
         comprehensions = self.scope.comprehensions_at[point]
         if name in chain(*comprehensions):
             return [(self, None)]
@@ -94,10 +97,29 @@ class Variables:
         found = [assignment for variables in [self, *sharers] for assignment in variables.own_assignments(name)]
         return found if is_own and not sharers else [*found, (self, None)]
 
-    def class_constant(self, owner, name):
-        """The same for `owner.name`. Any class may be a base of `self`, and another file may override the name."""
-        classes = [each for each in self.classes if name in each.local_names and owner in ("self", "cls", each.scope.names[-1])]
-        return [*(assignment for each in classes for assignment in each.own_assignments(name)), (self, None)]
+    def class_constant(self, owner, name, point):
+        """The same for `owner.name`. Outside a method `self` may be of any class, and another file may override the name."""
+        if owner in ("self", "cls") and (home := self.receiving_class(owner, point)):
+            providers = {found for each in self.classes if home in each.ancestors for found in each.providers(name)}
+            classes = [each for each in self.classes if each in providers]
+        else:
+            classes = [each for each in self.classes if owner in ("self", "cls", each.scope.names[-1])]
+        bodies = [each.scope.variables for each in classes if name in each.scope.variables.local_names]
+        return [*(assignment for body in bodies for assignment in body.own_assignments(name)), (self, None)]
+
+    def receiving_class(self, name, point):
+        """Returns the class of the method, if the name holds what that was called on, or else None."""
+        assignments = self.assignments(name, point)
+        if not assignments or not all(owner.is_receiver(assignment) for owner, assignment in assignments):
+            return None
+        body = assignments[0][0].scope.parent
+        return next(each for each in self.classes if each.scope is body)
+
+    def is_receiver(self, assignment):
+        if assignment is None or self.scope.receiver is None:
+            return False
+        value = self.scope.bindings[assignment].value
+        return assignment == self.scope.receiver or bool(value and OWN_CLASS_OR_INSTANCE.fullmatch(spelled(value)))
 
     def own_assignments(self, name):
         return [(self, point) for point, binding in self.scope.bindings.items() if binding.name == name]

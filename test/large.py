@@ -69,3 +69,9 @@ for fields in [";%(a)s %(threadName)9s %(b)s.", "%(levelname)-8s%(b)9f.", "%(b)9
 with open("script.py", "w") as file:
     file.write("log = logging.getLogger('batch')\n" + "".join(f"log.info('Step {n}')\n" for n in range(50_000)))
 assert "script.py:50001 in" in run("script.py", "INFO:batch:Step 49999")
+
+# A long chain of subclasses that all log one constant, below a base whose name has many paths to it.
+with open("classes.py", "w") as file:
+    file.write("class A: DONE = 'Done'\n" + "if x: C0 = A\nif y: A = C0\n" * 40)
+    file.write("".join(f"class C{n + 1}(C{n}):\n    def run(self): log.info(self.DONE)\n" for n in range(500)))
+assert "500 equally good candidates" in run("classes.py", "Done")

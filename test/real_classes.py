@@ -61,6 +61,8 @@ for seed in range(10):
                 if any(issubclass(each, owner) and printed_by(owner, each()) == text for each in classes)
             ]
 
-    for (text, lines), report in zip(writers.items(), explain("\n".join(source), list(writers))):
+    # Each line is a group by itself, or its neighbors would favor the method that has a loop.
+    reports = explain("\n".join(source), list(writers), "--format", "%(message)s", "--group", "message")
+    for (text, lines), report in zip(writers.items(), reports):
         found = sorted(each.line for each in report.best)
         assert found == lines, f"with seed {seed}, {text!r} can come from lines {lines}, and goes to {found}"
