@@ -35,9 +35,10 @@ fn Site.naming(self, name: [u8]?) -> Naming {
   match @statement.logger {
     :unknown => :unknown
     :named(own) => if name is some(given) and given == own.bytes { :named } else { :other }
-    // It may be a script.
-    :of_module if name is some(given) and given == "__main__".bytes => :named
     :of_module => {
+      // Any file can be run as a script.
+      if name is some(given) and given == "__main__".bytes { return :named }
+
       path = @logger else return :unknown
       path_naming(path, name else return :other)
     }
