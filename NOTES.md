@@ -1,7 +1,4 @@
 # Notes
-## Open questions
-- Should a logger that's spelled just as a line names it beat a `__name__` logger whose path only ends that way, as with `getLogger("audit")` and `cards/audit.py`? The second may really be called `audit`, and its name isn't spelled, so rule 10 isn't taken to cover it. Both stay close.
-
 ## Rules that must always hold
 1. If I put the values that I'm shown into the template that I'm shown, I get the message exactly.
 2. If several statements are equally good candidates, I see them all, even with `--brief`.
