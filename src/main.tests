@@ -16,100 +16,111 @@ const cards = `
       log.info("Wire %s", anything)
   `
 
-fn with_tool(scene: fn()) {
-  scenarios.run(main, autostart: false, scene: scene, files: [
-    ("app/wires.py", wires),
-    ("app/cards/charge.py", cards),
-    ("app/.venv/other.py", cards),
-    ("app/env/site-packages/other.py", cards),
-    ("app/notes.txt", cards),
-    ("app/logs.py", `log = logging.getLogger("payments")`),
-    ("first.py", `log.error("%s while sending", error)`),
-    ("vague.py", `print(a, "in", b)`),
-    ("braces.py", `log.info("Held %s", {acct}); log.info("Held {acct}")`),
-    ("alike.py", List.filled_by(6, n => "info('{"abcdef"[..n + 1]}%s', x)\n").join("")),
-    ("mixed/good.py", `log.info("Fine")`),
-    ("mixed/old.py", "x = (\n"),
-    ("empty/notes.txt", ""),
-    ("excerpt.log", "Wire W1 for 50\r\nSomething else"),
-  ])
+// Each is a path and its text.
+type Files = List<(Text, Text)>
+
+// An application of several files, beside some that aren't searched, and a log of it.
+const bank: Files = [
+  ("app/wires.py", wires),
+  ("app/cards/charge.py", cards),
+  ("app/.venv/other.py", cards),
+  ("app/env/site-packages/other.py", cards),
+  ("app/notes.txt", cards),
+  ("app/logs.py", `log = logging.getLogger("payments")`),
+  ("excerpt.log", "Wire W1 for 50\r\nSomething else"),
+]
+
+// Two functions that end with the same message.
+const payments = `
+  import logging
+  log = logging.getLogger("bank")
+  def card(ref):
+      log.info("Charging card %s", ref)
+      log.info("Settled %s", ref)
+  def wire(ref):
+      log.info("Sending wire %s", ref)
+      log.info("Settled %s", ref)
+  `
+
+// An application whose one file is pay.py.
+fn app_of(source: Str) -> Files { [("app/pay.py", source)] }
+
+fn with_files(files: Files, scene: fn()) {
+  contents = files.map(file => (file.0[..], file.1.bytes))
+  scenarios.run(main, autostart: false, files: contents, scene: scene)
 }
 
-fn printed(lines: Str) -> CommandResult { CommandResult { stdout: lines + "\n" } }
-
-// Runs it on an application whose one file is pay.py.
-fn expect_report(source: Str, input: Str, expected: Str) {
-  expect_report_with("app", [("app/pay.py", source)], input, expected)
-}
-
-fn expect_report_with(arguments: Str, files: [(Str, Str)], input: Str, expected: Str) {
-  scenarios.run(main, autostart: false, files: files.map(x => (x.0, x.1.bytes)), scene: () => {
-    expect run_command(arguments, input: input + "\n") == printed(expected)
+// Expects one run to succeed, and to print exactly this. It adds the last line break to the input,
+// and to the report.
+fn expect_report(arguments: Str, files: Files, input: [u8], report: Str) {
+  with_files(files, () => {
+    expect run_command(arguments, input: concat([input, "\n"]))
+      == CommandResult { stdout: report + "\n" }
   })
+}
+
+fn expect_brief(arguments: Str, files: Files, input: Str, rows: Str) {
+  expect_report("--brief {arguments}", files, input, rows)
 }
 
 test "a line is shown with its statement and its values" with scenarios {
-  with_tool(() => {
-    expect run_command("app excerpt.log") == printed(`
-      1 | Wire W1 for 50
-          wires.py:2 in send
-            template  "Wire {ref} for {amount}"
-            value     ref = "W1"
-            value     amount = "50"
-          less likely: cards/charge.py:3 in charge
-      2 | Something else
-          no match
-      `)
-  })
+  input = ""  // The log is in a file.
+  expect_report("app excerpt.log", bank, input, `
+    1 | Wire W1 for 50
+        wires.py:2 in send
+          template  "Wire {ref} for {amount}"
+          value     ref = "W1"
+          value     amount = "50"
+        less likely: cards/charge.py:3 in charge
+    2 | Something else
+        no match
+    `)
 }
 
 test "the conditions around a statement are shown" with scenarios {
-  with_tool(() => {
-    expect run_command("app", input: "Held\n") == printed(`
-      1 | Held
-          wires.py:6 in send
-            template  "Held"
-            when      for check in checks
-            when      if not check.passes()
-      `)
-  })
+  input = "Held"
+  expect_report("app", bank, input, `
+    1 | Held
+        wires.py:6 in send
+          template  "Held"
+          when      for check in checks
+          when      if not check.passes()
+    `)
 }
 
 test "equally good candidates are all shown" with scenarios {
-  with_tool(() => {
-    expect run_command("app", input: "Failed: late\n") == printed(`
-      1 | Failed: late
-          2 equally good candidates:
-          cards/charge.py:2 in charge
-            template  "Failed: {error}"
-            value     error = "late"
-          wires.py:3 in send
-            template  "Failed: {reason}"
-            value     reason = "late"
-      `)
-  })
+  input = "Failed: late"
+  expect_report("app", bank, input, `
+    1 | Failed: late
+        2 equally good candidates:
+        cards/charge.py:2 in charge
+          template  "Failed: {error}"
+          value     error = "late"
+        wires.py:3 in send
+          template  "Failed: {reason}"
+          value     reason = "late"
+    `)
 }
 
 test "a neighboring line chooses, and is named" with scenarios {
-  with_tool(() => {
-    expect run_command("app", input: "Failed: late\nHeld\n") == printed(`
-      1 | Failed: late
-          wires.py:3 in send
-            template  "Failed: {reason}"
-            value     reason = "late"
-            order     fits with line 2 of the log
-          less likely: cards/charge.py:2 in charge
-      2 | Held
-          wires.py:6 in send
-            template  "Held"
-            when      for check in checks
-            when      if not check.passes()
-      `)
-  })
+  input = "Failed: late\nHeld"
+  expect_report("app", bank, input, `
+    1 | Failed: late
+        wires.py:3 in send
+          template  "Failed: {reason}"
+          value     reason = "late"
+          order     fits with line 2 of the log
+        less likely: cards/charge.py:2 in charge
+    2 | Held
+        wires.py:6 in send
+          template  "Held"
+          when      for check in checks
+          when      if not check.passes()
+    `)
 }
 
 test "a header can name a package, or a logger that another module made" with scenarios {
-  with_tool(() => {
+  with_files(bank, () => {
     for name in ["payments", "cards"] {
       output = run_command("app", input: "03:00:01 WARNING {name} Held").stdout
       expect output.contains("wires.py:6 in send")
@@ -120,33 +131,34 @@ test "a header can name a package, or a logger that another module made" with sc
 }
 
 test "a match that may mislead has a caution" with scenarios {
-  with_tool(() => {
-    expect run_command("vague.py", input: "x in y in z") == printed(`
-      1 | x in y in z
-          vague.py:1 in <module>
-            template  "{a} in {b}"
-            value     a = "x"
-            value     b = "y in z"
-            caution   the template has so few fixed words that it may fit by chance
-            caution   the message can be split into values in more than one way
-      `)
-  })
+  source = `print(a, "in", b)`
+  input = "x in y in z"
+  expect_report("vague.py", [("vague.py", source)], input, `
+    1 | x in y in z
+        vague.py:1 in <module>
+          template  "{a} in {b}"
+          value     a = "x"
+          value     b = "y in z"
+          caution   the template has so few fixed words that it may fit by chance
+          caution   the message can be split into values in more than one way
+    `)
 }
 
+const value_first: Files = [("first.py", `log.error("%s while sending", error)`)]
+
 test "a value that depends on the guess at the header has a caution" with scenarios {
-  with_tool(() => {
-    expect run_command("first.py", input: "ERROR [Errno 111] Refused while sending") == printed(`
-      1 | ERROR [Errno 111] Refused while sending
-          first.py:1 in <module>
-            template  "{error} while sending"
-            value     error = "Refused"
-            caution   the message may begin elsewhere in the line, which would change its values
-      `)
-  })
+  input = "ERROR [Errno 111] Refused while sending"
+  expect_report("first.py", value_first, input, `
+    1 | ERROR [Errno 111] Refused while sending
+        first.py:1 in <module>
+          template  "{error} while sending"
+          value     error = "Refused"
+          caution   the message may begin elsewhere in the line, which would change its values
+    `)
 }
 
 test "a value after a plain header has no caution" with scenarios {
-  with_tool(() => {
+  with_files(value_first, () => {
     log = ["", "ERROR:root:", "03:00:01 ERROR    ", "03:00:01 - root - ERROR - "].map(
       header => "{header}Not found while sending\n"
     )
@@ -172,7 +184,7 @@ test "a value is what was logged, or has a caution" (has_zone: Bool, extra: Fiel
   opening = if has_zone { "03:00:01 UTC " } else { "03:00:01 ERROR " }
   header = opening + extra.map(field => field.text).join("")
   value = start.map(field => field.text).join("") + "Refused"
-  with_tool(() => {
+  with_files(value_first, () => {
     output = run_command("first.py", input: "{header}{value} while sending").stdout
     expect output.contains("error = \"{value}\"") or output.contains("may begin elsewhere")
   })
@@ -190,7 +202,7 @@ test "a number's blank takes no words" with scenarios {
     INFO Charged Ann a fee
     INFO Charged host 10.0.0.1
     `
-  expect_report(source, input, `
+  expect_report("app", app_of(source), input, `
     1 | INFO Charged annual fee 25.00
         pay.py:4 in charge
           template  "Charged {what} {amount}"
@@ -219,7 +231,7 @@ test "a date isn't an integer" with scenarios {
     INFO Closed batch -7
     INFO Reran 2027-01-08-3
     `
-  expect_report(source, input, `
+  expect_report("app", app_of(source), input, `
     1 | INFO Closed batch 2027-01-08
         pay.py:6 in by_day
           template  "Closed batch {day}"
@@ -260,7 +272,7 @@ test "a number fits with its padding and its flags" with scenarios {
     INFO Fee is <3.>
     INFO Limit is <-00inf>
     `
-  expect_report(source, input, `
+  expect_report("app", app_of(source), input, `
     1 | INFO Rate is <   +1.25E-03>
         pay.py:4 in rate
           template  "Rate is <{x}>"
@@ -297,7 +309,7 @@ test "a print doesn't win by spelling the level" with scenarios {
     2027-01-08 03:00:01 WARNING: Low A-1
     WARNING: no such file
     `
-  expect_report(source, input, `
+  expect_report("app", app_of(source), input, `
     1 | 2027-01-08 03:00:01 WARNING: Low A-1
         pay.py:4 in check
           template  "Low {account}"
@@ -322,7 +334,7 @@ test "a print that spells the level ties with the logger's call" with scenarios 
   input = `
     [ERROR] Ledger is locked
     `
-  expect_report(source, input, `
+  expect_report("app", app_of(source), input, `
     1 | [ERROR] Ledger is locked
         2 equally good candidates:
         pay.py:4 in post
@@ -344,7 +356,7 @@ test "a constant is found beside a comprehension that reuses its name" with scen
   input = `
     INFO Batch closed with 3 rows
     `
-  expect_report(source, input, `
+  expect_report("app", app_of(source), input, `
     1 | INFO Batch closed with 3 rows
         pay.py:6 in close
           template  "Batch closed with {len(kept)} rows"
@@ -353,33 +365,32 @@ test "a constant is found beside a comprehension that reuses its name" with scen
 }
 
 test "a blank whose expression has braces isn't shown as fixed text" with scenarios {
-  with_tool(() => {
-    expect run_command("braces.py", input: "Held \{7}\nHeld \{acct}") == printed(`
-      1 | Held {7}
-          braces.py:1 in <module>
-            template  "Held {value 1}"
-            value     {acct} = "{7}"
-      2 | Held {acct}
-          braces.py:1 in <module>
-            template  "Held {{acct}}"
-      `)
-  })
+  source = `log.info("Held %s", {acct}); log.info("Held {acct}")`
+  input = "Held \{7}\nHeld \{acct}"
+  expect_report("braces.py", [("braces.py", source)], input, `
+    1 | Held {7}
+        braces.py:1 in <module>
+          template  "Held {value 1}"
+          value     {acct} = "{7}"
+    2 | Held {acct}
+        braces.py:1 in <module>
+          template  "Held {{acct}}"
+    `)
 }
 
 test "a log's bytes can't control the terminal or end a value's quotes" with scenarios {
-  with_tool(() => {
-    input = concat([`Failed: "é\`, [0x1b, 0xff, 0x0d], "."])
-    expect run_command("app/wires.py -", input: input) == printed(`
-      1 | Failed: "é\\x1b\xff\x0d.
-          app/wires.py:3 in send
-            template  "Failed: {reason}"
-            value     reason = "\"é\\\x1b\xff\x0d."
-      `)
-  })
+  input = concat([`Failed: "é\`, [0x1b, 0xff, 0x0d], "."])
+  expect_report("app/wires.py -", bank, input, `
+    1 | Failed: "é\\x1b\xff\x0d.
+        app/wires.py:3 in send
+          template  "Failed: {reason}"
+          value     reason = "\"é\\\x1b\xff\x0d."
+    `)
 }
 
 test "a file that can't be parsed is reported, and the rest are searched" with scenarios {
-  with_tool(() => {
+  files: Files = [("mixed/good.py", `log.info("Fine")`), ("mixed/old.py", "x = (\n")]
+  with_files(files, () => {
     expect run_command("mixed", input: "Fine") == CommandResult {
       exit_code: 1,
       stdout: "1 | Fine\n    good.py:1 in <module>\n      template  \"Fine\"\n",
@@ -389,7 +400,7 @@ test "a file that can't be parsed is reported, and the rest are searched" with s
 }
 
 test "a folder whose entries can't be looked up is refused" with scenarios {
-  with_tool(() => {
+  with_files(bank, () => {
     main_host().edit_disk(disk => disk.denied = ["app/cards"])
     expect run_command("app", input: "Held")
       == CommandResult { exit_code: 2, stderr: "logsource: \"app\": access is denied\n" }
@@ -397,30 +408,30 @@ test "a folder whose entries can't be looked up is refused" with scenarios {
 }
 
 test "the best three that lost are named, and the rest are counted" with scenarios {
-  with_tool(() => {
-    expect run_command("alike.py", input: "abcdefg") == printed(`
-      1 | abcdefg
-          alike.py:6 in <module>
-            template  "abcdef{x}"
-            value     x = "g"
-          less likely: alike.py:5 in <module>
-          less likely: alike.py:4 in <module>
-          less likely: alike.py:3 in <module>
-          less likely: 2 more
-      `)
-  })
+  source = List.filled_by(6, n => "info('{"abcdef"[..n + 1]}%s', x)\n").join("")
+  input = "abcdefg"
+  expect_report("alike.py", [("alike.py", source)], input, `
+    1 | abcdefg
+        alike.py:6 in <module>
+          template  "abcdef{x}"
+          value     x = "g"
+        less likely: alike.py:5 in <module>
+        less likely: alike.py:4 in <module>
+        less likely: alike.py:3 in <module>
+        less likely: 2 more
+    `)
 }
 
 test "only LF and CR LF end a line, and a byte-order mark is dropped" with scenarios {
-  with_tool(() => {
-    expect run_command("app", input: "\u{feff}a\rb\u{c}c\r\n\r\n\nd") == printed(
-      ["1 | a\\x0db\\x0cc", "2 | ", "3 | ", "4 | d"].map(row => "{row}\n    no match").join("\n")
-    )
+  with_files(bank, () => {
+    rows = ["1 | a\\x0db\\x0cc", "2 | ", "3 | ", "4 | d"]
+    expect run_command("app", input: "\u{feff}a\rb\u{c}c\r\n\r\n\nd")
+      == CommandResult { stdout: rows.map(row => "{row}\n    no match\n").join("") }
   })
 }
 
 test "missing input is refused" with scenarios {
-  with_tool(() => {
+  with_files(bank + [("empty/notes.txt", "")], () => {
     missing = CommandResult { exit_code: 2, stderr: "logsource: \"x\": no such file or folder\n" }
     expect run_command("x") == missing and run_command("app x") == missing
     expect run_command("empty") == CommandResult {
@@ -448,7 +459,7 @@ table Given | options: Str {
 }
 
 test "every line is printed once, in order" (lines: List<Line>, given: Given) with scenarios {
-  with_tool(() => {
+  with_files(bank, () => {
     output =
       run_command("{given.options} app", input: lines.map(line => "{line.text}\n").join("")).stdout
     var expected = List<Text>()
@@ -459,7 +470,7 @@ test "every line is printed once, in order" (lines: List<Line>, given: Given) wi
 }
 
 test "every line has one brief row, in order" (lines: List<Line>, given: Given) with scenarios {
-  with_tool(() => {
+  with_files(bank, () => {
     input = lines.map(line => "{line.text}\n").join("")
     full = run_command("{given.options} app", input: input)
     brief = run_command("--brief {given.options} app", input: input)
@@ -474,7 +485,7 @@ test "every line has one brief row, in order" (lines: List<Line>, given: Given) 
 }
 
 test "a JSON line's message is matched decoded" with scenarios {
-  pay = `
+  source = `
     import logging
     log = logging.getLogger("bank")
     def refuse(ref, reason):
@@ -489,7 +500,7 @@ test "a JSON line's message is matched decoded" with scenarios {
     Refused W-6: no funds
     `
   arguments = "--json message=msg,levelname=level app"
-  expect_report_with(arguments, [("app/pay.py", pay)], input, `
+  expect_report(arguments, app_of(source), input, `
     1 | {"level": "error", "msg": "Refused W-1: no payee \"Ren\u00e9\"", "extra": {"msg": "other"}}
         pay.py:4 in refuse
           template  "Refused {ref}: {reason}"
@@ -524,7 +535,7 @@ fn expect_refusal(options: Str, reason: Str) {
 }
 
 test "a wrong --json is refused" with scenarios {
-  with_tool(() => {
+  with_files(bank, () => {
     expect_refusal("--json levelname=level", "--json needs message=KEY")
     expect_refusal("--json message", "--json needs a key, as in message=KEY")
     expect_refusal("--json message=a,name=", "--json needs a key, as in name=KEY")
@@ -543,7 +554,7 @@ test "a line is read by the format that's given" with scenarios {
     A-2 is settled
     `
   arguments = "--format '%(levelname)s %(request)s %(message)s [%(region)s]' app"
-  expect_report_with(arguments, [("app/pay.py", `log.info("%s is settled", acct)`)], input, `
+  expect_report(arguments, app_of(`log.info("%s is settled", acct)`), input, `
     1 | INFO req-7 A-1 is settled [eu]
         pay.py:1 in <module>
           template  "{acct} is settled"
@@ -559,7 +570,7 @@ test "a line is read by the format that's given" with scenarios {
 }
 
 test "a wrong --format is refused" with scenarios {
-  with_tool(() => {
+  with_files(bank, () => {
     expect_refusal("--format '%(message)s' --json message=m", "--format can't be used with --json")
     for format in [
       "", "%%(message)s", "%(message)d", "%(message)s%(message)s", "%(message)s%(message)d",
@@ -580,7 +591,7 @@ test "a wrong --format is refused" with scenarios {
 }
 
 test "a request's id is kept out of the values, and the level counts" with scenarios {
-  pay = `
+  source = `
     import logging
     log = logging.getLogger("bank")
     def settle(acct):
@@ -593,7 +604,7 @@ test "a request's id is kept out of the values, and the level counts" with scena
     2027-01-08 03:00:01,004 NOTICE   req-8f3d A-3 is now settled
     `
   arguments = "--format '%(asctime)s %(levelname)-8s %(request)s %(message)s' app"
-  expect_report_with(arguments, [("app/pay.py", pay)], input, `
+  expect_report(arguments, app_of(source), input, `
     1 | 2027-01-08 03:00:01,004 INFO     req-8f3a A-1 is now settled
         pay.py:4 in settle
           template  "{acct} is now settled"
@@ -612,7 +623,7 @@ test "a request's id is kept out of the values, and the level counts" with scena
 }
 
 test "a time follows --datefmt, and a field may follow the message" with scenarios {
-  pay = `
+  source = `
     import logging
     log = logging.getLogger("bank")
     def refuse(ref, reason):
@@ -627,7 +638,7 @@ test "a time follows --datefmt, and a field may follow the message" with scenari
     08/Jan/2027 03:00:02.120 ERROR Refused W-2: repeats [req=8f3a] [req=8f3b]
     `
   arguments = "--format '%(asctime)s.%(msecs)03d %(levelname)s %(message)s [req=%(request)s]' --datefmt '%d/%b/%Y %H:%M:%S' app"
-  expect_report_with(arguments, [("app/pay.py", pay)], input, `
+  expect_report(arguments, app_of(source), input, `
     1 | Starting the batch for Friday
         doesn't fit the format
         pay.py:6 in start
@@ -667,8 +678,8 @@ test "a format's module chooses between statements" with scenarios {
     [2027-01-08 03:00:01,004] INFO in other: Settled R-2
     `
   arguments = "--format '[%(asctime)s] %(levelname)s in %(module)s: %(message)s' app"
-  files: List<(Str, Str)> = [("app/cards.py", card_source), ("app/wires.py", wire_source)]
-  expect_report_with(arguments, files, input, `
+  files: Files = [("app/cards.py", card_source), ("app/wires.py", wire_source)]
+  expect_report(arguments, files, input, `
     1 | [2027-01-08 03:00:01,004] INFO in wires: Settled W-1
         wires.py:4 in send
           template  "Settled {ref}"
@@ -686,7 +697,7 @@ test "a format's module chooses between statements" with scenarios {
 }
 
 test "a wrong --datefmt is refused" with scenarios {
-  with_tool(() => {
+  with_files(bank, () => {
     expect_refusal("--datefmt %H", "--datefmt needs --format")
     expect_refusal("--datefmt %H --json message=m", "--datefmt needs --format")
     for bad in ["%S.%f", "%H%", "%-d", "%%%"] {
@@ -699,16 +710,6 @@ test "a wrong --datefmt is refused" with scenarios {
 }
 
 test "each thread's lines are its own neighbors" with scenarios {
-  pay = `
-    import logging
-    log = logging.getLogger("bank")
-    def card(ref):
-        log.info("Charging card %s", ref)
-        log.info("Settled %s", ref)
-    def wire(ref):
-        log.info("Sending wire %s", ref)
-        log.info("Settled %s", ref)
-    `
   input = `
     INFO Thread-1 (worker) Charging card C-1
     INFO Thread-2 (worker) Sending wire W-2
@@ -717,7 +718,7 @@ test "each thread's lines are its own neighbors" with scenarios {
     INFO Thread-2 (worker) Settled W-2
     `
   arguments = "--format '%(levelname)s %(threadName)s %(message)s' --group threadName app"
-  expect_report_with(arguments, [("app/pay.py", pay)], input, `
+  expect_report(arguments, app_of(payments), input, `
     1 | INFO Thread-1 (worker) Charging card C-1
         pay.py:4 in card
           template  "Charging card {ref}"
@@ -750,16 +751,7 @@ test "each thread's lines are its own neighbors" with scenarios {
 }
 
 test "a print joins the group of the line above" with scenarios {
-  pay = `
-    import logging
-    log = logging.getLogger("bank")
-    def card(ref):
-        print("Charging card", ref)
-        log.info("Settled %s", ref)
-    def wire(ref):
-        log.info("Sending wire %s", ref)
-        log.info("Settled %s", ref)
-    `
+  source = payments.replace(`log.info("Charging card %s", ref)`, `print("Charging card", ref)`)
   input = `
     [   41] INFO Worker is up
     Charging card C-1
@@ -767,7 +759,7 @@ test "a print joins the group of the line above" with scenarios {
     [   41] INFO Settled C-1
     `
   arguments = "--format '[%(process)5d] %(levelname)s %(message)s' --group process app"
-  expect_report_with(arguments, [("app/pay.py", pay)], input, `
+  expect_report(arguments, app_of(source), input, `
     1 | [   41] INFO Worker is up
         no match
     2 | Charging card C-1
@@ -789,16 +781,6 @@ test "a print joins the group of the line above" with scenarios {
 }
 
 test "JSON lines are grouped by any key" with scenarios {
-  pay = `
-    import logging
-    log = logging.getLogger("bank")
-    def card(ref):
-        log.info("Charging card %s", ref)
-        log.info("Settled %s", ref)
-    def wire(ref):
-        log.info("Sending wire %s", ref)
-        log.info("Settled %s", ref)
-    `
   input = `
     {"req": 7, "msg": "Charging card C-1"}
     {"msg": "Sending wire W-2"}
@@ -807,7 +789,7 @@ test "JSON lines are grouped by any key" with scenarios {
     {"req": null, "msg": "Settled W-2"}
     `
   arguments = "--json message=msg --group req app"
-  expect_report_with(arguments, [("app/pay.py", pay)], input, `
+  expect_report(arguments, app_of(payments), input, `
     1 | {"req": 7, "msg": "Charging card C-1"}
         pay.py:4 in card
           template  "Charging card {ref}"
@@ -840,7 +822,7 @@ test "JSON lines are grouped by any key" with scenarios {
 }
 
 test "a wrong --group is refused" with scenarios {
-  with_tool(() => {
+  with_files(bank, () => {
     expect_refusal("--group request", "--group needs --format or --json")
     expect_refusal(
       "--format '%(levelname)s %(message)s' --group threadName",
@@ -850,7 +832,7 @@ test "a wrong --group is refused" with scenarios {
 }
 
 test "there's a warning if a log has lines, but none has a group's value" with scenarios {
-  with_tool(() => {
+  with_files(bank, () => {
     arguments = "--json message=m --group id app"
     without = `{"m": "Held", "id": ""}` + "\n" + `{"id": 7}` + "\n"
     expect run_command(arguments, input: without) == CommandResult {
@@ -863,21 +845,6 @@ test "there's a warning if a log has lines, but none has a group's value" with s
   })
 }
 
-const payments = `
-  import logging
-  log = logging.getLogger("bank")
-  def card(ref):
-      log.info("Charging card %s", ref)
-      log.info("Settled %s", ref)
-  def wire(ref):
-      log.info("Sending wire %s", ref)
-      log.info("Settled %s", ref)
-  `
-
-fn expect_brief(options: Str, source: Str, input: Str, expected: Str) {
-  expect_report_with("--brief {options} app", [("app/pay.py", source)], input, expected)
-}
-
 test "a brief report has one row for each line" with scenarios {
   input =
     "INFO Charging card C-1\nWARNING Connection pool is full\n\nINFO Sending wire W-2 | urgent"
@@ -887,7 +854,7 @@ test "a brief report has one row for each line" with scenarios {
     "3 | no match | ",
     "4 | pay.py:7 in wire | INFO Sending wire W-2 | urgent",
   ]
-  expect_brief("", payments, input, rows.join("\n"))
+  expect_brief("app", app_of(payments), input, rows.join("\n"))
 }
 
 test "a brief row names only the statement that the neighbors chose" with scenarios {
@@ -895,7 +862,7 @@ test "a brief row names only the statement that the neighbors chose" with scenar
     2027-01-08 03:00:01,004 INFO bank: Sending wire W-2
     2027-01-08 03:00:02,120 INFO bank: Settled W-2
     `
-  expect_brief("", payments, input, `
+  expect_brief("app", app_of(payments), input, `
     1 | pay.py:7 in wire | 2027-01-08 03:00:01,004 INFO bank: Sending wire W-2
     2 | pay.py:8 in wire | 2027-01-08 03:00:02,120 INFO bank: Settled W-2
     `)
@@ -917,7 +884,7 @@ test "a brief row marks a template that may fit by chance, and no other caution"
     INFO Moved A to B to C
     INFO Cache warmed in 3 s
     `
-  expect_report_with("--brief app", [("app/books/ledger.py", ledger)], input, `
+  expect_brief("app", [("app/books/ledger.py", ledger)], input, `
     1 | books/ledger.py:3 in <module> | INFO Ledger is open
     2 | books/ledger.py:7 in Ledger.move | INFO Moved A to B to C
     3 | books/ledger.py:8 in Ledger.move ? | INFO Cache warmed in 3 s
@@ -934,8 +901,8 @@ test "a brief report follows the format and the groups" with scenarios {
     Traceback (most recent call last):
     Shutting down
     `
-  options = "--format '%(asctime)s %(levelname)s %(message)s [%(request)s]' --datefmt %H:%M:%S --group request"
-  expect_brief(options, source, input, `
+  arguments = "--format '%(asctime)s %(levelname)s %(message)s [%(request)s]' --datefmt %H:%M:%S --group request app"
+  expect_brief(arguments, app_of(source), input, `
     1 | pay.py:4 in card | 03:00:01 INFO Charging card C-1 [r1]
     2 | pay.py:7 in wire | 03:00:01 INFO Sending wire W-2 [r2]
     3 | pay.py:5 in card | 03:00:02 INFO Settled C-1 [r1]
@@ -951,21 +918,16 @@ test "a brief report has JSON lines as they were given" with scenarios {
     {"level": "error", "msg": "Charging card C-2"}
     {"level": "info", "msg": 5}
     `
-  expect_report_with(
-    "--json message=msg,levelname=level --brief app",
-    [("app/pay.py", payments)],
-    input,
-    `
-      1 | pay.py:4 in card | {"level": "info", "msg": "Charging card C-1\nretrying"}
-      2 | no match | {"level": "error", "msg": "Charging card C-2"}
-      3 | no match | {"level": "info", "msg": 5}
-      `,
-  )
+  expect_brief("--json message=msg,levelname=level app", app_of(payments), input, `
+    1 | pay.py:4 in card | {"level": "info", "msg": "Charging card C-1\nretrying"}
+    2 | no match | {"level": "error", "msg": "Charging card C-2"}
+    3 | no match | {"level": "info", "msg": 5}
+    `)
 }
 
 test "a brief report has the same escapes, complaints and exit code" with scenarios {
-  files = [("app/pay.py", payments), ("app/old.py", "def broken(:\n")]
-  scenarios.run(main, autostart: false, files: files.map(x => (x.0, x.1.bytes)), scene: () => {
+  files: Files = [("app/pay.py", payments), ("app/old.py", "def broken(:\n")]
+  with_files(files, () => {
     input = "INFO Charging card C-1\u{1b}[0m\n"
     expect run_command("--brief app", input: input) == CommandResult {
       exit_code: 1,
@@ -978,16 +940,12 @@ test "a brief report has the same escapes, complaints and exit code" with scenar
 }
 
 test "an empty log has no brief rows" with scenarios {
-  with_tool(() => { expect run_command("--brief app") == CommandResult {} })
+  with_files(bank, () => { expect run_command("--brief app") == CommandResult {} })
 }
 
 test "a brief row names all of the equally good candidates" with scenarios {
-  expect_brief(
-    "",
-    payments,
-    "Settled R-3",
-    "1 | pay.py:5 in card or pay.py:8 in wire | Settled R-3",
-  )
+  row = "1 | pay.py:5 in card or pay.py:8 in wire | Settled R-3"
+  expect_brief("app", app_of(payments), "Settled R-3", row)
 }
 
 test "each location in a tie is named once, and has its own mark" with scenarios {
@@ -1003,7 +961,7 @@ test "each location in a tie is named once, and has its own mark" with scenarios
   ]
     .map(place => "pay.py:{place}")
     .join(" or ")
-  expect_brief("", source, "ok ok", "1 | {origin} | ok ok")
+  expect_brief("app", app_of(source), "ok ok", "1 | {origin} | ok ok")
 }
 
 test "a logger that's spelled out is only named by its whole name" with scenarios {
@@ -1023,14 +981,14 @@ test "a logger that's spelled out is only named by its whole name" with scenario
     def close(x):
         log.info("Closed %s", x)
     `
-  files = [("app/fees.py", fees_py), ("app/cards.py", cards_py)]
+  files: Files = [("app/fees.py", fees_py), ("app/cards.py", cards_py)]
   input = `
     ERROR:audit:Refused C-1
     ERROR:cards.audit:Refused C-2
     INFO:audit:Closed A-1
     INFO:cards.audit:Closed A-2
     `
-  expect_report_with("--brief app", files, input, `
+  expect_brief("app", files, input, `
     1 | fees.py:4 in waive | ERROR:audit:Refused C-1
     2 | cards.py:4 in charge | ERROR:cards.audit:Refused C-2
     3 | fees.py:6 in close | INFO:audit:Closed A-1
@@ -1045,14 +1003,14 @@ test "a line names the __name__ logger whose path is most like it" with scenario
     def save(x):
         log.error("Refused %s", x)
     `
-  files = [("app/db.py", db_py), ("app/cards/db.py", db_py)]
+  files: Files = [("app/db.py", db_py), ("app/cards/db.py", db_py)]
   input = `
     ERROR db Refused 1
     ERROR cards.db Refused 2
     ERROR bank.db Refused 3
     ERROR bank.cards.db Refused 4
     `
-  expect_report_with("--brief --format '%(levelname)s %(name)s %(message)s' app", files, input, `
+  expect_brief("--format '%(levelname)s %(name)s %(message)s' app", files, input, `
     1 | db.py:4 in save | ERROR db Refused 1
     2 | cards/db.py:4 in save | ERROR cards.db Refused 2
     3 | db.py:4 in save | ERROR bank.db Refused 3
@@ -1071,7 +1029,7 @@ test "__main__ names every __name__ logger alike" with scenarios {
     log = logging.getLogger("batch")
     log.warning("Starting the run")
     `
-  files = [
+  files: Files = [
     ("app/nightly.py", nightly_py),
     ("app/bank/__main__.py", nightly_py),
     ("app/bank/batch.py", batch_py),
@@ -1080,7 +1038,7 @@ test "__main__ names every __name__ logger alike" with scenarios {
     WARNING:__main__:Starting the run
     WARNING:batch:Starting the run
     `
-  expect_report_with("--brief app", files, input, `
+  expect_brief("app", files, input, `
     1 | bank/__main__.py:3 in <module> or nightly.py:3 in <module> | WARNING:__main__:Starting the run
     2 | bank/batch.py:3 in <module> | WARNING:batch:Starting the run
     `)
@@ -1089,7 +1047,7 @@ test "__main__ names every __name__ logger alike" with scenarios {
     {"logger": "__main__", "module": "nightly", "msg": "Starting the run"}
     {"logger": "__main__", "module": "__main__", "msg": "Starting the run"}
     `
-  expect_report_with("--brief --json message=msg,name=logger,module=module app", files, records, `
+  expect_brief("--json message=msg,name=logger,module=module app", files, records, `
     1 | nightly.py:3 in <module> | {"logger": "__main__", "module": "nightly", "msg": "Starting the run"}
     2 | bank/__main__.py:3 in <module> | {"logger": "__main__", "module": "__main__", "msg": "Starting the run"}
     `)
@@ -1121,7 +1079,7 @@ test "a traceback's line doesn't make the log seem to show DEBUG" with scenarios
       File "pay.py", line 13, in e
     KeyError: 1
     `
-  expect_brief("--format '%(levelname)s %(message)s'", lookups, input, `
+  expect_brief("--format '%(levelname)s %(message)s' app", app_of(lookups), input, `
     1 | pay.py:4 in card or pay.py:8 in wire | INFO Starting
     2 | pay.py:6 in card or pay.py:9 in wire | INFO Done
     3 | pay.py:14 in e | ERROR Lookup broke
@@ -1140,7 +1098,7 @@ test "a traceback's line doesn't count in a log that names no levels" with scena
       File "pay.py", line 13, in e
     KeyError: 1
     `
-  expect_brief("", lookups, input, `
+  expect_brief("app", app_of(lookups), input, `
     1 | pay.py:4 in card or pay.py:8 in wire | 2027-01-08 03:00:01,004 Starting
     2 | pay.py:6 in card or pay.py:9 in wire | 2027-01-08 03:00:01,004 Done
     3 | pay.py:14 in e | 2027-01-08 03:00:02,120 Lookup broke
@@ -1151,7 +1109,7 @@ test "a traceback's line doesn't count in a log that names no levels" with scena
 }
 
 test "the later lines of a JSON message aren't missing" with scenarios {
-  pay_py = `
+  source = `
     import logging
     log = logging.getLogger("bank")
     def settle(n):
@@ -1168,7 +1126,7 @@ test "the later lines of a JSON message aren't missing" with scenarios {
     {"msg": "Summary\nTotal: 3"}
     {"msg": "Done"}
     `
-  expect_brief("--json message=msg", pay_py, input, `
+  expect_brief("--json message=msg app", app_of(source), input, `
     1 | pay.py:7 in main | {"msg": "Begin"}
     2 | pay.py:4 in settle | {"msg": "Summary\nTotal: 3"}
     3 | pay.py:5 in settle | {"msg": "Done"}
@@ -1176,7 +1134,7 @@ test "the later lines of a JSON message aren't missing" with scenarios {
 }
 
 test "a class's constant isn't put down to an unrelated class" with scenarios {
-  pay_py = `
+  source = `
     import logging
     log = logging.getLogger("bank")
     class Job:
@@ -1202,7 +1160,7 @@ test "a class's constant isn't put down to an unrelated class" with scenarios {
     INFO Card charged
     INFO Sent abroad
     `
-  expect_brief("", pay_py, input, `
+  expect_brief("app", app_of(source), input, `
     1 | pay.py:8 in Card.run | INFO Starting
     2 | pay.py:14 in Wire.run | INFO Wire sent
     3 | pay.py:10 in Card.run | INFO Card charged
