@@ -1,0 +1,158 @@
+// What the full report says about a line.
+import server/scenarios { run_command }
+import ../main { Files, bank, expect_report, with_files }
+
+test "a line is shown with its statement and its values" with scenarios {
+  input = ""  // The log is in a file.
+  expect_report("app excerpt.log", bank, input, `
+    1 | Wire W1 for 50
+        wires.py:2 in send
+          template  "Wire {ref} for {amount}"
+          value     ref = "W1"
+          value     amount = "50"
+        less likely: cards/charge.py:3 in charge
+    2 | Something else
+        no match
+    `)
+}
+
+test "the conditions around a statement are shown" with scenarios {
+  input = "Held"
+  expect_report("app", bank, input, `
+    1 | Held
+        wires.py:6 in send
+          template  "Held"
+          when      for check in checks
+          when      if not check.passes()
+    `)
+}
+
+test "equally good candidates are all shown" with scenarios {
+  input = "Failed: late"
+  expect_report("app", bank, input, `
+    1 | Failed: late
+        2 equally good candidates:
+        cards/charge.py:2 in charge
+          template  "Failed: {error}"
+          value     error = "late"
+        wires.py:3 in send
+          template  "Failed: {reason}"
+          value     reason = "late"
+    `)
+}
+
+test "a neighboring line chooses, and is named" with scenarios {
+  input = "Failed: late\nHeld"
+  expect_report("app", bank, input, `
+    1 | Failed: late
+        wires.py:3 in send
+          template  "Failed: {reason}"
+          value     reason = "late"
+          order     fits with line 2 of the log
+        less likely: cards/charge.py:2 in charge
+    2 | Held
+        wires.py:6 in send
+          template  "Held"
+          when      for check in checks
+          when      if not check.passes()
+    `)
+}
+
+test "the best three that lost are named, and the rest are counted" with scenarios {
+  source = List.filled_by(6, n => "info('{"abcdef"[..n + 1]}%s', x)\n").join("")
+  input = "abcdefg"
+  expect_report("alike.py", [("alike.py", source)], input, `
+    1 | abcdefg
+        alike.py:6 in <module>
+          template  "abcdef{x}"
+          value     x = "g"
+        less likely: alike.py:5 in <module>
+        less likely: alike.py:4 in <module>
+        less likely: alike.py:3 in <module>
+        less likely: 2 more
+    `)
+}
+
+test "a blank whose expression has braces isn't shown as fixed text" with scenarios {
+  source = `log.info("Held %s", {acct}); log.info("Held {acct}")`
+  input = "Held \{7}\nHeld \{acct}"
+  expect_report("braces.py", [("braces.py", source)], input, `
+    1 | Held {7}
+        braces.py:1 in <module>
+          template  "Held {value 1}"
+          value     {acct} = "{7}"
+    2 | Held {acct}
+        braces.py:1 in <module>
+          template  "Held {{acct}}"
+    `)
+}
+
+test "a log's bytes can't control the terminal or end a value's quotes" with scenarios {
+  input = concat([`Failed: "é\`, [0x1b, 0xff, 0x0d], "."])
+  expect_report("app/wires.py -", bank, input, `
+    1 | Failed: "é\\x1b\xff\x0d.
+        app/wires.py:3 in send
+          template  "Failed: {reason}"
+          value     reason = "\"é\\\x1b\xff\x0d."
+    `)
+}
+
+test "a match that may mislead has a caution" with scenarios {
+  source = `print(a, "in", b)`
+  input = "x in y in z"
+  expect_report("vague.py", [("vague.py", source)], input, `
+    1 | x in y in z
+        vague.py:1 in <module>
+          template  "{a} in {b}"
+          value     a = "x"
+          value     b = "y in z"
+          caution   the template has so few fixed words that it may fit by chance
+          caution   the message can be split into values in more than one way
+    `)
+}
+
+const value_first: Files = [("first.py", `log.error("%s while sending", error)`)]
+
+test "a value that depends on the guess at the header has a caution" with scenarios {
+  input = "ERROR [Errno 111] Refused while sending"
+  expect_report("first.py", value_first, input, `
+    1 | ERROR [Errno 111] Refused while sending
+        first.py:1 in <module>
+          template  "{error} while sending"
+          value     error = "Refused"
+          caution   the message may begin elsewhere in the line, which would change its values
+    `)
+}
+
+test "a value after a plain header has no caution" with scenarios {
+  with_files(value_first, () => {
+    log = ["", "ERROR:root:", "03:00:01 ERROR    ", "03:00:01 - root - ERROR - "].map(
+      header => "{header}Not found while sending\n"
+    )
+    output = run_command("first.py", input: log.join("")).stdout
+    expect output.count(`error = "Not found"`) == log.size and not output.contains("caution")
+  })
+}
+
+// Each of these can be the end of a header, or the start of a value.
+table Field | text: Str {
+  number    | "812 "
+  bracket   | "[Errno 111] "
+  dotted    | "a.csv: "
+  marked    | "Ledger - "
+  indexed   | "job[3] "
+  thread    | "Thread-1 "
+}
+
+type Fields = List<Field> where it.size <= 3
+
+test "a value is what was logged, or has a caution" (has_zone: Bool, extra: Fields, start: Fields)
+    with scenarios {
+  opening = if has_zone { "03:00:01 UTC " } else { "03:00:01 ERROR " }
+  header = opening + extra.map(field => field.text).join("")
+  value = start.map(field => field.text).join("") + "Refused"
+  with_files(value_first, () => {
+    output = run_command("first.py", input: "{header}{value} while sending").stdout
+    expect output.contains("error = \"{value}\"") or output.contains("may begin elsewhere")
+  })
+}
