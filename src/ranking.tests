@@ -1,18 +1,6 @@
 import ./catalog { SourceFile }
-import ./extractor { Extractor }
-import ./helpers { catalog_of, lines_of }
+import ./helpers { best_statements, chosen, file_of }
 import ./layout { Layout }
-
-// For each line of the log, the source lines of its best candidates.
-fn chosen(source: Str, log: [Str], layout: Layout = :unknown) -> List<List<Int>> {
-  chosen_in(catalog_of(source), log, layout)
-}
-
-fn chosen_in(catalog: Catalog, log: [Str], layout: Layout) -> List<List<Int>> {
-  lines = lines_of(log)
-  entries = layout.entries(lines)
-  explain(catalog, entries).map(finding => finding.best.map(each => each.found.site.statement.line))
-}
 
 test "the statement with the most fixed wording wins" {
   source = """
@@ -140,7 +128,7 @@ test "a neighbor that has been answered doesn't count again" {
 }
 
 test "a neighbor counts from twenty lines away, not counting those that match nothing" {
-  var log: List<Str> = ["Wire begins"]
+  var log: List<Text> = ["Wire begins"]
   log.grow_by(100, "  a line of a traceback")
   log.grow_by(19, "Tick")
   expect chosen(twins, log + ["Timed out"]).last() == [3]
@@ -159,14 +147,19 @@ test "order chooses between statements of one function" {
     == [[5], [2], [3], [4], [5]]
 }
 
+// `a` and `b` only differ by a debug message.
+const quiet = `
+  def a(): log.info("Begin"); log.debug("Detail"); log.info("End")
+  def b(): log.info("Begin"); log.info("End")
+  def c(): log.debug("Cache is cold")
+  def d(): log.debug("%s in %s", key, table)
+  def e(): log.error("Lookup broke")
+  def f(): print("Working")
+  `
+
 test "a statement that's switched off isn't missed" {
-  source = `
-    def a(): log.info("Begin"); log.debug("Detail"); log.info("End")
-    def b(): log.info("Begin"); log.info("End")
-    def c(): log.debug("Tick")
-    `
-  expect chosen(source, ["Begin", "End"]) == [[1, 2], [1, 2]]
-  expect chosen(source, ["Tick", "Begin", "End"]) == [[3], [2], [2]]
+  expect chosen(quiet, ["Begin", "End"]) == [[1, 2], [1, 2]]
+  expect chosen(quiet, ["Cache is cold", "Begin", "End"]) == [[3], [2], [2]]
 }
 
 test "neighbors outweigh slightly better wording, but not much better" {
@@ -240,7 +233,7 @@ test "a logger that a field names outweighs neighbors" {
 }
 
 test "no header is guessed in a message, or in a line that doesn't fit" {
-  log: List<Str> = [`{"m": "INFO End"}`, "INFO End", "End"]
+  log: List<Text> = [`{"m": "INFO End"}`, "INFO End", "End"]
   expect chosen(`log.info("End")`, log, Layout.of(json: "message=m")) == [[], [], [1]]
 }
 
@@ -258,16 +251,11 @@ const cards = `
   def vague(): log.info("Set%s", rest)
   `
 
-// The functions of the last line's best candidates. Each line is the members of a JSON object.
-fn chosen_functions(log: [Str]) -> List<Text> {
-  catalog = Catalog([
-    SourceFile { name: "v1.2/wires.py", module: Extractor.extract(wires) },
-    SourceFile { name: "cards/__init__.py", module: Extractor.extract(cards) },
-  ])
-  lines = log.map(members => concat(["\{{members}}"]))
-  entries = Layout.of(json: "message=m,name=n,module=mod,funcName=f").entries(lines)
-  explain(catalog, entries)[log.size - 1].best.map(each => copy each.found.site.statement.function)
+fn settlements() -> Catalog {
+  Catalog([file_of("v1.2/wires.py", wires), file_of("cards/__init__.py", cards)])
 }
+
+fn by_fields() -> Layout { Layout.of(json: "message=m,name=n,module=mod,funcName=f") }
 
 test "the logger, the module and then the function narrow the close candidates" {
   (fields, expected) = each(
@@ -283,13 +271,16 @@ test "the logger, the module and then the function narrow the close candidates" 
     (`"n": "audit", "mod": "wires"`, "charge send"),
   )
 
-  expect chosen_functions([`"m": "Settled 7", ` + fields]).sorted().join(" ") == expected
+  best = best_statements(settlements(), [`{"m": "Settled 7", ` + fields + "}"], by_fields())[0]
+  expect best.map(each => copy each.function).sorted().join(" ") == expected
 }
 
 test "a function that's named outweighs neighbors, and guides them" {
-  begin = `"m": "Begin", "f": "charge"`
-  expect chosen_functions([begin, `"m": "Settled 7", "f": "retry"`]) == ["retry"]
-  expect chosen_functions([begin, `"m": "Settled 7"`]) == ["charge"]
+  (settled, expected) =
+    each((`{"m": "Settled 7", "f": "retry"}`, "retry"), (`{"m": "Settled 7"}`, "charge"))
+
+  best = best_statements(settlements(), [`{"m": "Begin", "f": "charge"}`, settled], by_fields())[1]
+  expect best.map(each => each.function) == [expected]
 }
 
 test "only a print may fit the whole of a line that fits the format" {
@@ -324,7 +315,7 @@ fn by_request() -> Layout {
 }
 
 test "the twenty neighbors are counted within the group" {
-  var log: List<Str> = ["a|Wire begins"]
+  var log: List<Text> = ["a|Wire begins"]
   log.grow_by(100, "b|Card begins")
   log.grow_by(19, "a|Tick")
   expect chosen(twins, log + ["a|Timed out"], by_request()).last() == [3]
@@ -332,17 +323,12 @@ test "the twenty neighbors are counted within the group" {
 }
 
 test "a line that doesn't fit joins the line above, or at first those with no value" {
-  log: List<Str> = ["Wire begins", "a|Other", "Other", "Card begins", "|Timed out", "a|Timed out"]
+  log: List<Text> = ["Wire begins", "a|Other", "Other", "Card begins", "|Timed out", "a|Timed out"]
   expect chosen(twins, log, by_request()) == [[2], [], [], [6], [3], [7]]
 }
 
 test "the quietest level is the whole log's" {
-  source = `
-    def a(): log.info("Begin"); log.debug("Detail"); log.info("End")
-    def b(): log.info("Begin"); log.info("End")
-    def c(): log.debug("Tick")
-    `
-  expect chosen(source, ["a|Tick", "b|Begin", "b|End"], by_request()) == [[3], [2], [2]]
+  expect chosen(quiet, ["a|Cache is cold", "b|Begin", "b|End"], by_request()) == [[3], [2], [2]]
 }
 
 table Request | id: Str {
@@ -374,7 +360,7 @@ test "however groups are interleaved, each gets what it would alone" (turns: Lis
     }
   }
 
-  together = chosen(twins, log.map(line => line[..]), by_request())
+  together = chosen(twins, log, by_request())
   for request in Request.all {
     own = List.filled_by(log.size, at => at).filter(at => written[at].0 == request)
     expect own.map(at => copy together[at]) == chosen(twins, own.map(at => written[at].1.text))
@@ -418,8 +404,7 @@ fn Rival.file(self, line: Int) -> SourceFile {
     :imported => ("other.py", "log")
   }
 
-  source = "{"\n".repeat(line - 1)}{logger}.error('{@refusal.text}', x)"
-  SourceFile { name, module: Extractor.extract(source) }
+  file_of(name, "{"\n".repeat(line - 1)}{logger}.error('{@refusal.text}', x)")
 }
 
 fn Rival.path(self) -> Name? {
@@ -450,8 +435,7 @@ test "a line goes to the close candidates whose logger it names" (rivals: Rivals
   // The last file only lets each name be recognized when the header is guessed.
   loggers = Name.all.map(name => "getLogger('{name.dotted}')").join("\n")
   catalog = Catalog(
-    List.filled_by(rivals.size, at => rivals[at].file(at + 1))
-      + [SourceFile { name: "logs.py", module: Extractor.extract(loggers) }]
+    List.filled_by(rivals.size, at => rivals[at].file(at + 1)) + [file_of("logs.py", loggers)]
   )
 
   close =
@@ -472,19 +456,11 @@ test "a line goes to the close candidates whose logger it names" (rivals: Rivals
       (text, Layout.of(format: "%(levelname)s:%(name)s:%(message)s")),
       ("\{\"n\": \"{name.dotted}\", \"m\": \"Refused C-1\"}", Layout.of(json: "message=m,name=n")),
     ] {
-      expect (line, chosen_in(catalog, [line], layout)[0]) == (line, expected)
+      found = best_statements(catalog, [line], layout)[0].map(statement => statement.line)
+      expect (line, found) == (line, expected)
     }
   }
 }
-
-const quiet = `
-  def a(): log.info("Begin"); log.debug("Detail"); log.info("End")
-  def b(): log.info("Begin"); log.info("End")
-  def c(): log.debug("Cache is cold")
-  def d(): log.debug("%s in %s", key, table)
-  def e(): log.error("Lookup broke")
-  def f(): print("Working")
-  `
 
 // Another line of the log, with the level that it may name, and what it matches in `quiet`.
 table Aside | text: Str        | level: Str | has_leveled_call: Bool {
@@ -518,7 +494,7 @@ test "a debug message is only missed if the log surely shows DEBUG" (asides: Lis
     (texts, Layout.of(format: "%(levelname)s %(message)s")),
     (objects, Layout.of(json: "message=m,levelname=l")),
   ] {
-    best = chosen(quiet, lines.map(line => line[..]), layout)
+    best = chosen(quiet, lines, layout)
     expect best[..2].all(found => found == if shows_debug { [2][..] } else { [1, 2][..] })
   }
 }
@@ -533,12 +509,13 @@ table Notice | text: Str          | first_line: Str {
 }
 
 // Each function has a line of the source, and logs its messages one after another.
-fn chosen_for_json(functions: [List<Str>], messages: [Str]) -> List<List<Int>> {
+fn source_of(functions: [List<Str>]) -> Text {
   bodies = functions.map(body => body.map(text => "info('{text}'); ").join(""))
-  source = bodies.map(body => "def f(): {body}pass").join("\n")
-  lines = messages.map(text => "\{\"m\": \"{text}\"}")
-  chosen(source, lines.map(line => line[..]), Layout.of(json: "message=m"))
+  bodies.map(body => "def f(): {body}pass").join("\n")
 }
+
+fn json_log(messages: [Str]) -> List<Text> { messages.map(text => "\{\"m\": \"{text}\"}") }
+fn by_json() -> Layout { Layout.of(json: "message=m") }
 
 type Titled = Notice where it != :untitled
 
@@ -549,28 +526,30 @@ test "a JSON log is ranked as if each message were only its first line" (
 ) {
   whole = [one, other, log].map(notices => notices.map(notice => notice.text))
   cut = [one, other, log].map(notices => notices.map(notice => notice.first_line))
-  expect chosen_for_json(whole[..2], whole[2]) == chosen_for_json(cut[..2], cut[2])
+  expect chosen(source_of(whole[..2]), json_log(whole[2]), by_json())
+    == chosen(source_of(cut[..2]), json_log(cut[2]), by_json())
 }
 
 test "no function loses its own JSON lines to one whose messages are shorter" (body: List<Notice>) {
   whole = body.map(notice => notice.text)
   shorter = body.filter(notice => notice != :untitled).map(notice => notice.first_line)
-  for at, best in chosen_for_json([whole, shorter], whole) {
+  for at, best in chosen(source_of([whole, shorter]), json_log(whole), by_json()) {
     expect best.has(1) == (body[at] != :untitled)
   }
 }
 
 test "a message's later line isn't taken for the JSON line after it" {
   body: List<Str> = [`Summary\nTotal`, "Total"]
-  expect chosen_for_json([body], body) == [[1], [1]]
+  expect chosen(source_of([body]), json_log(body), by_json()) == [[1], [1]]
 }
 
 test "later lines are still missed if no JSON line holds them" {
-  expect chosen_for_json([[`Summary\nTotal`, "Done"], ["Summary", "Done"]], ["Summary", "Done"])
-    == [[2], [2]]
+  summaries = source_of([[`Summary\nTotal`, "Done"], ["Summary", "Done"]])
+  expect chosen(summaries, json_log(["Summary", "Done"]), by_json()) == [[2], [2]]
 
-  rivals: List<List<Str>> = [["Begin", `\nNotes`, "Done"], ["Begin", "Done"]]
-  expect chosen_for_json(rivals, [`\nNotes`, "Begin", "Done", `\nNotes`]) == [[], [2], [2], []]
+  notes = source_of([["Begin", `\nNotes`, "Done"], ["Begin", "Done"]])
+  expect chosen(notes, json_log([`\nNotes`, "Begin", "Done", `\nNotes`]), by_json())
+    == [[], [2], [2], []]
 }
 
 test "another group's message doesn't stand for one that's missing" {
@@ -578,7 +557,7 @@ test "another group's message doesn't stand for one that's missing" {
     def a(): info("Begin"); info("\nNotes"); info("Done")
     def b(): info("Begin"); info("Done")
     `
-  log: List<Str> = [`{"m": "Begin"}`, `{"m": "\nNotes", "id": 7}`, `{"m": "Done"}`]
+  log: List<Text> = [`{"m": "Begin"}`, `{"m": "\nNotes", "id": 7}`, `{"m": "Done"}`]
   expect chosen(source, log, Layout.of(json: "message=m", group: "id")) == [[2], [], [2]]
 }
 
@@ -587,7 +566,6 @@ test "a message that's written a line at a time is followed so in a JSON log too
     def a(): info("Begin\nnow"); print("Summary\nTotal")
     def b(): print("Total")
     `
-  layout = Layout.of(json: "message=m")
-  expect chosen(source, [`{"m": "Begin\nnow"}`, "Summary", "Total"], layout) == [[1], [1], [1]]
-  expect chosen(source, [`{"m": "Summary\n"}`, `{"m": "Total\n"}`], layout) == [[1], [1]]
+  expect chosen(source, [`{"m": "Begin\nnow"}`, "Summary", "Total"], by_json()) == [[1], [1], [1]]
+  expect chosen(source, [`{"m": "Summary\n"}`, `{"m": "Total\n"}`], by_json()) == [[1], [1]]
 }
