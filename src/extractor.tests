@@ -336,6 +336,7 @@ test "a constant is inherited from whichever of the file's classes may give it" 
     ("class A(other.Card, Wire):\n RUN", "w"),
     ("class A(Base[Card]):\n RUN", ""),
     ("class A(Card):\n if x: DONE = 'a'\n RUN", "ca"),
+    ("class A(Card):\n DONE = 'a'\n def f(): global DONE\n RUN", "a"),
     ("class Card(Card):\n RUN", "c"),
     ("class A:\n class Card(Card):\n  RUN", "c"),
     ("class A:\n RUN\ndef make():\n class B(Wire, A): pass", "w"),

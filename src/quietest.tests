@@ -21,6 +21,13 @@ test "the quietest level is the whole log's" {
   expect chosen(quiet, ["a|Cache is cold", "b|Begin", "b|End"], layout) == [[3], [2], [2]]
 }
 
+test "a log that shows no level still misses a critical message, and no other" {
+  (name, best) = each(("error", [1, 2][..]), ("critical", [2][..]))
+  source = "def a(): print('Begin'); log.{name}('Lost'); print('End')\n"
+    + "def b(): print('Begin'); print('End')"
+  expect chosen(source, ["Begin", "End"]).all(found => found == best)
+}
+
 // Another line of the log, with the level that it may name, and what it matches in `quiet`.
 table Aside | text: Str        | level: Str | has_leveled_call: Bool {
   debug     | "Cache is cold"  | "DEBUG"    | true

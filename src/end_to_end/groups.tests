@@ -1,6 +1,6 @@
 // Which lines are neighbors, with --group.
 import server/scenarios { CommandResult, run_command }
-import ../main { app_of, bank, expect_report, payments, with_files }
+import ../main { app_of, bank, expect_brief, expect_report, payments, with_files }
 
 test "each thread's lines are its own neighbors" with scenarios {
   input = `
@@ -114,6 +114,34 @@ test "JSON lines are grouped by any key" with scenarios {
     `)
 }
 
+test "a JSON message's later lines only count in its own group" with scenarios {
+  source = `
+    import logging
+    log = logging.getLogger("bank")
+    def card():
+        log.info("Starting")
+        log.info("\nNotes follow")
+        log.info("Done")
+    def wire():
+        log.info("Starting")
+        log.info("Done")
+    `
+  input = `
+    {"id": 1, "msg": "Starting"}
+    {"id": 2, "msg": "Starting"}
+    {"id": 1, "msg": "\nNotes follow"}
+    {"id": 2, "msg": "Done"}
+    {"id": 1, "msg": "Done"}
+    `
+  expect_brief("--json message=msg --group id app", app_of(source), input, `
+    1 | pay.py:4 in card or pay.py:8 in wire | {"id": 1, "msg": "Starting"}
+    2 | pay.py:8 in wire | {"id": 2, "msg": "Starting"}
+    3 | no match | {"id": 1, "msg": "\nNotes follow"}
+    4 | pay.py:9 in wire | {"id": 2, "msg": "Done"}
+    5 | pay.py:6 in card or pay.py:9 in wire | {"id": 1, "msg": "Done"}
+    `)
+}
+
 test "there's a warning if a log has lines, but none has a group's value" with scenarios {
   with_files(bank, () => {
     arguments = "--json message=m --group id app"
@@ -125,5 +153,38 @@ test "there's a warning if a log has lines, but none has a group's value" with s
 
     expect run_command(arguments, input: without + `{"m": "", "id": 7}`).stderr == ""
     expect run_command(arguments) == CommandResult {}
+  })
+}
+
+test "lines that have no group's value are still one another's neighbors" with scenarios {
+  source = `
+    import logging
+    log = logging.getLogger("bank")
+    def card():
+        log.info("Starting")
+        log.debug("Card read")
+        log.info("Done")
+    def wire():
+        log.info("Starting")
+        log.info("Done")
+    def warm():
+        log.debug("Cache is cold")
+    `
+  input = `
+    {"level": "debug", "msg": "Cache is cold"}
+    {"level": "info", "msg": "Starting"}
+    {"level": "info", "msg": "Done"}
+    `
+  rows = `
+    1 | pay.py:11 in warm | {"level": "debug", "msg": "Cache is cold"}
+    2 | pay.py:8 in wire | {"level": "info", "msg": "Starting"}
+    3 | pay.py:9 in wire | {"level": "info", "msg": "Done"}
+    `
+  with_files(app_of(source), () => {
+    arguments = "--brief --json message=msg,levelname=level --group request app"
+    expect run_command(arguments, input: input + "\n") == CommandResult {
+      stdout: rows + "\n",
+      stderr: "logsource: no line has a value for --group request, so they all form one group\n",
+    }
   })
 }

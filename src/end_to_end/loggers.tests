@@ -67,6 +67,52 @@ test "a line names the __name__ logger whose path is most like it" with scenario
     `)
 }
 
+test "a spelled logger and a __name__ logger that may have its name both stay close"
+    with scenarios {
+  fees_py = `
+    import logging
+    log = logging.getLogger("audit")
+    def waive(x):
+        log.error("Refused %s", x)
+    `
+  audit_py = `
+    import logging
+    log = logging.getLogger(__name__)
+    def check(x):
+        log.error("Refused %s", x)
+    `
+  wires_py = `
+    import logging
+    log = logging.getLogger("bank")
+    def send(x):
+        log.error("Refused %s", x)
+    `
+  util_py = `
+    from logs import log
+    def retry(x):
+        log.error("Refused %s", x)
+    `
+  files: Files = [
+    ("app/fees.py", fees_py),
+    ("app/cards/audit.py", audit_py),
+    ("app/wires.py", wires_py),
+    ("app/util.py", util_py),
+  ]
+  input = `
+    ERROR audit run Refused 1
+    ERROR cards.audit run Refused 2
+    ERROR audit waive Refused 3
+    ERROR audit send Refused 4
+    `
+  arguments = "--format '%(levelname)s %(name)s %(funcName)s %(message)s' --group message app"
+  expect_brief(arguments, files, input, `
+    1 | cards/audit.py:4 in check or fees.py:4 in waive or util.py:3 in retry | ERROR audit run Refused 1
+    2 | cards/audit.py:4 in check or util.py:3 in retry | ERROR cards.audit run Refused 2
+    3 | fees.py:4 in waive | ERROR audit waive Refused 3
+    4 | cards/audit.py:4 in check or fees.py:4 in waive or util.py:3 in retry | ERROR audit send Refused 4
+    `)
+}
+
 test "__main__ names every __name__ logger alike" with scenarios {
   nightly_py = `
     import logging

@@ -65,15 +65,19 @@ test "a wrong --group is refused" with scenarios {
 }
 
 test "missing input is refused" with scenarios {
-  with_files(bank + [("empty/notes.txt", "")], () => {
+  with_files(bank, () => {
     missing = CommandResult { exit_code: 2, stderr: "logsource: \"x\": no such file or folder\n" }
     expect run_command("x") == missing and run_command("app x") == missing
-    expect run_command("empty") == CommandResult {
-      exit_code: 2,
-      stderr: "logsource: found no Python that it could read in empty\n",
-    }
-
     expect run_command("app") == CommandResult {}
+  })
+}
+
+test "a folder with no Python is refused" with scenarios {
+  with_files([("app/notes.txt", "Nothing here\n")], () => {
+    expect run_command("app", input: each("", "INFO Starting\n")) == CommandResult {
+      exit_code: 2,
+      stderr: "logsource: found no Python that it could read in app\n",
+    }
   })
 }
 

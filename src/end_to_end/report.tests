@@ -1,6 +1,6 @@
 // What the full report says about a line.
 import server/scenarios { run_command }
-import ../main { Files, bank, expect_report, with_files }
+import ../main { Files, app_of, bank, expect_report, with_files }
 
 test "a line is shown with its statement and its values" with scenarios {
   input = ""  // The log is in a file.
@@ -24,6 +24,49 @@ test "the conditions around a statement are shown" with scenarios {
           template  "Held"
           when      for check in checks
           when      if not check.passes()
+    `)
+}
+
+test "each way of building a message is shown with its own conditions" with scenarios {
+  source = `
+    import logging
+    log = logging.getLogger("bank")
+    def post(rows, limit):
+        for row in rows:
+            try:
+                if row.amount > limit:
+                    log.warning(f"Held {row.id}")
+                elif not row.payee:
+                    log.warning("No payee for {}".format(row.id))
+            except KeyError as error:
+                text = "Lost " + str(error)
+                log.error(text)
+    `
+  input = `
+    WARNING Held R-1
+    WARNING No payee for R-2
+    ERROR Lost 'iban'
+    `
+  expect_report("app", app_of(source), input, `
+    1 | WARNING Held R-1
+        pay.py:7 in post
+          template  "Held {row.id}"
+          value     row.id = "R-1"
+          when      for row in rows
+          when      if row.amount > limit
+    2 | WARNING No payee for R-2
+        pay.py:9 in post
+          template  "No payee for {row.id}"
+          value     row.id = "R-2"
+          when      for row in rows
+          when      if not (row.amount > limit)
+          when      if not row.payee
+    3 | ERROR Lost 'iban'
+        pay.py:12 in post
+          template  "Lost {str(error)}"
+          value     str(error) = "'iban'"
+          when      for row in rows
+          when      except KeyError as error
     `)
 }
 
@@ -73,6 +116,42 @@ test "the best three that lost are named, and the rest are counted" with scenari
     `)
 }
 
+test "a file that isn't searched neither wins nor is counted" with scenarios {
+  source = `
+    import logging
+    log = logging.getLogger("bank")
+    def f1(x):
+        log.error("Wire %s", x)
+    def f2(x):
+        log.error("Wire was %s", x)
+    def f3(x):
+        log.error("Wire was refused %s", x)
+    def f4(x):
+        log.error("Wire was refused by %s", x)
+    def f5(x):
+        log.error("Wire was refused by the %s", x)
+    def f6(x):
+        log.error("Wire was refused by the bank %s", x)
+    `
+  exact = `log.error("Wire was refused by the bank today")`
+  unsearched: Files = [
+    ("app/.old/pay.py", exact),
+    ("app/env/site-packages/lib.py", exact),
+    ("app/notes.txt", exact),
+  ]
+  input = "Jan  8 03:00:01 pay-3 bank[812]: ERROR Wire was refused by the bank today"
+  expect_report("app", app_of(source) + unsearched, input, `
+    1 | Jan  8 03:00:01 pay-3 bank[812]: ERROR Wire was refused by the bank today
+        pay.py:14 in f6
+          template  "Wire was refused by the bank {x}"
+          value     x = "today"
+        less likely: pay.py:12 in f5
+        less likely: pay.py:10 in f4
+        less likely: pay.py:8 in f3
+        less likely: 2 more
+    `)
+}
+
 test "a blank whose expression has braces isn't shown as fixed text" with scenarios {
   source = `log.info("Held %s", {acct}); log.info("Held {acct}")`
   input = "Held \{7}\nHeld \{acct}"
@@ -97,6 +176,25 @@ test "a log's bytes can't control the terminal or end a value's quotes" with sce
     `)
 }
 
+test "a log file's quotes and control characters are escaped, beside fixed braces" with scenarios {
+  source = `
+    import logging
+    log = logging.getLogger("bank")
+    def hold(payee):
+        log.info("Held {payee: %s}", payee)
+    `
+  log = "\u{feff}" + `INFO Held {payee: "Ann" \ Lee}` + "\r\nINFO Held\u{7}"
+  input = ""  // The log is in a file.
+  expect_report("pay.py pay.log", [("pay.py", source), ("pay.log", log)], input, `
+    1 | INFO Held {payee: "Ann" \ Lee}
+        pay.py:4 in hold
+          template  "Held {{payee: {payee}}}"
+          value     payee = "\"Ann\" \\ Lee"
+    2 | INFO Held\x07
+        no match
+    `)
+}
+
 test "a match that may mislead has a caution" with scenarios {
   source = `print(a, "in", b)`
   input = "x in y in z"
@@ -118,6 +216,35 @@ test "a value that depends on the guess at the header has a caution" with scenar
   expect_report("first.py", value_first, input, `
     1 | ERROR [Errno 111] Refused while sending
         first.py:1 in <module>
+          template  "{error} while sending"
+          value     error = "Refused"
+          caution   the message may begin elsewhere in the line, which would change its values
+    `)
+}
+
+test "each line has only its own cautions" with scenarios {
+  source = `
+    import logging
+    log = logging.getLogger("bank")
+    def move(a, b):
+        log.info("%s to %s", a, b)
+    def send(error):
+        log.error("%s while sending", error)
+    `
+  input = `
+    INFO A-1 to A-2 to A-3
+    ERROR [Errno 111] Refused while sending
+    `
+  expect_report("app", app_of(source), input, `
+    1 | INFO A-1 to A-2 to A-3
+        pay.py:4 in move
+          template  "{a} to {b}"
+          value     a = "A-1"
+          value     b = "A-2 to A-3"
+          caution   the template has so few fixed words that it may fit by chance
+          caution   the message can be split into values in more than one way
+    2 | ERROR [Errno 111] Refused while sending
+        pay.py:6 in send
           template  "{error} while sending"
           value     error = "Refused"
           caution   the message may begin elsewhere in the line, which would change its values
