@@ -1,7 +1,7 @@
 // Reads a line that's a JSON object.
 import json
+import ./bad_option { BadOption }
 import ./entry { Record }
-import ./layout { BadOption }
 import ./level
 
 const field_names: List<Text> = ["message", "levelname", "name", "module", "funcName"]

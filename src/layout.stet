@@ -1,10 +1,8 @@
 // What the command line says about the log's lines, and reading them in that way.
+import ./bad_option { BadOption }
 import ./entry { Content, Entry, no_group }
 import ./json_line { Keys }
 import ./log_format { Format }
-
-// The reason names the option.
-pub data BadOption { reason: Text }
 
 pub type Layout = unknown | format(Format) | json(Keys)
 

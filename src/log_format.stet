@@ -1,8 +1,8 @@
 // A format of Python's logging, such as "%(levelname)s %(message)s", and reading a line by it.
 import system
+import ./bad_option { BadOption }
 import ./entry { Record }
 import ./field { Field, after_chars }
-import ./layout { BadOption }
 import ./level
 import ./runs { Line }
 import ./time_format { TimeFormat }

@@ -1,6 +1,6 @@
 // The shape of a format's `asctime`, as --datefmt gives it.
 import system
-import ./layout { BadOption }
+import ./bad_option { BadOption }
 
 type Part = fixed(u8) | digits(Size) | weekday | month | offset | zone
 
