@@ -116,7 +116,7 @@ fn Field.level_end(self, line: Line, start: Int, ends: [Int]) -> Int? {
   if first_between(ends, start + 1, capitals_end) is some(end) { return end }
   if capitals_end > start and @padded_end(line, capitals_end, ends) is some(end) { return end }
 
-  for word_end in capitals_end + 1..=min(line.skip(start, :letters), start + "CRITICAL".size) {
+  for word_end in capitals_end + 1..=min(line.skip(start, :letters), start + level.max_word_size) {
     end = @padded_end(line, word_end, ends) else continue
     if level.from_any_case(line.bytes[start..word_end]) is not none { return end }
   }

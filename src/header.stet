@@ -3,6 +3,7 @@
 // starts, and each template takes the first that it fits.
 import ./index { is_between_words, is_word_byte, words }
 import ./level { Level }
+import ./time_format { months, weekdays }
 
 // One way to read a line.
 pub data Reading {
@@ -20,10 +21,7 @@ const max_header_bytes = 300
 // As many plain words as a host and a program's name.
 const max_plain_words = 2
 
-const calendar_words: List<Text> = [
-  "Jan", "Feb", "Mar", "Apr", "May", "Jun", "Jul", "Aug", "Sep", "Oct", "Nov", "Dec",
-  "Mon", "Tue", "Wed", "Thu", "Fri", "Sat", "Sun", "AM", "PM", "UTC", "GMT",
-]
+const calendar_words: List<Text> = months + weekdays + ["AM", "PM", "UTC", "GMT"]
 
 const worker_names: List<Text> = ["MainThread", "MainProcess", "Thread-", "ThreadPoolExecutor-"]
 
@@ -191,13 +189,13 @@ fn level_in(field: [u8], is_bracketed: Bool) -> Level? {
   if not is_bracketed { return level.from_word(try field.utf8()) }
 
   inside = words(field)
-  if inside is [only] { return level.from_word(try only.upper_ascii().utf8()) }
+  if inside is [only] { return level.from_any_case(only) }
   inside.filter_map(word => level.from_word(try word.utf8())).first()
 }
 
 // If the text's first word is a level as a header would spell it, returns its size, and else 0.
 pub fn opening_level_size(text: [u8]) -> Int {
-  claim 0 <= result <= min(text.count(is_word_byte), "CRITICAL".size)
+  claim 0 <= result <= min(text.count(is_word_byte), level.max_word_size)
 
   start = text.find_where(is_word_byte) else return 0
   rest = text[start..]

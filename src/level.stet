@@ -2,6 +2,9 @@
 
 pub type Level = debug | info | warning | error | critical
 
+// No word that names a level is longer.
+pub const max_word_size = "CRITICAL".size
+
 // Reads a level as a log spells it.
 pub table from_word(word: Str) -> Level? {
   "DEBUG"               => :debug

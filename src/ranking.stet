@@ -80,7 +80,7 @@ fn Finding.new(entry: Entry, take candidates: List<Candidate>) -> Finding {
 
 // A logger leaves its level to the header, so a print gets no credit for spelling one out.
 fn printed_level_size(statement: Statement) -> Int {
-  claim 0 <= result <= min(index.fixed_word_bytes(statement.template), "CRITICAL".size)
+  claim 0 <= result <= min(index.fixed_word_bytes(statement.template), level.max_word_size)
   claim statement.is_print or result == 0
 
   if not statement.is_print { return 0 }

@@ -6,9 +6,9 @@ type Part = fixed(u8) | digits(Size) | weekday | month | offset | zone
 
 pub type TimeFormat { parts: List<Part> }
 
-const weekdays: List<Text> = ["Mon", "Tue", "Wed", "Thu", "Fri", "Sat", "Sun"]
+pub const weekdays: List<Text> = ["Mon", "Tue", "Wed", "Thu", "Fri", "Sat", "Sun"]
 
-const months: List<Text> = [
+pub const months: List<Text> = [
   "Jan", "Feb", "Mar", "Apr", "May", "Jun", "Jul", "Aug", "Sep", "Oct", "Nov", "Dec",
 ]
 
