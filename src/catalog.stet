@@ -3,9 +3,10 @@ import ./entry { Entry, Record }
 import ./extractor { Function, Logger, Module, Statement }
 import ./flow { Folded, Order }
 import ./header { Reading }
-import ./index { Index, is_searchable, is_word_byte }
+import ./index { Index, is_searchable }
 import ./level { Level }
 import ./template { Recovered, Template, fits, reproduces }
+import ./wording { is_word_byte }
 
 pub data SourceFile { name: Text, module: Module }
 

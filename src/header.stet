@@ -1,9 +1,10 @@
 // Works out where a line's message may begin, after its time, level and so on. The log's format
 // isn't known, and a message can begin with what looks like one more field. So this offers several
 // starts, and each template takes the first that it fits.
-import ./index { is_between_words, is_word_byte, words }
+import ./index { is_between_words, words }
 import ./level { Level }
 import ./time_format { months, weekdays }
+import ./wording { is_word_byte }
 
 // One way to read a line.
 pub data Reading {

@@ -217,6 +217,6 @@ fn check_readings(line: [u8]) {
   for reading in found {
     start = reading.start
     is_edge = start == 0 or start == line.size
-    expect is_edge or not index.is_word_byte(line[start - 1]) or not index.is_word_byte(line[start])
+    expect is_edge or not is_word_byte(line[start - 1]) or not is_word_byte(line[start])
   }
 }

@@ -2,9 +2,7 @@
 part proofs/words
 
 import ./template { Blank, Template, fits, fits_from }
-
-// Every byte of a non-ASCII character counts, so that words in any script do.
-pub fn is_word_byte(byte: u8) -> Bool { byte >= 0x80 or byte.is_letter() or byte.is_digit() }
+import ./wording { fixed_word_bytes, is_word_byte }
 
 // `word` is one of the text's words, and begins at `at`.
 spec fn is_word_at(text: [u8], word: [u8], at: Int) -> Bool {
@@ -41,21 +39,6 @@ pub fn words(text: [u8]) -> List<[u8]> {
   text.chunks_by(is_word_byte).filter(run => is_word_byte(run[0]))
 }
 
-pub spec fn fixed_word_bytes(template: Template) -> Int {
-  claim result >= 0
-
-  template.lead.bytes.count(is_word_byte)
-    + template.blanks.sum(blank => blank.after.bytes.count(is_word_byte))
-}
-
-// The size of a template's fixed words, which is how much of a message it vouches for.
-pub fn wording(template: Template) -> Int {
-  claim result == fixed_word_bytes(template)
-
-  template.lead.bytes.count(is_word_byte)
-    + template.blanks.sum(blank => blank.after.bytes.count(is_word_byte))
-}
-
 // A template such as "{a}: {b}" would fit nearly any line, and says nothing about it.
 pub fn is_searchable(template: Template) -> Bool {
   // One fixed letter or digit is enough.
@@ -66,11 +49,6 @@ pub fn is_searchable(template: Template) -> Bool {
   template.lead.bytes.any(is_word_byte)
     or template.blanks.any(blank => blank.after.bytes.any(is_word_byte))
     or (template.blanks.is_empty() and not template.lead.is_blank())
-}
-
-// A template such as "{a} in {b}" fits many lines that it didn't write.
-pub fn is_vague(template: Template) -> Bool {
-  template.lead.is_blank() and wording(template) < 5 and not template.blanks.is_empty()
 }
 
 // The words that every message from this template has. That leaves out one that touches a blank,

@@ -3,9 +3,10 @@ import ./catalog { Catalog, Match, Place, Site }
 import ./entry { Content, Entry }
 import ./extractor { Statement }
 import ./header
-import ./index { is_searchable, is_vague, is_word_byte }
+import ./index { is_searchable }
 import ./level { Level }
 import ./neighbors { Neighbor, Neighborhood, Support }
+import ./wording { fixed_word_bytes, is_vague, is_word_byte, wording_size }
 
 // How good a candidate is. Greater is better, and an earlier field outweighs the later ones.
 pub data Rank {
@@ -13,7 +14,7 @@ pub data Rank {
   spares_header: Bool,  // It fits without taking the line's header for a value.
   unbroken: Int,
   in_order: Int,
-  wording: Int,
+  credited_wording: Int,
 }
 
 pub Rank is Ordered
@@ -80,7 +81,7 @@ fn Finding.new(entry: Entry, take candidates: List<Candidate>) -> Finding {
 
 // A logger leaves its level to the header, so a print gets no credit for spelling one out.
 fn printed_level_size(statement: Statement) -> Int {
-  claim 0 <= result <= min(index.fixed_word_bytes(statement.template), level.max_word_size)
+  claim 0 <= result <= min(fixed_word_bytes(statement.template), level.max_word_size)
   claim statement.is_print or result == 0
 
   if not statement.is_print { return 0 }
@@ -92,16 +93,17 @@ fn printed_level_size(statement: Statement) -> Int {
   header.opening_level_size(blank.after)
 }
 
-fn wording(found: Match) -> Int {
-  index.wording(found.site.statement.template) - printed_level_size(found.site.statement)
+// How much of its template's wording counts toward a match's rank.
+fn credited_wording(found: Match) -> Int {
+  wording_size(found.site.statement.template) - printed_level_size(found.site.statement)
 }
 
 // A match has less than three quarters of the other's fixed letters and digits, without a level
 // that either prints first.
 spec fn is_much_vaguer(found: Match, other: Match) -> Bool {
   (own, rival) = (found.site.statement, other.site.statement)
-  4 * (index.fixed_word_bytes(own.template) - printed_level_size(own))
-    < 3 * (index.fixed_word_bytes(rival.template) - printed_level_size(rival))
+  4 * (fixed_word_bytes(own.template) - printed_level_size(own))
+    < 3 * (fixed_word_bytes(rival.template) - printed_level_size(rival))
 }
 
 // The match's logger is spelled otherwise than the line names it, and a close match's is spelled
@@ -125,9 +127,9 @@ fn closeness(matches: [Match], content: Content) -> List<Bool> {
 
   claim every at, found in matches { not (result[at] and has_wrong_logger(found, matches)) }
 
-  best = matches.map(wording).max() else return []
+  best = matches.map(credited_wording).max() else return []
   least = (best * 3).ceil_div(4)
-  var close = narrowed_by_logger(matches.map(found => wording(found) >= least), matches)
+  var close = narrowed_by_logger(matches.map(found => credited_wording(found) >= least), matches)
   :record(record) = content else return close
   if not record.module.is_empty() {
     close = narrowed(close, matches.map(found => found.site.is_in_module(record.module)))
@@ -244,7 +246,14 @@ fn ranked(
     }
 
     spares_header = not found.has_header_in_value
-    rank = Rank { is_close, spares_header, unbroken, in_order, wording: wording(found) }
+    rank = Rank {
+      is_close,
+      spares_header,
+      unbroken,
+      in_order,
+      credited_wording: credited_wording(found),
+    }
+
     candidates.push(Candidate { found, rank, neighbors: lines })
   }
 

@@ -4,9 +4,9 @@ import io
 import ./catalog { Match, Site }
 import ./entry { Content }
 import ./escaping { escaped, escaped_with_names, is_printable, quoted, unquoted }
-import ./index { is_vague }
 import ./ranking { Candidate, Finding }
 import ./template { with_values }
+import ./wording { is_vague }
 
 // The text is whole rows, and none starts at the margin, where it would pass for a line of the log.
 spec fn is_indented(text: [u8]) -> Bool {
@@ -196,8 +196,8 @@ fn best_places(finding: Finding) -> Map<Text, Bool> {
     any candidate in finding.best { location(candidate.found.site) == place }
   }
 
-  claim every place, is_doubtful in result {
-    is_doubtful == any candidate in finding.best {
+  claim every place, has_vague_template in result {
+    has_vague_template == any candidate in finding.best {
       location(candidate.found.site) == place and is_vague(candidate.found.site.statement.template)
     }
   }
@@ -205,8 +205,8 @@ fn best_places(finding: Finding) -> Map<Text, Bool> {
   var places = Map<Text, Bool>()
   for candidate in finding.best {
     site = candidate.found.site
-    edit is_doubtful = places.get_or_insert(location(site), false)
-    if is_vague(site.statement.template) { is_doubtful = true }
+    edit has_vague_template = places.get_or_insert(location(site), false)
+    if is_vague(site.statement.template) { has_vague_template = true }
   }
 
   places
@@ -218,10 +218,10 @@ fn places_text(places: Map<Text, Bool>) -> Text {
   claim every place, _ in places { result.bytes.contains(place.bytes) }
 
   var text = ""
-  for place, is_doubtful in places {
+  for place, has_vague_template in places {
     if not text.is_empty() { text.add(" or ") }
     text.add(place)
-    if is_doubtful { text.add(" ?") }
+    if has_vague_template { text.add(" ?") }
   }
 
   text
