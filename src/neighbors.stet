@@ -40,7 +40,7 @@ table Side | step: Int {
 
 // Going one way from a line, how many of the lines that its function may have written fit one
 // after another. The first that doesn't fit belongs to another call, and so may all beyond it.
-data Run { unbroken: Int = 0, in_order: Int = 0 }
+data Streak { unbroken: Int = 0, in_order: Int = 0 }
 
 // Remembers how the statements of a function can follow each place.
 type Orders {
@@ -55,8 +55,12 @@ fn Orders.of(edit self, first: Place, second: Place, folded: Folded) -> Order {
   orders[second.statement]
 }
 
-// `earlier` and `later` have a Run for each place of each line.
-pub type Neighborhood { lines: List<Neighbor>, earlier: List<List<Run>>, later: List<List<Run>> }
+// `earlier` and `later` have a Streak for each place of each line.
+pub type Neighborhood {
+  lines: List<Neighbor>,
+  earlier: List<List<Streak>>,
+  later: List<List<Streak>>,
+}
 
 // Statements below the `quietest` level are taken to be switched off.
 pub fn Neighborhood.new(
@@ -66,8 +70,8 @@ pub fn Neighborhood.new(
 ) -> Neighborhood {
   lines.sort_by(line => line.key())
   var orders = Orders { catalog, quietest }
-  earlier = runs(lines, edit orders, :earlier)
-  later = runs(lines, edit orders, :later)
+  earlier = streaks(lines, edit orders, :earlier)
+  later = streaks(lines, edit orders, :later)
   Neighborhood { earlier, later, lines }
 }
 
@@ -95,14 +99,14 @@ fn next_distance(lines: [Neighbor], center: Int, side: Side, function: Size, pas
   none
 }
 
-// Each run is one longer than a run of the next line on that side, so this starts at that end.
-fn runs(lines: [Neighbor], edit orders: Orders, side: Side) -> List<List<Run>> {
-  var found = List.filled(lines.size, List<Run>())
+// Each streak is one longer than one of the next line on that side, so this starts at that end.
+fn streaks(lines: [Neighbor], edit orders: Orders, side: Side) -> List<List<Streak>> {
+  var found = List.filled(lines.size, List<Streak>())
   for done in 0..lines.size {
     center = if side == :earlier { done } else { lines.size - 1 - done }
     found[center] = lines[center].places.map(near => {
-      var run = Run {}
-      distance = next_distance(lines, center, side, near.function, 0) else return run
+      var streak = Streak {}
+      distance = next_distance(lines, center, side, near.function, 0) else return streak
       beyond = center + side.step * distance
       folded = folded_from(lines[min(center, beyond)], lines[max(center, beyond)])
       (start, end) = span_of(near.function, lines[beyond])
@@ -111,11 +115,11 @@ fn runs(lines: [Neighbor], edit orders: Orders, side: Side) -> List<List<Run>> {
         (first, second) = if side == :earlier { (far, near) } else { (near, far) }
         order = orders.of(first, second, folded)
         rest = found[beyond][at]
-        if order != :never_after { run.in_order = max(run.in_order, rest.in_order + 1) }
-        if order == :next { run.unbroken = max(run.unbroken, rest.unbroken + 1) }
+        if order != :never_after { streak.in_order = max(streak.in_order, rest.in_order + 1) }
+        if order == :next { streak.unbroken = max(streak.unbroken, rest.unbroken + 1) }
       }
 
-      run
+      streak
     })
   }
 
@@ -128,12 +132,12 @@ pub fn Neighborhood.support(self, group: Int, line_number: Int, place: Place) ->
   at = @lines[center].places.find(place) else panic("it's one of the line's places")
   var support = Support {}
   for side in Side.all {
-    run = if side == :earlier { @earlier[center][at] } else { @later[center][at] }
+    streak = if side == :earlier { @earlier[center][at] } else { @later[center][at] }
     var distance = 0
-    for count in 0..run.in_order {
+    for count in 0..streak.in_order {
       distance = next_distance(@lines, center, side, place.function, distance) else break
       support.in_order += weight(distance)
-      if count < run.unbroken { support.unbroken += weight(distance) }
+      if count < streak.unbroken { support.unbroken += weight(distance) }
       if count == 0 {
         support.lines.push(@lines[center + side.step * distance].line_number)
       }
