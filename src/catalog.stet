@@ -1,10 +1,11 @@
 // All of an application's logging statements, and the search for those that fit a message.
 import ./entry { Entry, Record }
-import ./extractor { Function, Logger, Module, Statement }
+import ./extractor { Function, Module, Statement }
 import ./flow { Folded, Order }
 import ./header { Reading }
 import ./index { Index, is_searchable }
 import ./level { Level }
+import ./loggers { Endings, Naming }
 import ./template { Recovered, Template, fits, reproduces }
 import ./wording { is_word_byte }
 
@@ -13,8 +14,8 @@ pub data SourceFile { name: Text, module: Module }
 // A function's position in the catalog, and a statement's in that function.
 pub data Place { function: Size, statement: Size }
 
-// A statement, and where it is.
-pub data Site { file: Text, place: Place, logger: Text?, statement: Statement }
+// A statement, and where it is. `module_path` stands for its file's `__name__`.
+pub data Site { file: Text, module_path: Text?, place: Place, statement: Statement }
 
 // What logging calls `module`, which is the file's name without its folder or its extension.
 pub fn Site.is_in_module(self, module: [u8]) -> Bool {
@@ -24,33 +25,15 @@ pub fn Site.is_in_module(self, module: [u8]) -> Bool {
 
 // What logging calls `funcName`, which leaves out the classes and functions around it.
 pub fn Site.is_in_function(self, function: [u8]) -> Bool {
-  header.last_part(@statement.function) == function
-}
-
-// Whether a line's header names a statement's logger. It's `unknown` if the source doesn't say
-// which that is. The full name of a `__name__` logger can't be known, so a header's name can only
-// be like its path. The number is greater the more parts they share, and greatest if they're equal.
-pub type Naming = unknown | other | named | like_path(Int)
-
-fn Site.naming(self, name: [u8]?) -> Naming {
-  match @statement.logger {
-    :unknown => :unknown
-    :named(own) => if name is some(given) and given == own.bytes { :named } else { :other }
-    :of_module => {
-      // Any file can be run as a script.
-      if name is some(given) and given == "__main__".bytes { return :named }
-
-      path = @logger else return :unknown
-      path_naming(path, name else return :other)
-    }
-  }
+  (outer, name) = @statement.function.cut_last('.')
+  (name else outer).bytes == function
 }
 
 pub type Catalog {
   functions: List<Function>,
   pub readonly sites: List<Site>,
   index: Index,
-  pub readonly loggers: Set<List<u8>>,
+  pub readonly logger_endings: Endings,
 }
   claim @index.templates == @sites.map(site => site.statement.template)
 
@@ -84,50 +67,8 @@ fn Match.of(site: Site, line: [u8], reading: Reading) -> Match? {
   recovered = try site.statement.template.recover(message)
   has_header_in_value = swallows_header(site.statement.template, reading)
   is_level_named = reading.level is not none and reading.level == site.statement.level
-  naming = site.naming(reading.logger)
+  naming = site.statement.logger.naming(site.module_path, reading.logger)
   Match { site, message, recovered, naming, is_level_named, has_header_in_value }
-}
-
-// The folder that was given may be above or below the one that Python imports from, so a module's
-// name may have more leading parts than its path, or fewer.
-fn path_naming(path: [u8], name: [u8]) -> Naming {
-  if not is_tail(path, name) and not is_tail(name, path) { return :other }
-
-  shared_parts = min(path.split('.').count(), name.split('.').count())
-  :like_path(if path == name { shared_parts + 1 } else { shared_parts })
-}
-
-fn is_tail(part: [u8], name: [u8]) -> Bool {
-  name.strip_suffix(part) is some(head) and (head.is_empty() or head.ends_with("."))
-}
-
-fn logger_name(file: Str, logger: Logger) -> Text? {
-  match logger {
-    :unknown => none
-    :named(name) => name
-    :of_module if file == "__init__.py" => none
-    :of_module => file.trim_suffix(".py").trim_suffix("/__init__").replace("/", ".")
-  }
-}
-
-// The words that a logger's name may end in. A package's name is one, for `getLogger(__package__)`.
-fn logger_words(files: [SourceFile]) -> Set<List<u8>> {
-  var words = Set<List<u8>>()
-  words.add("root".bytes)
-  words.add("__main__".bytes)
-  for file in files {
-    if file.name.cut_last('/') is (folders, some(_)) {
-      for folder in folders.split('/') {
-        if not folder.is_empty() { words.add(folder.bytes) }
-      }
-    }
-
-    for logger in file.module.loggers {
-      if logger_name(file.name, logger) is some(name) { words.add(header.last_part(name)) }
-    }
-  }
-
-  words
 }
 
 pub spec fn has_site(sites: [Site], file: Text, statement: Statement) -> Bool {
@@ -151,21 +92,22 @@ pub fn Catalog.new(files: [SourceFile]) -> Catalog {
 
   claim every site in result.sites { is_in_its_file(site, files) }
 
-  var functions = List<Function>(), sites = List<Site>()
+  var functions = List<Function>(), sites = List<Site>(), logger_endings = Endings()
   for file in files {
+    logger_endings.add_file(file.name, file.module.loggers)
+    module_path = loggers.module_path(file.name)
     for function in file.module.functions {
       for position, statement in function.statements {
         place = Place { function: functions.size, statement: position }
-        logger = logger_name(file.name, statement.logger)
-        sites.push(Site { file: file.name, place, logger, statement })
+        sites.push(Site { file: file.name, module_path, place, statement })
       }
 
       functions.push(function)
     }
   }
 
-  loggers = logger_words(files)
-  Catalog { index: Index(sites.map(site => site.statement.template)), functions, sites, loggers }
+  index = Index(sites.map(site => site.statement.template))
+  Catalog { functions, sites, index, logger_endings }
 }
 
 // The first blank would hold some of the header. A template that begins with a word is taken to
@@ -217,7 +159,7 @@ fn first_match(site: Site, line: [u8], readings: [Reading]) -> Match? {
 // order of their places.
 pub fn Catalog.matches(self, line: [u8]) -> List<Match> {
   claim every site in @sites {
-    every reading in header.readings(line, @loggers) {
+    every reading in header.readings(line, @logger_endings) {
       if is_searchable(site.statement.template) and could_write(site.statement, line, reading) {
         any found in result { found.site == site }
       }
@@ -226,7 +168,7 @@ pub fn Catalog.matches(self, line: [u8]) -> List<Match> {
 
   // Nothing else is returned, and each message is the end of this line.
   claim every found in result {
-    @sites.has(found.site) and any reading in header.readings(line, @loggers) {
+    @sites.has(found.site) and any reading in header.readings(line, @logger_endings) {
       could_write(found.site.statement, line, reading) and found.message == line[reading.start..]
     }
   }
@@ -251,7 +193,7 @@ pub fn Catalog.matches(self, line: [u8]) -> List<Match> {
     }
   }
 
-  readings = header.readings(line, @loggers)
+  readings = header.readings(line, @logger_endings)
   @index.lookup(line).filter_map(position => first_match(@sites[position], line, readings))
 }
 
@@ -305,7 +247,7 @@ fn Catalog.record_positions(self, line: [u8], record: Record) -> List<Size> {
 
 pub spec fn Catalog.could_write_entry(self, statement: Statement, entry: Entry) -> Bool {
   match entry.content {
-    :unknown => any reading in header.readings(entry.line, @loggers) {
+    :unknown => any reading in header.readings(entry.line, @logger_endings) {
       could_write(statement, entry.line, reading)
     }
     :misfit => fits(statement.template, entry.line)

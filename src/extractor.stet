@@ -2,10 +2,8 @@
 // module, which parses the source and runs none of it.
 import ./flow { Step }
 import ./level { Level }
+import ./loggers { Logger }
 import ./template { Template }
-
-// The name of the logger that a call uses. `of_module` is `getLogger(__name__)`.
-pub type Logger = unknown | of_module | named(Text)
 
 // One form of one line that a logging call can write. A call whose message has several forms, or
 // several lines, has a Statement for each that reads differently.

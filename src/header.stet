@@ -3,6 +3,7 @@
 // starts, and each template takes the first that it fits.
 import ./index { is_between_words, words }
 import ./level { Level }
+import ./loggers { Endings }
 import ./time_format { months, weekdays }
 import ./wording { is_word_byte }
 
@@ -41,9 +42,8 @@ type Header {
   level: (Level, Int)? = none,  // With where its field ends.
 }
 
-// Returns the ways to read a line, from the likeliest. `loggers` has the last part of the name of
-// each of the application's loggers.
-pub fn readings(line: [u8], loggers: Set<List<u8>>) -> List<Reading> {
+// Returns the ways to read a line, from the likeliest.
+pub fn readings(line: [u8], logger_endings: Endings) -> List<Reading> {
   from line
 
   // No reading cuts a word, which would hide it from the index.
@@ -52,7 +52,7 @@ pub fn readings(line: [u8], loggers: Set<List<u8>>) -> List<Reading> {
   // However much it looks like a header, the whole line may be the message.
   claim any reading in result { reading.start == 0 and reading.level is none }
 
-  header = Header.scan(line, loggers)
+  header = Header.scan(line, logger_endings)
   later = header.starts.filter(start => start >= header.likely_end)
   earlier = header.starts.filter(start => header.certain_end <= start < header.likely_end)
 
@@ -70,7 +70,7 @@ pub fn readings(line: [u8], loggers: Set<List<u8>>) -> List<Reading> {
   })
 }
 
-fn Header.scan(line: [u8], loggers: Set<List<u8>>) -> Header {
+fn Header.scan(line: [u8], logger_endings: Endings) -> Header {
   claim result.starts.has(0) and every start in result.starts { is_between_words(line, start) }
   claim if result.level is some((_, end)) { end > 0 }
 
@@ -96,7 +96,8 @@ fn Header.scan(line: [u8], loggers: Set<List<u8>>) -> Header {
     certainty = if is_program {
       Certainty.likely
     } else {
-      header.take_logger(field, at, has_mark, loggers) else header.take_field(field, end, has_mark)
+      header.take_logger(field, at, has_mark, logger_endings)
+        else header.take_field(field, end, has_mark)
     }
 
     at = next
@@ -136,22 +137,17 @@ fn syslog_program_start(line: [u8]) -> Int? {
 
 fn is_calendar_word(field: [u8]) -> Bool { calendar_words.any(word => word.bytes == field) }
 
-pub fn last_part(name: [u8]) -> [u8] {
-  (first, last) = name.cut_last('.')
-  last else first
-}
-
 // Notes the first logger's name. One such as "payments" could as well be the message's first word.
 fn Header.take_logger(
   edit self,
   field: [u8],
   start: Int,
   has_mark: Bool,
-  loggers: Set<List<u8>>,
+  logger_endings: Endings,
 ) -> Certainty? {
   margin = if field.starts_with("[") and field.ends_with("]") { 1 } else { 0 }
   name = field[margin..field.size - margin]
-  if @logger is not none or not loggers.has(last_part(name)) { return none }
+  if @logger is not none or not logger_endings.recognizes(name) { return none }
 
   has_begun = @has_time or @level is not none
   if not has_begun and not has_mark { return none }

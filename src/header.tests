@@ -212,7 +212,7 @@ test "nor does one of a line that's made of a header's pieces" (pieces: List<Pie
 }
 
 fn check_readings(line: [u8]) {
-  found = readings(line, Set.of([copy "root".bytes]))
+  found = readings(line, Endings())
   expect found.any(reading => reading.start == 0)
   for reading in found {
     start = reading.start

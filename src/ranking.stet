@@ -5,6 +5,7 @@ import ./extractor { Statement }
 import ./header
 import ./index { is_searchable }
 import ./level { Level }
+import ./loggers
 import ./neighbors { Neighbor, Neighborhood, Support }
 import ./wording { fixed_word_bytes, is_vague, is_word_byte, wording_size }
 
@@ -129,7 +130,8 @@ fn closeness(matches: [Match], content: Content) -> List<Bool> {
 
   best = matches.map(credited_wording).max() else return []
   least = (best * 3).ceil_div(4)
-  var close = narrowed_by_logger(matches.map(found => credited_wording(found) >= least), matches)
+  var close = matches.map(found => credited_wording(found) >= least)
+  close = loggers.narrowed(close, matches.map(found => found.naming))
   :record(record) = content else return close
   if not record.module.is_empty() {
     close = narrowed(close, matches.map(found => found.site.is_in_module(record.module)))
@@ -140,21 +142,6 @@ fn closeness(matches: [Match], content: Content) -> List<Bool> {
   }
 
   close
-}
-
-// If the header names a close match's logger, drops those that are known to use others. Of the
-// `__name__` loggers, it names those whose paths are most like its name.
-fn narrowed_by_logger(close: [Bool], matches: [Match]) -> List<Bool> {
-  var likest = 0
-  for at, found in matches {
-    if close[at] and found.naming is :like_path(likeness) { likest = max(likest, likeness) }
-  }
-
-  named = matches.map(found => found.naming is :named or found.naming == :like_path(likest))
-  has_named = List.filled_by(close.size, at => close[at] and named[at]).has(true)
-  List.filled_by(close.size, at => {
-    close[at] and (not has_named or named[at] or matches[at].naming is :unknown)
-  })
 }
 
 // Keeps only the close matches that are named, if there are any.
