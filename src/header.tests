@@ -1,4 +1,5 @@
 import ./helpers { catalog_of }
+import ./matching { guessed_matches }
 
 const source = `
   log.info("Wire %s sent", ref)
@@ -13,7 +14,7 @@ const source = `
 // Each statement that fits the line, as its line in the source and its values.
 fn fits(line: Str) -> List<Text> {
   catalog = catalog_of(source)
-  catalog.matches(line).map(found => {
+  guessed_matches(catalog, line).map(found => {
     values = found.recovered.values.map(value => value.utf8_lossy()).join(",")
     "{found.site.statement.line}:{values}"
   })
@@ -22,7 +23,8 @@ fn fits(line: Str) -> List<Text> {
 // The values that one call gets from the line. There are none if it doesn't match.
 fn values_of(call: Str, line: Str) -> List<Text> {
   catalog = catalog_of("{call}\nlogging.getLogger('bank.wires')")
-  catalog.matches(line).flat_map(found => found.recovered.values.map(value => value.utf8_lossy()))
+  guessed_matches(catalog, line)
+    .flat_map(found => found.recovered.values.map(value => value.utf8_lossy()))
 }
 
 const headers: List<Text> = [
@@ -67,7 +69,7 @@ test "each form of syslog's prefix may come before any other header" {
   catalog = catalog_of(source)
   for header in headers.filter(each => not each.starts_with("Jan")) {
     line = "{time} {host} {program}: {header}Wire W1 sent"
-    messages = catalog.matches(line).map(found => found.message.utf8_lossy())
+    messages = guessed_matches(catalog, line).map(found => found.message.utf8_lossy())
     expect (line, messages) == (line, ["Wire W1 sent"])
   }
 }
@@ -100,7 +102,7 @@ test "a message may begin with any marks, after any header" {
   catalog = catalog_of("logging.getLogger('bank.wires').info('{lead}%s logged in', user)")
   for header in headers {
     line = "{header}{lead}Ann logged in"
-    messages = catalog.matches(line).map(found => found.message.utf8_lossy())
+    messages = guessed_matches(catalog, line).map(found => found.message.utf8_lossy())
     expect (line, messages) == (line, ["{lead}Ann logged in"])
   }
 }
@@ -165,7 +167,8 @@ test "a statement is found whatever its first value, however the fields are join
   for fields in formats {
     for value in awkward_values {
       line = "{fields.join(between)}{between}{value} came in"
-      found = catalog.matches(line).map(each => "{value} came in".bytes.ends_with(each.message))
+      found =
+        guessed_matches(catalog, line).map(each => "{value} came in".bytes.ends_with(each.message))
       expect (line, found) == (line, [true])
     }
   }
@@ -186,7 +189,7 @@ test "a statement can't have written a line of another level" {
 test "each level's name chooses the calls of that level" {
   catalog = catalog_of("debug('m')\ninfo('m')\nwarning('m')\nerror('m')\ncritical('m')")
   lines = ["DEBUG", "INFO", "WARN", "WARNING", "ERROR", "CRITICAL", "FATAL"].map(name => "{name} m")
-  expect lines.map(line => catalog.matches(line).map(found => found.site.statement.line))
+  expect lines.map(line => guessed_matches(catalog, line).map(found => found.site.statement.line))
     == [[1], [2], [3], [3], [4], [5], [5]]
 }
 

@@ -2,6 +2,7 @@
 // function.
 import ./catalog { Catalog, Place }
 import ./flow { Folded, Order }
+import ./index { is_searchable }
 import ./level { Level }
 
 // A line that matched something, and the places of its close candidates, in order.
@@ -42,6 +43,18 @@ table Side | step: Int {
 // after another. The first that doesn't fit belongs to another call, and so may all beyond it.
 data Streak { unbroken: Int = 0, in_order: Int = 0 }
 
+// Says how each statement of the same function can follow the one at this place, in a log that
+// shows nothing below the `quietest` level.
+fn orders_after(catalog: Catalog, place: Place, quietest: Level, folded: Folded) -> List<Order> {
+  function = catalog.functions[place.function]
+  is_silent = function.statements.map(statement => {
+    is_off = statement.level is some(level) and Int(level) < Int(quietest)
+    is_off or not is_searchable(statement.template)
+  })
+
+  flow.orders_after(function.steps, place.statement, is_silent, folded)
+}
+
 // Remembers how the statements of a function can follow each place.
 type Orders {
   catalog: read Catalog,
@@ -51,7 +64,7 @@ type Orders {
 
 fn Orders.of(edit self, first: Place, second: Place, folded: Folded) -> Order {
   orders =
-    @known.get_or_insert_by((first, folded), () => @catalog.orders_after(first, @quietest, folded))
+    @known.get_or_insert_by((first, folded), () => orders_after(@catalog, first, @quietest, folded))
   orders[second.statement]
 }
 

@@ -1,11 +1,12 @@
 // Decides, for each line of a log, which of the statements that fit it are the best candidates.
-import ./catalog { Catalog, Match, Place, Site }
+import ./catalog { Catalog, Place, Site }
 import ./entry { Content, Entry }
 import ./extractor { Statement }
 import ./header
 import ./index { is_searchable }
 import ./level { Level }
 import ./loggers
+import ./matching { Match, could_write_entry, entry_matches }
 import ./neighbors { Neighbor, Neighborhood, Support }
 import ./wording { fixed_word_bytes, is_vague, is_word_byte, wording_size }
 
@@ -256,7 +257,7 @@ pub fn explain(catalog: Catalog, entries: [Entry]) -> List<Finding> {
   claim every at, entry in entries {
     every site in catalog.sites {
       if is_searchable(site.statement.template)
-          and catalog.could_write_entry(site.statement, entry) {
+          and could_write_entry(catalog, site.statement, entry) {
         result[at].has_candidate(site)
       }
     }
@@ -265,7 +266,7 @@ pub fn explain(catalog: Catalog, entries: [Entry]) -> List<Finding> {
   // Every candidate is one of the matches for its own line.
   claim every at, entry in entries {
     every candidate in result[at].best + result[at].others {
-      catalog.entry_matches(entry).has(candidate.found)
+      entry_matches(catalog, entry).has(candidate.found)
     }
   }
 
@@ -275,11 +276,11 @@ pub fn explain(catalog: Catalog, entries: [Entry]) -> List<Finding> {
   // Nor can they, or more wording, give a logger's line to one that's spelled otherwise.
   claim every at, entry in entries {
     every shown in result[at].best {
-      not has_wrong_logger(shown.found, catalog.entry_matches(entry))
+      not has_wrong_logger(shown.found, entry_matches(catalog, entry))
     }
   }
 
-  matches = entries.map(entry => catalog.entry_matches(entry))
+  matches = entries.map(entry => entry_matches(catalog, entry))
   around = Neighborhood(catalog, neighbors_of(matches, entries), quietest_level(matches))
   spec all_matches = matches
   var findings = List<Finding>()

@@ -1,9 +1,10 @@
 // Words what was found for the operator. Each line of the log starts at the margin, and all that's
 // said about it is indented, or in a brief report is on the same row.
 import io
-import ./catalog { Match, Site }
+import ./catalog { Site }
 import ./entry { Content }
 import ./escaping { escaped, escaped_with_names, is_printable, quoted, unquoted }
+import ./matching { Match }
 import ./ranking { Candidate, Finding }
 import ./template { with_values }
 import ./wording { is_vague }
