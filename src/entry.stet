@@ -1,12 +1,16 @@
 // A line of the log, with what the log's format says about it.
 import ./level { Level }
 
+// A --format's message is a part of the line, after a header of this many bytes. A --json message
+// is decoded, so the line doesn't have it as it is.
+pub type Origin = in_line(header_size: Int) | decoded
+
 // What a line that fits the format holds. A value that it doesn't give is empty.
 pub data Record {
   message: List<u8>,
+  origin: Origin,
   has_more_lines: Bool = false,  // `message` is only the first.
   has_more_text: Bool = false,   // The later ones aren't all blank.
-  header_size: Int? = none,      // Where the message begins in the line, unless it was decoded.
   level: Level? = none,
   logger: List<u8> = [],
   module: List<u8> = [],
@@ -31,6 +35,6 @@ pub spec fn Entry.has_message(self, text: [u8]) -> Bool {
   match @content {
     :unknown => @line.ends_with(text)
     :misfit => text == @line
-    :record(record) => text == record.message or (record.header_size is not none and text == @line)
+    :record(record) => text == record.message or (record.origin is :in_line(_) and text == @line)
   }
 }

@@ -39,6 +39,7 @@ pub fn Keys.record(self, line: [u8]) -> Record? {
   (first, rest) = (try @text(object, "message")).cut('\n')
   Record {
     message: if rest is none { first.bytes } else { first.trim_suffix("\r").bytes },
+    origin: :decoded,
     has_more_lines: rest is not none,
     has_more_text: rest is some(later) and not later.is_blank(),
     level: level.from_any_case(@text(object, "levelname") else ""),

@@ -2,7 +2,7 @@ fn record_of(line: [u8]) -> Record? {
   Keys.parse("message=msg,levelname=level,name=log.name").record(line)
 }
 
-const paid = Record { message: "Paid".bytes }
+const paid = Record { message: "Paid".bytes, origin: :decoded }
 
 test "a line fits only if it's an object whose message is a string" {
   line: Text = each(
@@ -47,10 +47,14 @@ test "the level is read in any case, and the logger as it is" {
 test "a message's first line is read back exactly" (text: Text, rest: Text) {
   first = text.replace("\n", "") + "."
   expect record_of(json.object().put("msg", first + "\r").finish())
-    == Record { message: "{first}\r".bytes }
+    == Record { message: "{first}\r".bytes, origin: :decoded }
   for ending in ["\n", "\r\n"] {
-    expect record_of(json.object().put("msg", first + ending + rest).finish())
-      == Record { message: first.bytes, has_more_lines: true, has_more_text: not rest.is_blank() }
+    expect record_of(json.object().put("msg", first + ending + rest).finish()) == Record {
+      message: first.bytes,
+      origin: :decoded,
+      has_more_lines: true,
+      has_more_text: not rest.is_blank(),
+    }
   }
 }
 

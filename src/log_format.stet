@@ -94,14 +94,14 @@ fn Format.value(self, name: Str, line: [u8], spans: [(Int, Int)]) -> [u8] {
 // Returns none if the line doesn't fit.
 pub fn Format.record(self, line: [u8]) -> Record? {
   claim if result is some(record) {
-    line.contains(record.message) and record.header_size is not none
+    line.contains(record.message) and record.origin is :in_line(_)
   }
 
   spans = try @split(line)
   message = @fields.find_where(each => each.kind is :message) else panic("a format has a message")
   Record {
     message: @value("message", line, spans),
-    header_size: spans[message].0,
+    origin: :in_line(spans[message].0),
     level: level.from_any_case(@value("levelname", line, spans)),
     logger: @value("name", line, spans),
     module: @value("module", line, spans),

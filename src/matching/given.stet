@@ -9,7 +9,7 @@ spec fn fits_record(statement: Statement, record: Record) -> Bool {
 
 // A print may have written all of a line that only looks like a logger's.
 spec fn prints_whole(statement: Statement, line: [u8], record: Record) -> Bool {
-  statement.is_print and record.header_size is not none and fits(statement.template, line)
+  statement.is_print and record.origin is :in_line(_) and fits(statement.template, line)
 }
 
 fn record_match(site: Site, line: [u8], record: Record) -> Match? {
@@ -29,7 +29,8 @@ fn record_match(site: Site, line: [u8], record: Record) -> Match? {
   }
 
   if not site.statement.is_print { return none }
-  Match.of(site, line, Reading { start: 0, overlap: try record.header_size })
+  :in_line(header_size) = record.origin else return none
+  Match.of(site, line, Reading { start: 0, overlap: header_size })
 }
 
 // Returns, in order, the positions of the sites that may fit the record's message or its line.
@@ -43,7 +44,7 @@ fn record_positions(catalog: Catalog, line: [u8], record: Record) -> List<Size> 
 
   // The message is looked up by itself, since a field may run into its first or last word.
   var positions = catalog.index.lookup(record.message)
-  if record.header_size is not none { positions.append(catalog.index.lookup(line)) }
+  if record.origin is :in_line(_) { positions.append(catalog.index.lookup(line)) }
   positions.sort()
   positions.dedup()
   positions
