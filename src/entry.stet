@@ -5,12 +5,15 @@ import ./level { Level }
 // is decoded, so the line doesn't have it as it is.
 pub type Origin = in_line(header_size: Int) | decoded
 
+// The lines of a message after its first. A plain log gives each a line of its own, but one JSON
+// line holds them all.
+pub type LaterLines = absent | blank | with_text
+
 // What a line that fits the format holds. A value that it doesn't give is empty.
 pub data Record {
   message: List<u8>,
   origin: Origin,
-  has_more_lines: Bool = false,  // `message` is only the first.
-  has_more_text: Bool = false,   // The later ones aren't all blank.
+  later_lines: LaterLines = :absent,  // `message` leaves them out.
   level: Level? = none,
   logger: List<u8> = [],
   module: List<u8> = [],
@@ -27,8 +30,10 @@ pub const no_group = 0
 // Only lines with the same `group` are neighbors.
 pub data Entry { line: [u8], content: Content, group: Int }
 
-// The line holds text that a plain log would have on later lines.
-pub fn Entry.is_folded(self) -> Bool { @content is :record(record) and record.has_more_text }
+// Blank ones don't count, since a message that's written a line at a time may have them too.
+pub fn Entry.holds_later_lines(self) -> Bool {
+  @content is :record(record) and record.later_lines is :with_text
+}
 
 // The text is one that a statement may be said to have written.
 pub spec fn Entry.has_message(self, text: [u8]) -> Bool {

@@ -1,12 +1,13 @@
 // The order in which a function can write its messages.
 
 // A point in a function. It writes the statement at that position in the function's list, if any,
-// and then control goes on to one of the `next` steps. A message has a step for each of its lines.
+// and then control goes on to one of the `next` steps. A message has a step for each of its lines,
+// and each of those has just one next step: the message's next line, or what follows the call.
 pub data Step { next: List<Size>, statement: Size?, is_later_line: Bool }
 
-// Says which messages may have had their later lines folded into one line of the log, as in JSON:
-// the first statement's own, and those between it and the one that follows.
-pub data Folded { own: Bool = false, between: Bool = false }
+// Whose later lines may be held in one JSON line, and so don't have lines of the log: the first
+// statement's own, and those of the messages between it and the one that follows.
+pub data HeldLaterLines { own: Bool = false, between: Bool = false }
 
 // `next` can come with no other message between, and `later` only after some.
 pub type Order = never_after | later | next
@@ -17,7 +18,7 @@ pub fn orders_after(
   steps: [Step],
   first: Size,
   is_silent: [Bool],
-  folded: Folded = Folded {},
+  held: HeldLaterLines = HeldLaterLines {},
 ) -> List<Order> {
   var starts = List<Size>()
   for step in steps {
@@ -25,10 +26,7 @@ pub fn orders_after(
   }
 
   if starts.is_empty() { panic("a statement has a step, which leads on") }
-
-  for edit start in starts {
-    while folded.own and steps[start].is_later_line { start = steps[start].next[0] }
-  }
+  if held.own { starts = starts.map(start => past_later_lines(steps, start)) }
 
   var orders = List.filled(is_silent.size, Order.never_after)
   visit(steps, starts, (statement, _) => {
@@ -38,10 +36,21 @@ pub fn orders_after(
 
   visit(steps, starts, (statement, step) => {
     orders[statement] = :next
-    is_silent[statement] or (folded.between and step.is_later_line)
+    is_silent[statement] or (held.between and step.is_later_line)
   })
 
   orders
+}
+
+// Returns the first step from `start` on that isn't a later line of a message.
+fn past_later_lines(steps: [Step], start: Size) -> Size {
+  var at = start
+  while steps[at].is_later_line {
+    [only] = steps[at].next else panic("a message's line has one next step")
+    at = only
+  }
+
+  at
 }
 
 // Calls `goes_past` with each step that writes a statement, and can be reached from the `starts`.

@@ -40,8 +40,10 @@ pub fn Keys.record(self, line: [u8]) -> Record? {
   Record {
     message: if rest is none { first.bytes } else { first.trim_suffix("\r").bytes },
     origin: :decoded,
-    has_more_lines: rest is not none,
-    has_more_text: rest is some(later) and not later.is_blank(),
+    later_lines: match rest {
+      none => :absent
+      some(later) => if later.is_blank() { :blank } else { :with_text }
+    },
     level: level.from_any_case(@text(object, "levelname") else ""),
     logger: (@text(object, "name") else "").bytes,
     module: (@text(object, "module") else "").bytes,

@@ -1,3 +1,5 @@
+import ./entry { LaterLines }
+
 fn record_of(line: [u8]) -> Record? {
   Keys.parse("message=msg,levelname=level,name=log.name").record(line)
 }
@@ -48,13 +50,10 @@ test "a message's first line is read back exactly" (text: Text, rest: Text) {
   first = text.replace("\n", "") + "."
   expect record_of(json.object().put("msg", first + "\r").finish())
     == Record { message: "{first}\r".bytes, origin: :decoded }
+  later_lines: LaterLines = if rest.is_blank() { :blank } else { :with_text }
   for ending in ["\n", "\r\n"] {
-    expect record_of(json.object().put("msg", first + ending + rest).finish()) == Record {
-      message: first.bytes,
-      origin: :decoded,
-      has_more_lines: true,
-      has_more_text: not rest.is_blank(),
-    }
+    expect record_of(json.object().put("msg", first + ending + rest).finish())
+      == Record { message: first.bytes, origin: :decoded, later_lines }
   }
 }
 

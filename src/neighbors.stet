@@ -1,22 +1,40 @@
 // Weighs a candidate by whether the lines around it could have come from the same call of its
 // function.
 import ./catalog { Catalog, Place }
-import ./flow { Folded, Order }
+import ./entry { Entry }
+import ./flow { HeldLaterLines, Order }
 import ./index { is_searchable }
 import ./level { Level }
 
 // A line that matched something, and the places of its close candidates, in order.
-pub data Neighbor {
+data Neighbor {
   group: Int,
   line_number: Int,
   places: List<Place>,
-  is_folded: Bool,    // It holds its message's later lines too.
-  last_folded: Int?,  // The number of the group's last such line above it, matched or not.
+  holds_later_lines: Bool,
+  later_lines_above: Int?,  // The number of the group's last line that does, matched or not.
 }
 
-fn folded_from(first: Neighbor, second: Neighbor) -> Folded {
-  between = second.last_folded is some(number) and number > first.line_number
-  Folded { own: first.is_folded, between }
+fn neighbors_of(entries: [Entry], take places: List<List<Place>>) -> List<Neighbor> {
+  var found = List<Neighbor>(), later_lines_by_group = Map<Int, Int>()
+  for at, own in take places {
+    (group, line_number) = (entries[at].group, at + 1)
+    holds_later_lines = entries[at].holds_later_lines()
+    if not own.is_empty() {
+      later_lines_above = later_lines_by_group.get(group)
+      found.push(Neighbor { group, line_number, places: own, holds_later_lines, later_lines_above })
+    }
+
+    if holds_later_lines { later_lines_by_group[group] = line_number }
+  }
+
+  found
+}
+
+// A line between the two may hold any call's later lines, since its first line may match nothing.
+fn held_later_lines(first: Neighbor, second: Neighbor) -> HeldLaterLines {
+  between = second.later_lines_above is some(number) and number > first.line_number
+  HeldLaterLines { own: first.holds_later_lines, between }
 }
 
 // Sorting by this puts each group's lines side by side, however far apart they are in the log.
@@ -45,26 +63,31 @@ data Streak { unbroken: Int = 0, in_order: Int = 0 }
 
 // Says how each statement of the same function can follow the one at this place, in a log that
 // shows nothing below the `quietest` level.
-fn orders_after(catalog: Catalog, place: Place, quietest: Level, folded: Folded) -> List<Order> {
+fn orders_after(
+  catalog: Catalog,
+  place: Place,
+  quietest: Level,
+  held: HeldLaterLines,
+) -> List<Order> {
   function = catalog.functions[place.function]
   is_silent = function.statements.map(statement => {
     is_off = statement.level is some(level) and Int(level) < Int(quietest)
     is_off or not is_searchable(statement.template)
   })
 
-  flow.orders_after(function.steps, place.statement, is_silent, folded)
+  flow.orders_after(function.steps, place.statement, is_silent, held)
 }
 
 // Remembers how the statements of a function can follow each place.
 type Orders {
   catalog: read Catalog,
   quietest: Level,
-  known: Map<(Place, Folded), List<Order>> = Map(),
+  known: Map<(Place, HeldLaterLines), List<Order>> = Map(),
 }
 
-fn Orders.of(edit self, first: Place, second: Place, folded: Folded) -> Order {
+fn Orders.of(edit self, first: Place, second: Place, held: HeldLaterLines) -> Order {
   orders =
-    @known.get_or_insert_by((first, folded), () => orders_after(@catalog, first, @quietest, folded))
+    @known.get_or_insert_by((first, held), () => orders_after(@catalog, first, @quietest, held))
   orders[second.statement]
 }
 
@@ -75,12 +98,15 @@ pub type Neighborhood {
   later: List<List<Streak>>,
 }
 
-// Statements below the `quietest` level are taken to be switched off.
+// `places` has those of each entry's close candidates. Statements below the `quietest` level are
+// taken to be switched off.
 pub fn Neighborhood.new(
   catalog: Catalog,
-  take lines: List<Neighbor>,
+  entries: [Entry],
+  take places: List<List<Place>>,
   quietest: Level,
 ) -> Neighborhood {
+  var lines = neighbors_of(entries, places)
   lines.sort_by(line => line.key())
   var orders = Orders { catalog, quietest }
   earlier = streaks(lines, edit orders, :earlier)
@@ -121,12 +147,12 @@ fn streaks(lines: [Neighbor], edit orders: Orders, side: Side) -> List<List<Stre
       var streak = Streak {}
       distance = next_distance(lines, center, side, near.function, 0) else return streak
       beyond = center + side.step * distance
-      folded = folded_from(lines[min(center, beyond)], lines[max(center, beyond)])
+      held = held_later_lines(lines[min(center, beyond)], lines[max(center, beyond)])
       (start, end) = span_of(near.function, lines[beyond])
       for at in start..end {
         far = lines[beyond].places[at]
         (first, second) = if side == :earlier { (far, near) } else { (near, far) }
-        order = orders.of(first, second, folded)
+        order = orders.of(first, second, held)
         rest = found[beyond][at]
         if order != :never_after { streak.in_order = max(streak.in_order, rest.in_order + 1) }
         if order == :next { streak.unbroken = max(streak.unbroken, rest.unbroken + 1) }

@@ -7,7 +7,7 @@ import ./index { is_searchable }
 import ./level { Level }
 import ./loggers
 import ./matching { Match, could_write_entry, entry_matches }
-import ./neighbors { Neighbor, Neighborhood, Support }
+import ./neighbors { Neighborhood, Support }
 import ./wording { fixed_word_bytes, is_vague, is_word_byte, wording_size }
 
 // How good a candidate is. Greater is better, and an earlier field outweighs the later ones.
@@ -177,29 +177,13 @@ fn quietest_level(matches: [List<Match>]) -> Level {
   quietest
 }
 
-fn neighbors_of(matches: [List<Match>], entries: [Entry]) -> List<Neighbor> {
-  var found = List<Neighbor>(), last_folded = Map<Int, Int>()
-  for at, fitting in matches {
-    (group, is_folded) = (entries[at].group, entries[at].is_folded())
-    var places = List<Place>()
-    for position, is_close in closeness(fitting, entries[at].content) {
-      if is_close { places.push(fitting[position].site.place) }
-    }
-
-    if not places.is_empty() {
-      found.push(Neighbor {
-        group,
-        line_number: at + 1,
-        places,
-        is_folded,
-        last_folded: last_folded.get(group),
-      })
-    }
-
-    if is_folded { last_folded[group] = at + 1 }
+fn close_places(matches: [Match], content: Content) -> List<Place> {
+  var places = List<Place>()
+  for at, is_close in closeness(matches, content) {
+    if is_close { places.push(matches[at].site.place) }
   }
 
-  found
+  places
 }
 
 fn ranked(
@@ -281,7 +265,8 @@ pub fn explain(catalog: Catalog, entries: [Entry]) -> List<Finding> {
   }
 
   matches = entries.map(entry => entry_matches(catalog, entry))
-  around = Neighborhood(catalog, neighbors_of(matches, entries), quietest_level(matches))
+  places = List.filled_by(entries.size, at => close_places(matches[at], entries[at].content))
+  around = Neighborhood(catalog, entries, places, quietest_level(matches))
   spec all_matches = matches
   var findings = List<Finding>()
   for at, fitting in take matches {

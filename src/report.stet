@@ -151,7 +151,8 @@ fn content_text(content: Content) -> Text {
 
   match content {
     :misfit => "    doesn't fit the format\n"
-    :record(record) if record.has_more_lines => "    only the message's first line is matched\n"
+    :record(record) if record.later_lines != :absent =>
+      "    only the message's first line is matched\n"
     :record(_) | :unknown => ""
   }
 }
