@@ -4,11 +4,12 @@ import ./entry { Content, Entry }
 import ./extractor { Statement }
 import ./header
 import ./index { is_searchable }
-import ./level { Level }
+import ./level
 import ./loggers
 import ./matching { Match, could_write_entry, entry_matches }
 import ./neighbors { Neighborhood, Support }
-import ./wording { fixed_word_bytes, is_vague, is_word_byte, wording_size }
+import ./quietest { quietest_level }
+import ./wording { fixed_word_bytes, is_word_byte, wording_size }
 
 // How good a candidate is. Greater is better, and an earlier field outweighs the later ones.
 pub data Rank {
@@ -149,32 +150,6 @@ fn closeness(matches: [Match], content: Content) -> List<Bool> {
 fn narrowed(close: [Bool], named: [Bool]) -> List<Bool> {
   both = List.filled_by(close.size, at => close[at] and named[at])
   if both.has(true) { both } else { copy close }
-}
-
-// The quietest level that the log surely shows. A quieter statement's absence means nothing.
-// A traceback's line may happen to fit a quieter call, so this goes by the lines that name their
-// levels, or if there are none, by the templates that are unlikely to fit by chance.
-fn quietest_level(matches: [List<Match>]) -> Level {
-  has_levels = matches.any(fitting => fitting.any(found => found.is_level_named))
-  var quietest = Level.critical
-  for fitting in matches {
-    if has_levels and not fitting.any(found => found.is_level_named) { continue }
-
-    levels = fitting.filter_map(found => {
-      statement = found.site.statement
-      if has_levels or not is_vague(statement.template) {
-        statement.level else Level.critical
-      } else {
-        none
-      }
-    })
-
-    if levels.max_by(level => Int(level)) is some(loudest) and Int(loudest) < Int(quietest) {
-      quietest = loudest
-    }
-  }
-
-  quietest
 }
 
 fn close_places(matches: [Match], content: Content) -> List<Place> {
