@@ -33,7 +33,7 @@ def extract(source):
 
 
 def function_of(scope):
-    statements, steps = [], [Step(list(following), None, False) for following in scope.graph]
+    statements, steps = [], [Step(list(following), None, False) for following in scope.graph.following]
     for call, conditions, before, after in scope.calls:
         # Each form of the message is a path through the call, with a step for each of its lines.
         level, logger = calls.level_of(call), calls.logger_of(call, partial(scope.variables.only_value, point=before))

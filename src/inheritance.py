@@ -41,7 +41,7 @@ class Class:
 
     def surely_defines(self, name):
         variables = self.scope.variables
-        return name in variables.local_names and (variables, None) not in variables.assignments(name, self.scope.here)
+        return name in variables.local_names and (variables, None) not in variables.assignments(name, self.scope.graph.here)
 
     def searched_for(self, name):
         """Returns the classes in which its attribute is looked for, as far as the first that surely has it."""

@@ -1,8 +1,6 @@
 """Works out what a variable can hold at a point, for a message that's built before it's logged."""
 
 import re
-from functools import cached_property
-from itertools import chain
 
 from shapes import Hole, few, has_text, shapes_of, spelled
 
@@ -21,17 +19,6 @@ class Variables:
         self.classes.extend(scope.classes.values())
         self.known = {}  # The shapes of each assignment that has been worked out, by its point.
         self.searched = {}  # What `assignments` has found, so that a later search can stop there.
-
-    @cached_property
-    def sources(self):
-        """For each point, the points that can come just before it."""
-        sources = [[] for _ in self.scope.graph]
-        for point, following in enumerate(self.scope.graph):
-            for target in following:
-                sources[target].append(point)
-        for call in self.scope.calls:  # The graph leaves a gap for each call's messages.
-            sources[call.after].append(call.before)
-        return sources
 
     def at(self, point):
         """Returns a function that gives an expression's shapes at this point."""
@@ -65,11 +52,11 @@ class Variables:
         """
         if "." in name:
             return self.class_constant(*name.split("."), point)
-        comprehensions = self.scope.comprehensions_at[point]
-        if name in chain(*comprehensions):
-            return [(self, None)]
-        if comprehensions and self.scope.is_class:  # A comprehension can't see its class's names.
-            return self.at_any_time(name)
+        if point in self.scope.comprehension_names_at:
+            if name in self.scope.comprehension_names_at[point]:
+                return [(self, None)]
+            if self.scope.is_class:  # A comprehension can't see its class's names.
+                return self.at_any_time(name)
         if name not in self.local_names or name in self.scope.outer_names or name in self.scope.sharers:
             return self.at_any_time(name)
 
@@ -82,7 +69,7 @@ class Variables:
             elif current == 0:
                 found.append((self, None))
             else:
-                unseen = set(self.sources[current]) - seen
+                unseen = set(self.scope.graph.preceding[current]) - seen
                 seen |= unseen
                 pending.extend(sorted(unseen))
         self.searched[name, point] = list(dict.fromkeys(found))
