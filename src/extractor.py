@@ -9,6 +9,7 @@ import calls
 from scopes import scopes_of
 from shapes import line_templates, widen
 from stet import Function, Module, Statement, Step, Unparsable
+from texts import Texts
 
 warnings.simplefilter("ignore")  # The parser would warn about the application's style.
 gc.set_threshold(100_000)  # By default, a third of the parser's time goes on looking for cycles.
@@ -23,7 +24,8 @@ def extract(source):
             for scope in scopes
             for call, point in scope.logger_calls
         ]
-        return Module([function_of(scope) for scope in scopes if scope.calls], loggers)
+        texts = Texts([each for scope in scopes for each in scope.classes])
+        return Module([function_of(scope, texts) for scope in scopes if scope.calls], loggers)
     except SyntaxError as error:
         raise Unparsable(f"line {error.lineno}: {error.msg}" if error.lineno else error.msg) from None
     except ValueError as error:
@@ -32,12 +34,12 @@ def extract(source):
         raise Unparsable("it's nested too deeply") from None
 
 
-def function_of(scope):
+def function_of(scope, texts):
     statements, steps = [], [Step(list(following), None, False) for following in scope.graph.following]
     for call, conditions, before, after in scope.calls:
         # Each form of the message is a path through the call, with a step for each of its lines.
         level, logger = calls.level_of(call), calls.logger_of(call, partial(scope.variables.only_value, point=before))
-        shapes = calls.message_shapes(call, scope.variables.at(before))
+        shapes = calls.message_shapes(call, texts.at(scope.variables, before))
         positions = {}  # Lines that are shown alike share a statement.
         for lines in [line_templates(shape) for shape in shapes] or [[]]:
             previous = before

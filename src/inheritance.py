@@ -1,14 +1,51 @@
-"""Works out which of a file's classes a method's `self` or `cls` can get a constant from."""
+"""Works out which of a file's classes can give a constant such as `self.DONE` or `Card.DONE` its value."""
 
 import ast
+import re
 from functools import cached_property
+
+from shapes import spelled
+from variables import FROM_ELSEWHERE
+
+# How a method gets one of `self` and `cls` from the other.
+OWN_CLASS_OR_INSTANCE = re.compile(r"type\(self\)|self\.__class__|cls\(.*\)|.*\.__new__\(cls\b.*\)")
+
+
+def constant_assignments(classes, owner, name, variables, point):
+    """Returns each Assignment that `owner.name` can hold at this point of a scope, given all of the file's classes.
+
+    Outside a method `self` may be of any class, and another file may always override the name.
+    """
+    if owner in ("self", "cls") and (home := receiving_class(classes, variables.assignments(owner, point))):
+        providers = {found for each in classes if home in each.ancestors for found in each.providers(name)}
+        sources = [each for each in classes if each in providers]
+    else:
+        sources = [each for each in classes if owner in ("self", "cls", each.name)]
+    return [*(assignment for each in sources for assignment in each.body.own_assignments(name)), FROM_ELSEWHERE]
+
+
+def receiving_class(classes, assignments):
+    """Returns the class of the method, if each assignment gives what that was called on, or else None."""
+    if not assignments or not all(map(gives_receiver, assignments)):
+        return None
+    method = assignments[0].variables
+    return next(each for each in classes if each.body is method.outer)
+
+
+def gives_receiver(assignment):
+    if assignment is FROM_ELSEWHERE or assignment.variables.receiver is None:
+        return False
+    if assignment is assignment.variables.receiver:
+        return True
+    return assignment.value is not None and bool(OWN_CLASS_OR_INSTANCE.fullmatch(spelled(assignment.value)))
 
 
 class Class:
-    """A class statement. `scope` is its body, and its bases are worked out at `point` in the scope around it."""
+    """A class statement. `body` is its Variables, and its bases are worked out at `point` in the scope around it."""
 
-    def __init__(self, scope, bases, point):
-        self.scope = scope
+    def __init__(self, name, body, bases, point):
+        self.name = name
+        self.body = body
         self.base_expressions = bases
         self.point = point
         self.known = {}  # What `providers` has found, by the attribute's name.
@@ -16,7 +53,7 @@ class Class:
     @cached_property
     def bases(self):
         """For each base that's in the file, the classes that it may be."""
-        found = (classes_named(base, self.scope.parent.variables, self.point, {}) for base in self.base_expressions)
+        found = (classes_named(base, self.body.outer, self.point, {}) for base in self.base_expressions)
         return [choices for choices in found if choices]
 
     @cached_property
@@ -39,23 +76,19 @@ class Class:
         except TypeError:
             return None
 
-    def surely_defines(self, name):
-        variables = self.scope.variables
-        return name in variables.local_names and (variables, None) not in variables.assignments(name, self.scope.graph.here)
-
     def searched_for(self, name):
         """Returns the classes in which its attribute is looked for, as far as the first that surely has it."""
-        if self.surely_defines(name):
+        if self.body.surely_assigns(name):
             return [self]
         if not self.stand_in:
             return self.ancestors
         order = [each.original for each in self.stand_in.__mro__[:-1]]
-        return next((order[: at + 1] for at, each in enumerate(order) if each.surely_defines(name)), order)
+        return next((order[: at + 1] for at, each in enumerate(order) if each.body.surely_assigns(name)), order)
 
     def providers(self, name):
         """Returns the classes whose definition of an attribute may be the one that it has."""
         if name not in self.known:
-            self.known[name] = [each for each in self.searched_for(name) if name in each.scope.variables.local_names]
+            self.known[name] = [each for each in self.searched_for(name) if each.body.own_assignments(name)]
         return self.known[name]
 
 
@@ -64,24 +97,23 @@ def classes_named(expression, variables, point, aliases):
     match expression:
         case ast.Name(id=name):
             assignments = variables.assignments(name, point)
-            if variables.scope.is_class and (variables, None) in assignments:  # As in `class Meta(Meta)`.
+            if variables.is_class and FROM_ELSEWHERE in assignments:  # As in `class Meta(Meta)`.
                 assignments = assignments + variables.at_any_time(name)
         case ast.Attribute(value=outer, attr=name):
             outers = classes_named(outer, variables, point, aliases)
-            assignments = [found for each in outers for found in each.scope.variables.own_assignments(name)]
+            assignments = [found for each in outers for found in each.body.own_assignments(name)]
         case ast.Subscript(value=generic):
             return classes_named(generic, variables, point, aliases)
         case _:
             return []
 
     classes = []
-    for owner, assignment in assignments:
-        if assignment in owner.scope.classes:
-            classes.append(owner.scope.classes[assignment])
-        elif assignment is not None:
-            if (owner, assignment) not in aliases:
-                _, value, before = owner.scope.bindings[assignment]
-                aliases[owner, assignment] = []  # This stands for it meanwhile, if it depends on itself.
-                aliases[owner, assignment] = classes_named(value, owner, before, aliases)
-            classes += aliases[owner, assignment]
+    for assignment in assignments:
+        if assignment.made_class:
+            classes.append(assignment.made_class)
+        elif assignment.value is not None:
+            if assignment not in aliases:
+                aliases[assignment] = []  # This stands for it meanwhile, if it depends on itself.
+                aliases[assignment] = classes_named(assignment.value, assignment.variables, assignment.before, aliases)
+            classes += aliases[assignment]
     return list(dict.fromkeys(classes))

@@ -24,12 +24,41 @@ class LoggingCall(NamedTuple):
     after: int
 
 
-class Binding(NamedTuple):
-    """A name is given a value, which is worked out at the point `before`. Both are None if it isn't known."""
+class Scope:
+    """The body of a module, a class, a function or a lambda, without the bodies that are inside it."""
 
-    name: str
-    value: ast.expr | None
-    before: int | None
+    def __init__(self, body, path=(), outer=None, is_class=False):
+        self.body = body
+        self.path = path  # The names of the classes and functions around it, and its own.
+        self.graph = Graph()
+        self.variables = Variables(self.graph, outer, is_class)
+        self.calls = []  # Each LoggingCall.
+        self.logger_calls = []  # Each call of getLogger, and its point.
+        self.classes = []  # Each Class that it defines.
+
+    @property
+    def name(self):
+        return ".".join(self.path) or "<module>"
+
+    def inner(self, name, body, is_class=False):
+        return Scope(body, (*self.path, name), self.variables, is_class)
+
+
+def scopes_of(source):
+    """Returns the module's scope, and then those of its classes, and of its functions that may matter."""
+    lines = [number for number, line in enumerate(source.splitlines(), 1) if WORDS_THAT_MATTER.search(line)]
+
+    def may_matter(body):
+        # A decorator is above the line that its statement has.
+        first = min(node.lineno for node in [body[0], *getattr(body[0], "decorator_list", [])])
+        return bisect.bisect_left(lines, first) < bisect.bisect_right(lines, body[-1].end_lineno)
+
+    scopes = [Scope(ast.parse(source).body)]
+    for scope in scopes:  # The list grows as they're found.
+        visitor = ScopeVisitor(scope, may_matter)
+        visitor.block(scope.body)
+        scopes.extend(visitor.inner_scopes)
+    return scopes
 
 
 def pairs_up(target, value):
@@ -44,76 +73,42 @@ def variables_of(comprehension):
     return {part.id for part in parts if isinstance(part, ast.Name) and isinstance(part.ctx, ast.Store)}
 
 
-def scopes_of(source):
-    """Returns the module's scope, and then those of its classes, and of its functions that may matter."""
-    lines = [number for number, line in enumerate(source.splitlines(), 1) if WORDS_THAT_MATTER.search(line)]
+class ScopeVisitor(FlowVisitor):
+    """Fills in a Scope with its calls, assignments and classes. FlowVisitor follows the order that they come in."""
 
-    def may_matter(scope):
-        # A decorator is above the line that its statement has.
-        first = min(node.lineno for node in [scope.body[0], *getattr(scope.body[0], "decorator_list", [])])
-        return bisect.bisect_left(lines, first) < bisect.bisect_right(lines, scope.body[-1].end_lineno)
-
-    scopes = [Scope(ast.parse(source).body, [], None)]
-    for scope in scopes:  # The list grows as they're found.
-        scope.block(scope.body)
-        scope.variables = Variables(scope, scope.parent and scope.parent.variables)
-        scopes.extend(child for child in scope.children if child.is_class or may_matter(child))
-    return scopes
-
-
-class Scope(FlowVisitor):
-    """The body of a module, a class, a function or a lambda, without the bodies that are inside it."""
-
-    def __init__(self, body, names, parent, is_class=False):
-        super().__init__(Graph())
-        self.body = body
-        self.names = names
-        self.parent = parent
-        self.is_class = is_class
-        self.bindings = self.graph.assignments
-        self.classes = {}  # Those that it defines, by the points that bind their names.
-        self.receiver = None  # In a method, the point that binds its first parameter.
-        self.outer_names = set()  # Those that it declares global or nonlocal.
-        self.sharers = {}  # For each name, the inner scopes that declare it so.
-        self.children = []
-        self.calls = []
-        self.logger_calls = []  # Each call of getLogger, and its point.
-        self.comprehension_names = None  # The variables of those around the code that's being visited, if any.
-        self.comprehension_names_at = {}  # The same for each point that's inside one.
-
-    @property
-    def name(self):
-        return ".".join(self.names) or "<module>"
+    def __init__(self, scope, may_matter):
+        super().__init__(scope.graph)
+        self.scope = scope
+        self.variables = scope.variables
+        self.may_matter = may_matter  # Says whether a function's body is worth a scope.
+        self.inner_scopes = []
 
     def visit_Call(self, node):
         self.generic_visit(node)
         if calls.last_name(node.func) == "getLogger":
-            self.logger_calls.append((node, self.graph.here))
+            self.scope.logger_calls.append((node, self.graph.here))
         if calls.is_logging(node):
-            self.calls.append(LoggingCall(node, self.conditions, *self.graph.leave_gap()))
+            self.scope.calls.append(LoggingCall(node, self.conditions, *self.graph.leave_gap()))
 
-    def bind(self, name, value=None, before=None):
-        self.bindings[self.graph.advance()] = Binding(name, value, before)
-
-    def assign(self, target, value, before):
+    def assign_target(self, target, value, before):
         match target:
             case ast.Name(id=name):
-                self.bind(name, value, before)
+                self.variables.assign(name, value, before)
             case ast.Tuple() | ast.List() if pairs_up(target, value):
                 for part, item in zip(target.elts, value.elts):
-                    self.assign(part, item, before)
+                    self.assign_target(part, item, before)
             case _:
                 self.visit(target)
 
     def visit_Name(self, node):
-        if not isinstance(node.ctx, ast.Load) and node.id not in (self.comprehension_names or ()):
-            self.bind(node.id)
+        if not isinstance(node.ctx, ast.Load) and node.id not in self.variables.hidden:
+            self.variables.assign(node.id)
 
     def visit_Assign(self, node):
         self.visit(node.value)
         before = self.graph.here
         for target in node.targets:
-            self.assign(target, node.value, before)
+            self.assign_target(target, node.value, before)
 
     def visit_AnnAssign(self, node):
         if node.value:
@@ -129,35 +124,27 @@ class Scope(FlowVisitor):
                 self.generic_visit(node)
 
     def visit_alias(self, node):
-        self.bind(node.asname or node.name)
+        self.variables.assign(node.asname or node.name)
 
     def visit_MatchAs(self, node):
         if node.name:
-            self.bind(node.name)
+            self.variables.assign(node.name)
         self.generic_visit(node)
 
     visit_MatchStar = visit_ExceptHandler = visit_MatchAs
 
     def visit_Global(self, node):
-        outer = self.parent
-        if outer:  # At the top of a module, it changes nothing.
-            self.outer_names.update(node.names)
-        while outer:
-            for name in node.names:
-                outer.sharers.setdefault(name, []).append(self)
-            outer = outer.parent
+        self.variables.declare_outer(node.names)
 
     visit_Nonlocal = visit_Global
 
     def add_function(self, name, parameters, body):
         self.visit(parameters)
-        function = Scope(body, [*self.names, name], self)
-        own_names = [node.arg for node in ast.iter_child_nodes(parameters) if isinstance(node, ast.arg)]
-        for variable in [*own_names, *(self.comprehension_names or ())]:
-            function.bind(variable)
-        if self.is_class and (parameters.posonlyargs or parameters.args):
-            function.receiver = min(function.bindings)
-        self.children.append(function)
+        if self.may_matter(body):
+            function = self.scope.inner(name, body)
+            names = [node.arg for node in ast.iter_child_nodes(parameters) if isinstance(node, ast.arg)]
+            function.variables.assign_parameters(names, has_positional=bool(parameters.posonlyargs or parameters.args))
+            self.inner_scopes.append(function)
 
     def visit_FunctionDef(self, node):
         self.block(node.decorator_list)
@@ -167,10 +154,11 @@ class Scope(FlowVisitor):
 
     def visit_ClassDef(self, node):
         self.block(node.decorator_list)
-        body, before = Scope(node.body, [*self.names, node.name], self, is_class=True), self.graph.here
-        self.children.append(body)
-        self.bind(node.name)
-        self.classes[self.graph.here] = Class(body, node.bases, before)
+        body = self.scope.inner(node.name, node.body, is_class=True)
+        made = Class(node.name, body.variables, node.bases, self.graph.here)
+        self.variables.assign(node.name, made_class=made)
+        self.scope.classes.append(made)
+        self.inner_scopes.append(body)
 
     def visit_Lambda(self, node):
         self.add_function("<lambda>", node.args, [node.body])
@@ -179,12 +167,8 @@ class Scope(FlowVisitor):
         """Visits a comprehension as the loops that it stands for, whose variables are its own."""
         loop = as_loop(node)
         self.visit(loop.iter)  # Only this is worked out in the scope around it.
-        around, first = self.comprehension_names, self.graph.size
-        self.comprehension_names = {*(around or ()), *variables_of(node)}
-        self.loop(iterates(loop), None, [loop.target, *loop.body], [])
-        for point in self.graph.points_from(first):
-            self.comprehension_names_at.setdefault(point, self.comprehension_names)  # An inner one has more.
-        self.comprehension_names = around
+        with self.variables.hiding(variables_of(node)):
+            self.loop(iterates(loop), None, [loop.target, *loop.body], [])
         self.graph.advance()
 
     visit_SetComp = visit_DictComp = visit_GeneratorExp = visit_ListComp
