@@ -95,7 +95,7 @@ fn likest_path(close: [Bool], namings: [Naming]) -> Naming {
 
 // Says which of a line's candidates stay close. If the line names the logger of a close one, those
 // that are known to use other loggers don't.
-pub fn narrowed(close: [Bool], namings: [Naming]) -> List<Bool> {
+pub fn narrowed_by_logger(close: [Bool], namings: [Naming]) -> List<Bool> {
   likest = likest_path(close, namings)
   named = List.filled_by(close.size, at => {
     close[at] and (namings[at] is :named or namings[at] == likest)

@@ -5,7 +5,7 @@ import ./extractor { Statement }
 import ./header
 import ./index { is_searchable }
 import ./level
-import ./loggers
+import ./loggers { narrowed_by_logger }
 import ./matching { Match, could_write_entry, entry_matches }
 import ./neighbors { Neighborhood, Support }
 import ./quietest { quietest_level }
@@ -133,7 +133,7 @@ fn closeness(matches: [Match], content: Content) -> List<Bool> {
   best = matches.map(credited_wording).max() else return []
   least = (best * 3).ceil_div(4)
   var close = matches.map(found => credited_wording(found) >= least)
-  close = loggers.narrowed(close, matches.map(found => found.naming))
+  close = narrowed_by_logger(close, matches.map(found => found.naming))
   :record(record) = content else return close
   if not record.module.is_empty() {
     close = narrowed(close, matches.map(found => found.site.is_in_module(record.module)))
