@@ -14,14 +14,14 @@
 ## Other rules
 - A link counts as leading out if its path passes through anything outside the named folder, other than the real folders above it. Nothing is said of a loop of links, or of a link to a file or a missing name inside the folder, unless the link's name ends in .py.
 - It understands the syntax of the Python that it was built with.
-- A logging statement is any call named `debug`, `info`, `warn`, `warning`, `error`, `exception`, `critical`, `fatal`, `log` or `print`, on any object. Wrappers with other names and raised exceptions aren't followed.
-- A message can be built with `%`, an f-string, `.format`, `+`, `_()`, `and`, `or` or a conditional expression, in the call or in a variable or constant of the same file. A class's constant has to be named in capitals. Anything else, such as an imported constant or an entry in a table, is a blank. Text that fills a blank isn't followed.
+- A logging statement is any call named `debug`, `info`, `warn`, `warning`, `error`, `exception`, `critical`, `fatal`, `log` or `print`, on any object, though the four forms in README.md's known bugs aren't understood. Wrappers with other names and raised exceptions aren't followed.
+- A message can be built with `%`, an f-string, `.format`, `+`, `_()`, `and`, `or` or a conditional expression, in the call or in a variable or constant of the same file. A class's constant has to be named in capitals. Anything else is a blank, such as an entry in a table, or an imported constant that has no default in the file. README.md's first three known bugs are exceptions. Text that fills a blank isn't followed.
 - In a method, `self.DONE` or `cls.DONE` takes, for its class and each subclass in the file, the text that Python would find first. If a base may be one of several classes, any ancestor's text that the class itself doesn't override counts. A `self` or `cls` that isn't the method's own, as in a plain function or `for cls in kinds`, takes any class's text.
 - A comprehension's variable hides another of the same name only inside that comprehension, as in Python.
 - A logger's arguments may fill `%` conversions, or braces as in loguru. A value is called "an argument" if an unknown part of the text before it may have taken some.
 - A message with more than 32 forms keeps only their common start, followed by a blank.
 - Each line of a message is matched by itself, with any `end` that `print` gives it. A line that several calls wrote may match nothing. If a value has a line break in it, the lines that it makes may match nothing.
-- A template that has blanks but no fixed letter or digit, such as `"%s: %s"`, never matches. One that begins with a blank and has fewer than five bytes of them gets a caution.
+- A template that has blanks but no fixed letter, digit or character beyond ASCII, such as `"%s: %s"`, never matches. One that begins with a blank and has fewer than five bytes of them gets a caution.
 - A template is shown with its own braces doubled. A blank whose expression has a brace is shown by its number, as `{value 2}`, and the expression is beside the second value.
 - A blank made by `%d`, `%i` or `%u` holds an optional sign and digits. One made by `%f`, `%e`, `%g` or their capitals may also have one point and an exponent, or have inf, nan, INF or NAN after the sign. Any other blank, even `%x` or `{amount:.2f}`, holds any text.
 - A number may have spaces around it, or zeros before inf or nan, only if its conversion has a width or the space flag. A value includes any padding or quotes that formatting gave it.
